@@ -1,0 +1,59 @@
+// What a puzzle is made of, in the coordinates of its picture.
+
+// Points are ordered as a page is read: by row, and then by column.
+pub data Point { row: u8, column: u8 }
+
+pub Point is Ordered
+
+// The first and last columns are the banks.
+pub data Lake { width: u8, height: u8 } where width >= 3 and height >= 1
+
+pub type Length = Int where 1 <= it <= 255
+
+// A straight stretch that a plank lies on, or might. It runs east or south from `from`.
+pub data Span { from: Point, to: Point }
+  where (from.row == to.row and from.column < to.column)
+    or (from.column == to.column and from.row < to.row)
+
+// The pontoons are in order, and include the start and the goal.
+pub data Puzzle { lake: Lake, start: Point, goal: Point, pontoons: List<Point>, planks: List<Span> }
+
+pub data Move { lift: Span, lay: Span }
+
+// The points may come in either order. They have to differ, and share a row or a column.
+pub fn Span.between(a: Point, b: Point) -> Span {
+  if a < b { Span { from: a, to: b } } else { Span { from: b, to: a } }
+}
+
+pub fn Span.length(self) -> Length {
+  Int(@to.row) - Int(@from.row) + Int(@to.column) - Int(@from.column)
+}
+
+pub fn Span.runs_east(self) -> Bool { @from.row == @to.row }
+
+pub fn Span.ends_at(self, point: Point) -> Bool { @from == point or @to == point }
+
+// A span doesn't pass over its own ends.
+pub fn Span.passes_over(self, point: Point) -> Bool {
+  if @runs_east() {
+    point.row == @from.row and @from.column < point.column < @to.column
+  } else {
+    point.column == @from.column and @from.row < point.row < @to.row
+  }
+}
+
+// Says whether two planks would cross, or lie on top of each other for any distance.
+pub fn Span.collides_with(self, other: Span) -> Bool {
+  claim if self == other { result }
+  claim every point: Point {
+    if @passes_over(point) and other.passes_over(point) { result }
+  }
+
+  columns_overlap = @from.column < other.to.column and other.from.column < @to.column
+  rows_overlap = @from.row < other.to.row and other.from.row < @to.row
+  match (@runs_east(), other.runs_east()) {
+    (true, true) => @from.row == other.from.row and columns_overlap
+    (false, false) => @from.column == other.from.column and rows_overlap
+    else => columns_overlap and rows_overlap
+  }
+}
