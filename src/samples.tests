@@ -1,0 +1,70 @@
+// Reads pictures and names back, so that tests can be written in them and can check what's printed.
+import ./puzzle { Lake, Move, Point, Puzzle, Span }
+
+// Its par is 2.
+pub const leapfrog = """
+        A   B   C   D   E
+    1  ##   O===O   O   ##
+       ##   |           ##
+    2  ##   |   ~   ~   ##
+       ##   |           ##
+    3  #@===O   ~   O   X#
+  """
+
+// The long plank can't go from B2 to E2 until C1-C3 is out of the way.
+pub const crossroads = """
+        A   B   C   D   E
+    1  ##   O   O   ~   ##
+       ##       |       ##
+    2  #@===O   |   ~   X#
+       ##   |   |       ##
+    3  ##   |   O   ~   ##
+       ##   |           ##
+    4  ##   |   ~   ~   ##
+       ##   |           ##
+    5  ##   O   ~   O   ##
+  """
+
+pub fn read_picture(picture: Str) -> Puzzle {
+  lines = picture.lines()
+  lake = Lake { width: u8(lines[0].words().count()), height: u8(lines.size / 2) }
+  var pontoons = List<Point>(), planks = List<Span>(), starts = List<Point>(), goals = List<Point>()
+  for row in 0..Int(lake.height) {
+    for column in 0..Int(lake.width) {
+      (y, x) = (1 + 2 * row, 6 + 4 * column)
+      if lines[y][x] is not '@' | 'X' | 'O' { continue }
+      here = Point { row: u8(row), column: u8(column) }
+      pontoons.push(here)
+      if lines[y][x] == '@' { starts.push(here) }
+      if lines[y][x] == 'X' { goals.push(here) }
+
+      var across = 1, down = 1
+      while lines[y][x + across] == '=' { across += 1 }
+      while y + down < lines.size and lines[y + down][x] == '|' { down += 1 }
+      if across > 1 {
+        planks.push(Span { from: here, to: Point { ..here, column: u8(column + across / 4) } })
+      }
+
+      if down > 1 {
+        planks.push(Span { from: here, to: Point { ..here, row: u8(row + down / 2) } })
+      }
+    }
+  }
+
+  ([start], [goal]) = (starts, goals) else panic("a picture has one walker and one goal")
+  Puzzle { lake, start, goal, pontoons, planks }
+}
+
+// Reads a name such as B2.
+pub fn point(name: Str) -> Point {
+  row = name[1..].to_int() else panic("a point is a letter and a number")
+  Point { row: u8(row - 1), column: name[0] - 'A' }
+}
+
+// Reads a name such as B2-D2.
+pub fn span(name: Str) -> Span {
+  (from, some(to)) = name.cut('-') else panic("a span has two ends")
+  Span { from: point(from), to: point(to) }
+}
+
+pub fn move(lift: Str, lay: Str) -> Move { Move { lift: span(lift), lay: span(lay) } }
