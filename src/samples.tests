@@ -11,10 +11,10 @@ pub const leapfrog = """
     3  #@===O   ~   O   X#
   """
 
-// The long plank can't go from B2 to E2 until C1-C3 is out of the way.
+// Its par is 3, since the long plank can't go from B2 to E2 until C1-C3 is out of the way.
 pub const crossroads = """
         A   B   C   D   E
-    1  ##   O   O   ~   ##
+    1  ##   O===O   ~   ##
        ##       |       ##
     2  #@===O   |   ~   X#
        ##   |   |       ##

@@ -1,0 +1,34 @@
+import ./samples { crossroads, leapfrog, move, read_picture, span }
+
+test "a plank is carried over the others, to clear the way" {
+  moves = [move("A2-B2", "B1-B2"), move("C1-C3", "B5-D5"), move("B2-B5", "B2-E2")]
+  check_solution(read_picture(crossroads), moves)
+  expect check_solution(read_picture(crossroads), moves[..each(0..3)]) fails :not_across
+}
+
+fn open_with(lift: Str, lay: Str) { check_solution(read_picture(crossroads), [move(lift, lay)]) }
+
+test "each kind of foul is called" {
+  expect open_with("B1-B2", "A2-B2") fails :no_such_plank
+  expect open_with("B2-B5", "B1-B2") fails :wrong_length
+  expect open_with("A2-B2", "B2-C2") fails :off_pontoons
+  expect open_with("B2-B5", "B2-E2") fails :collision
+  expect open_with("B1-C1", "B1-B2") fails :out_of_reach
+}
+
+test "she can't lay a plank where she can't carry it, or on another" {
+  expect check_solution(read_picture(leapfrog), [move("A3-B3", "D3-E3")]) fails :out_of_reach
+  expect check_solution(read_picture(leapfrog), [move("A3-B3", "B1-C1")]) fails :collision
+}
+
+test "a plank that she has left behind is out of reach" {
+  moves = [move("B1-B3", "B3-D3"), move("B1-C1", "C1-D1")]
+  expect check_solution(read_picture(leapfrog), moves) fails :out_of_reach
+}
+
+test "a puzzle that's laid out illegally is refused" {
+  legal = read_picture(crossroads)
+  expect check_solution(Puzzle { ..legal, planks: [span("A2-E2")] }, []) fails :off_pontoons
+  crossed = Puzzle { ..legal, planks: ["A2-B2", "B2-E2", "C1-C3"].map(span) }
+  expect check_solution(crossed, []) fails :collision
+}
