@@ -1,4 +1,5 @@
 // Reads pictures and names back, so that tests can be written in them and can check what's printed.
+import random
 import ./puzzle { Lake, Move, Point, Puzzle, Span }
 
 // Its par is 2.
@@ -68,3 +69,41 @@ pub fn span(name: Str) -> Span {
 }
 
 pub fn move(lift: Str, lay: Str) -> Move { Move { lift: span(lift), lay: span(lay) } }
+
+// Every span from a pontoon to another, with none in between.
+pub fn gaps(pontoons: [Point]) -> List<Span> {
+  var found = List<Span>()
+  for from in pontoons {
+    for to in pontoons {
+      if from < to and (from.row == to.row or from.column == to.column) {
+        found.push(Span { from, to })
+      }
+    }
+  }
+
+  found.filter(gap => not pontoons.any(pontoon => gap.passes_over(pontoon)))
+}
+
+// Scatters pontoons and up to four planks over a small lake. The result may have no solution.
+pub fn scattered(seed: Int) -> Puzzle {
+  var rng = random.new(seed)
+  lake = Lake { width: u8(rng.between(3, 7)), height: u8(rng.between(1, 5)) }
+  start = Point { row: u8(rng.below(lake.height)), column: 0 }
+  goal = Point { row: u8(rng.below(lake.height)), column: lake.width - 1 }
+  var pontoons: List<Point> = [start, goal]
+  for row in 0..lake.height {
+    for column in 1..lake.width - 1 {
+      if rng.chance(0.6) { pontoons.push(Point { row: u8(row), column: u8(column) }) }
+    }
+  }
+
+  // The start's gap goes first, since she can do nothing without a plank there.
+  var candidates = gaps(pontoons), planks = List<Span>()
+  rng.shuffle(edit candidates)
+  candidates.sort_by(gap => not gap.ends_at(start))
+  for gap in candidates.first_items(rng.between(1, 4)) {
+    if not planks.any(plank => plank.collides_with(gap)) { planks.push(gap) }
+  }
+
+  Puzzle { lake, start, goal, pontoons: pontoons.sorted(), planks }
+}
