@@ -1,0 +1,18 @@
+import random
+
+test "it keeps the first visit to each position, through growing and clearing" {
+  var visited = Visited.new(), rng = random.new(1)
+  for additions in [20_000, 10, 2000] {
+    var model = Map<Position, Visit>()
+    visited.clear()
+    for parent in 0..additions {
+      found = Position { layout: u64(rng.below(200)) << 56, region: u64(rng.below(50)) }
+      visited.add(found, u32(parent))
+      if not model.has(found) {
+        model[found] = Visit { position: found, parent: u32(parent) }
+      }
+    }
+
+    expect visited.visits == model.values()
+  }
+}
