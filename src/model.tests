@@ -1,0 +1,71 @@
+// A plain solver, written from the words of SPEC.md. It has no masks and no regions: the walker
+// stands on one pontoon, and walks, lifts and lays a step at a time. It calls none of the program.
+import ./puzzle { Point, Puzzle }
+
+type Spot = (Int, Int)
+
+// A plank is all the spots under it, in order.
+type Plank = List<Spot>
+
+data State { walker: Spot, planks: List<Plank>, carried_length: Int? }
+
+pub fn fewest_moves(given: Puzzle) -> Int? {
+  pontoons = Set.of(given.pontoons.map(spot))
+  planks = given.planks.map(plank => spots_under(spot(plank.from), spot(plank.to))).sorted()
+  var seen = Set<State>(), queue = Deque<(State, Int)>()
+  queue.push_back((State { walker: spot(given.start), planks, carried_length: none }, 0))
+  while queue.pop_front() is some((state, moves)) {
+    if state.walker == spot(given.goal) { return moves }
+    if seen.has(state) { continue }
+    seen.add(state)
+
+    // Only laying a plank counts, so the other steps go to the front of the queue.
+    for next in walks_and_lifts(state) { queue.push_front((next, moves)) }
+    for next in lays(state, pontoons) { queue.push_back((next, moves + 1)) }
+  }
+
+  none
+}
+
+fn walks_and_lifts(state: State) -> List<State> {
+  var found = List<State>()
+  for plank in state.planks {
+    ends = [plank[0], plank[plank.size - 1]]
+    if not ends.has(state.walker) { continue }
+    found.push(State { ..state, walker: if ends[0] == state.walker { ends[1] } else { ends[0] } })
+    if state.carried_length is none {
+      planks = state.planks.filter(other => other != plank)
+      found.push(State { ..state, planks, carried_length: plank.size - 1 })
+    }
+  }
+
+  found
+}
+
+fn lays(state: State, pontoons: Set<Spot>) -> List<State> {
+  length = state.carried_length else return []
+  var found = List<State>()
+  for (down, across) in [(length, 0), (-length, 0), (0, length), (0, -length)] {
+    far = (state.walker.0 + down, state.walker.1 + across)
+    if not pontoons.has(far) { continue }
+    plank = spots_under(state.walker, far)
+    is_blocked = plank[1..length].any(
+      under => pontoons.has(under) or state.planks.any(other => other.has(under))
+    )
+    if is_blocked or state.planks.has(plank) { continue }
+    found.push(State { ..state, planks: (state.planks + [plank]).sorted(), carried_length: none })
+  }
+
+  found
+}
+
+fn spots_under(a: Spot, b: Spot) -> Plank {
+  var spots = List<Spot>()
+  for row in min(a.0, b.0)..=max(a.0, b.0) {
+    for column in min(a.1, b.1)..=max(a.1, b.1) { spots.push((row, column)) }
+  }
+
+  spots
+}
+
+fn spot(point: Point) -> Spot { (Int(point.row), Int(point.column)) }

@@ -1,0 +1,65 @@
+// Finds a puzzle's par by breadth-first search.
+import ./chart { Chart, Spans }
+import ./position { Position }
+import ./puzzle { Move, Puzzle, Span }
+import ./visited { Visited }
+
+// The upper limit lets a u32 number the positions.
+pub type PositionLimit = Int where 1 <= it <= 4_000_000_000
+
+// `too_big` means that the search gave up, so the par is unknown.
+pub type Verdict = par(Int) | unsolvable | too_big
+
+// One solver serves for many puzzles, and allocates only when one is the biggest so far.
+pub type Solver { chart: Chart, visited: Visited, limit: PositionLimit, winner: Int? }
+
+pub fn Solver.new(limit: PositionLimit) -> Solver {
+  Solver { chart: Chart.new(), visited: Visited.new(), limit, winner: none }
+}
+
+pub fn Solver.solve(edit self, puzzle: Puzzle) -> Verdict {
+  @winner = none
+  @chart.survey(puzzle)
+  @visited.clear()
+  @visited.add(Position.first(@chart), 0)
+
+  // The visits before depth_end take no more than depth moves.
+  var next = 0, depth = 0, depth_end = 1
+  while next < @visited.visits.size {
+    if @visited.visits.size > @limit { return :too_big }
+    if next == depth_end {
+      depth += 1
+      depth_end = @visited.visits.size
+    }
+
+    current = copy @visited.visits[next].position
+    if current.is_across(@chart) {
+      @winner = next
+      return :par(depth)
+    }
+
+    current.each_next(@chart, found => @visited.add(found, u32(next)))
+    next += 1
+  }
+
+  :unsolvable
+}
+
+// Returns a shortest solution to the latest puzzle, or none unless its par was found.
+pub fn Solver.solution(self) -> List<Move>? {
+  var moves = List<Move>(), index = try @winner
+  while index > 0 {
+    after = @visited.visits[index].position.layout
+    index = @visited.visits[index].parent
+    before = @visited.visits[index].position.layout
+    moves.push(Move { lift: @sole_span(before & ~after), lay: @sole_span(after & ~before) })
+  }
+
+  moves.reversed()
+}
+
+fn Solver.sole_span(self, spans: Spans) -> Span {
+  require spans.count_ones() == 1
+
+  @chart.span(spans.trailing_zeros())
+}
