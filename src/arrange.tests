@@ -44,3 +44,31 @@ test "there's no draft if the planks can't add up to the lake" {
   var rng = random.new(1)
   for _ in 0..100 { expect draft(brief_of(6, 5, [2, 4]), edit rng) is none }
 }
+
+test "an arrangement stays well made through any run of changes" {
+  brief = each(briefs())
+  var rng = random.new(2), arrangements = drafts_for(brief)
+  for edit current in arrangements {
+    for _ in 0..100 {
+      var changed = copy current
+      if not vary(edit changed, edit rng) { continue }
+      expect_well_made(changed, brief.lake, brief.stock)
+      current = changed
+    }
+  }
+}
+
+test "changes reach every part of an arrangement" {
+  original = samples.read_picture(samples.leapfrog)
+  var rng = random.new(3), results = List<Puzzle>()
+  for _ in 0..500 {
+    var changed = original
+    if vary(edit changed, edit rng) { results.push(changed) }
+  }
+
+  expect results.any(changed => changed.start != original.start)
+  expect results.any(changed => changed.goal != original.goal)
+  expect results.any(changed => changed.pontoons.size > original.pontoons.size)
+  expect results.any(changed => changed.pontoons.size < original.pontoons.size)
+  expect results.any(changed => not changed.planks.has(samples.span("B1-B3")))
+}

@@ -20,6 +20,11 @@ pub data Puzzle { lake: Lake, start: Point, goal: Point, pontoons: List<Point>, 
 
 pub data Move { lift: Span, lay: Span }
 
+// Says whether a pontoon is the start or the goal, or holds up a plank.
+pub fn Puzzle.depends_on(self, pontoon: Point) -> Bool {
+  pontoon == @start or pontoon == @goal or @planks.any(plank => plank.ends_at(pontoon))
+}
+
 // The points may come in either order. They have to differ, and share a row or a column.
 pub fn Span.between(a: Point, b: Point) -> Span {
   if a < b { Span { from: a, to: b } } else { Span { from: b, to: a } }
