@@ -45,6 +45,9 @@ pub fn Solver.solve(edit self, puzzle: Puzzle) -> Verdict {
   :unsolvable
 }
 
+// How many positions the latest search found before it stopped.
+pub fn Solver.positions(self) -> Int { @visited.visits.size }
+
 // Returns a shortest solution to the latest puzzle, or none unless its par was found.
 pub fn Solver.solution(self) -> List<Move>? {
   var moves = List<Move>(), index = try @winner

@@ -1,0 +1,93 @@
+// Turns an easy puzzle into a hard one by simulated annealing: it keeps every small change that
+// leaves the par no lower, and a few that lower it, so as not to be stuck on the first peak.
+import random { Rng }
+import ./arrange { Brief }
+import ./puzzle { Move, Puzzle }
+import ./solver { PositionLimit, Solver }
+
+// The moves are a shortest solution. `positions` is how many the search found on the way.
+pub data Solved { puzzle: Puzzle, moves: List<Move>, positions: Int }
+
+// Counts of arrangements. Those that were too big to search are among the tested.
+pub data Tally { tested: Int = 0, too_big: Int = 0 }
+
+pub data Climb { best: Solved?, tally: Tally }
+
+data Rated { puzzle: Puzzle, par: Int }
+
+type Climber { solver: Solver, rng: Rng, tally: Tally = Tally {} }
+
+// A try is one attempt at a draft or a change. Those that break a rule aren't tested.
+pub fn run(brief: Brief, tries: Int, limit: PositionLimit, rng: Rng) -> Climb {
+  var climber = Climber { solver: Solver.new(limit), rng }
+  for tried in 1..=tries {
+    drafted = arrange.draft(brief, edit climber.rng) else continue
+    par = climber.test(drafted) else continue
+    peak = climber.anneal(Rated { puzzle: drafted, par }, tries - tried)
+    return Climb { best: tidy(peak.puzzle, edit climber.solver), tally: climber.tally }
+  }
+
+  Climb { best: none, tally: climber.tally }
+}
+
+fn Climber.anneal(edit self, first: Rated, tries: Int) -> Rated {
+  var best = first, current = first
+  for tried in 0..tries {
+    var changed = copy current.puzzle
+    if not arrange.vary(edit changed, edit @rng) { continue }
+    par = @test(changed) else continue
+
+    heat = temperature(best.par, F64(tried) / F64(tries))
+    if par < current.par and not @rng.chance((F64(par - current.par) / heat).exp()) { continue }
+    current = Rated { puzzle: changed, par }
+    if par > best.par { best = current }
+  }
+
+  best
+}
+
+// The loss of par that's accepted about one time in three. It grows with the par, since one change
+// to a long puzzle costs more moves. The numbers come from trials on lakes from 7x5 to 14x10.
+fn temperature(best_par: Int, progress: F64) -> F64 {
+  (0.04 - 0.02 * progress) * F64(best_par + 25)
+}
+
+// Returns the par, if the search finds one.
+fn Climber.test(edit self, arrangement: Puzzle) -> Int? {
+  @tally.tested += 1
+  match judge(arrangement, edit @solver) {
+    :par(par) => par
+    :unsolvable => none
+    :too_big => {
+      @tally.too_big += 1
+      none
+    }
+  }
+}
+
+fn judge(arrangement: Puzzle, edit searcher: Solver) -> solver.Verdict {
+  searcher.solve(arrangement) catch reason {
+    match reason {
+      :too_many_spans => :too_big
+      :misplaced_plank => panic("drafts and changes keep every plank between neighboring pontoons")
+    }
+  }
+}
+
+// Sinks the pontoons that make no difference to the search of a solvable puzzle. False trails add
+// positions, so they stay.
+fn tidy(take peak: Puzzle, edit searcher: Solver) -> Solved {
+  var kept = peak
+  verdict = judge(kept, edit searcher)
+  positions = searcher.positions()
+  for at in reverse 0..kept.pontoons.size {
+    if kept.depends_on(kept.pontoons[at]) { continue }
+    var fewer = copy kept
+    _ = fewer.pontoons.remove(at)
+    if judge(fewer, edit searcher) == verdict and searcher.positions() == positions { kept = fewer }
+  }
+
+  _ = judge(kept, edit searcher)
+  moves = searcher.solution() else panic("tidying keeps the par")
+  Solved { puzzle: kept, moves, positions }
+}

@@ -1,0 +1,36 @@
+import ./model
+import ./referee
+import ./samples { point, read_picture }
+
+fn classic() -> Brief {
+  Brief { lake: puzzle.Lake { width: 7, height: 5 }, stock: [1, 2, 3] }
+}
+
+// A climb hunts for high pars, so it would seek out any move that the search overlooks.
+test "a climb ends on a long puzzle, whose par is the plain model's" {
+  brief = each(classic(), Brief { lake: puzzle.Lake { width: 8, height: 6 }, stock: [1, 2, 2, 3] })
+  climbed = run(brief, 10_000, 20_000, random.new(each(0..5)))
+  best = climbed.best else panic("this lake has puzzles")
+  samples.expect_well_made(best.puzzle, brief.lake, brief.stock)
+  referee.check_solution(best.puzzle, best.moves)
+  expect model.fewest_moves(best.puzzle) == best.moves.size
+  expect best.moves.size >= 10
+}
+
+test "arrangements that are too big to search are counted, and never chosen" {
+  climbed = run(classic(), 2000, 20, random.new(1))
+  expect climbed.best is some(best) and best.positions <= 20
+  expect 0 < climbed.tally.too_big < climbed.tally.tested <= 2000
+}
+
+expect run(classic(), 0, 100, random.new(1)) == Climb { best: none, tally: Tally {} }
+
+test "tidying sinks a useless pontoon, and keeps a false trail" {
+  plain = read_picture(samples.crossroads)
+  with_trail = Puzzle { ..plain, pontoons: (plain.pontoons + [point("D1")]).sorted() }
+  cluttered = Puzzle { ..plain, pontoons: (with_trail.pontoons + [point("C7")]).sorted() }
+  var searcher = Solver.new(1000)
+  taller = puzzle.Lake { width: 5, height: 7 }
+  expect tidy(Puzzle { ..cluttered, lake: taller }, edit searcher).puzzle.pontoons
+    == with_trail.pontoons
+}
