@@ -1,0 +1,35 @@
+import ./samples { move, read_picture }
+
+fn batch_for(seed: u64, tries: Count = 8000) -> Batch {
+  brief = Brief { lake: Lake { width: 7, height: 5 }, stock: [1, 2, 3] }
+  make(brief, Plan { count: 4, min_par: 1, tries, limit: 1000, seed })
+}
+
+test "the seed decides the puzzles" {
+  expect batch_for(1).puzzles.size == 4
+  expect batch_for(1) == batch_for(1) and batch_for(1) != batch_for(2)
+}
+
+test "no more arrangements are tested than were asked for" {
+  tries = each(1, 15, 17, 100)
+  expect batch_for(1, tries).tally.tested <= tries
+}
+
+// Choosing looks only at the moves and the lake, which has three rows.
+fn solved_by(take moves: List<Move>) -> Solved {
+  Solved { puzzle: read_picture(samples.leapfrog), moves, positions: 1 }
+}
+
+test "the longest come first, down to the lowest par that's wanted" {
+  found = [1, 3, 0, 2].map(par => solved_by(List.filled(par, move("A1-B1", "B1-C1"))))
+  expect choose(found, 9, 1).map(solved => solved.moves.size) == [3, 2, 1]
+  expect choose(found, 9, 2).map(solved => solved.moves.size) == [3, 2]
+  expect choose(found, 1, 1).map(solved => solved.moves.size) == [3]
+}
+
+test "a repeat or a mirror image is left out" {
+  original = solved_by([move("A1-B1", "B1-B2")])
+  mirrored = solved_by([move("A3-B3", "B2-B3")])
+  different = solved_by([move("A2-B2", "B2-B3")])
+  expect choose([original, mirrored, original, different], 9, 1) == [original, different]
+}
