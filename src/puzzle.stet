@@ -8,6 +8,21 @@ pub Point is Ordered
 // The first and last columns are the banks.
 pub data Lake { width: u8, height: u8 } where width >= 3 and height >= 1
 
+pub Lake is Shown {
+  fn text(self) -> Text { "{@width}x{@height}" }
+}
+
+pub Lake is FromText {
+  misfit = "must be a size from 3x1 to 255x255"
+
+  fn read(text: Str) -> Lake? {
+    (columns, rows) = text.cut('x')
+    width = try u8.of(try columns.to_u64())
+    height = try u8.of(try (try rows).to_u64())
+    if width >= 3 and height >= 1 { Lake { width, height } } else { none }
+  }
+}
+
 pub type Length = Int where 1 <= it <= 255
 
 // A straight stretch that a plank lies on, or might. It runs east or south from `from`.

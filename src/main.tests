@@ -1,0 +1,68 @@
+// These run the real main, and believe only what it prints.
+import server/scenarios { CommandResult, run_command }
+import ./model
+import ./samples
+
+fn with_tool(scene: fn()) { scenarios.run(main, autostart: false, scene) }
+
+fn read_move(line: Str) -> puzzle.Move {
+  [_, "lift", lift, "lay", lay] = line.words().list() else panic("that isn't a move")
+  samples.move(lift.trim_suffix(","), lay)
+}
+
+test "each printed picture has the stock, the printed par and the printed solution" with scenarios {
+  with_tool(() => {
+    printed = run_command("7x5 1 2 2 3 --solutions --tries 20000 --seed {each(1..4)}")
+    parts = printed.stdout.split_text("\n\n").list()
+    expect printed.exit_code == 0 and parts.size == 3 * 3 + 1
+    for index in 0..3 {
+      drawn = samples.read_picture(parts[3 * index + 1])
+      samples.expect_well_made(drawn, Lake { width: 7, height: 5 }, [1, 2, 2, 3])
+      par = model.fewest_moves(drawn) else panic("a printed puzzle has no solution")
+      expect parts[3 * index] == "Puzzle {index + 1}: par {par}"
+      moves = parts[3 * index + 2].lines().map(read_move)
+      referee.check_solution(drawn, moves)
+      expect moves.size == par and par >= 10
+    }
+  })
+}
+
+test "the smallest lake has one puzzle" with scenarios {
+  expected = """
+    Puzzle 1: par 1
+
+          A   B   C
+      1  #@===O   X#
+
+    @ walker   X goal   O pontoon   === and | planks   ~ water   # bank
+    Seed: 7. Arrangements tested: 16.
+
+    """
+  with_tool(() => {
+    expect run_command("3x1 1 -t 16 --seed 7") == CommandResult { stdout: expected }
+  })
+}
+
+test "the printed seed repeats the run" with scenarios {
+  with_tool(() => {
+    first = run_command("7x5 1 2 3 -t 1000")
+    (_, some(rest)) = first.stdout.cut_text("Seed: ") else panic("no seed was printed")
+    expect run_command("7x5 1 2 3 -t 1000 --seed {rest.cut('.').0}") == first
+  })
+}
+
+test "finding nothing is a failure" with scenarios {
+  stderr = "planks: found no puzzle of par 2 or more. Seed: 7. Arrangements tested: 16.\n"
+  with_tool(() => {
+    expect run_command("3x1 1 -t 16 --seed 7 --min-par 2") == CommandResult { exit_code: 1, stderr }
+  })
+}
+
+test "a bad command line is refused" with scenarios {
+  bad_lakes = ["7 1", "2x5 1", "7x0 1", "256x5 1", "7x5x1 1", "x 1"]
+  bad_numbers = ["7x5", "7x5 0", "7x5 256", "7x5 1 -n 0", "7x5 1 -t 0", "7x5 1 --max-positions 0"]
+  with_tool(() => {
+    refused = run_command(each(each(bad_lakes, bad_numbers)))
+    expect refused.exit_code == 2 and refused.stdout == ""
+  })
+}
