@@ -5,6 +5,10 @@ import ./chart { Chart, Spans, each_span, only }
 // there's her region, which is the planks that she can walk to.
 pub data Position { layout: Spans, region: Spans }
 
+// How the search came to a position: the plank that it had just laid, and the spans that were in
+// reach when it chose where. Both are empty for the first position.
+pub data Arrival { laid: Spans = 0, was_in_reach: Spans = 0 }
+
 pub fn Position.first(chart: Chart) -> Position {
   layout = chart.first_layout
   Position { layout, region: flood(chart, layout, layout & chart.at_start) }
@@ -12,8 +16,15 @@ pub fn Position.first(chart: Chart) -> Position {
 
 pub fn Position.is_across(self, chart: Chart) -> Bool { @region & chart.at_goal != 0 }
 
-// Calls visit with the position after each legal move.
-pub inline fn Position.each_next(self, chart: Chart, visit: fn(Position)) {
+// Calls visit with the position after each legal move, except that the plank that was just laid
+// isn't moved to where it could have gone in the first place. A breadth-first search has already
+// found those positions.
+pub inline fn Position.each_next(
+  self,
+  chart: Chart,
+  arrival: Arrival,
+  visit: fn(Position, Arrival),
+) {
   // Lifting a plank may split her region, but she can lift it from either end. So whichever she
   // lifts, she can carry it to any pontoon of the region.
   var in_reach: Spans = 0
@@ -21,10 +32,12 @@ pub inline fn Position.each_next(self, chart: Chart, visit: fn(Position)) {
 
   each_span(@region, lifted => {
     others = @layout & ~only(lifted)
-    each_span(in_reach & ~@layout & chart.same_length[lifted], laid => {
+    tried = if only(lifted) == arrival.laid { arrival.was_in_reach } else { 0 }
+    each_span(in_reach & ~(@layout | tried) & chart.same_length[lifted], laid => {
       if chart.crossing[laid] & others != 0 { return }
       layout = others | only(laid)
-      visit(Position { layout, region: flood(chart, layout, only(laid)) })
+      region = flood(chart, layout, only(laid))
+      visit(Position { layout, region }, Arrival { laid: only(laid), was_in_reach: in_reach })
     })
   })
 }

@@ -18,7 +18,7 @@ fn openings(drawing: Str) -> List<Text> {
   surveyed = chart_of(drawing)
   first = Position.first(surveyed)
   var found = List<Text>()
-  first.each_next(surveyed, next => {
+  first.each_next(surveyed, Arrival {}, (next, _) => {
     lifted = names(surveyed, first.layout & ~next.layout)
     laid = names(surveyed, next.layout & ~first.layout)
     found.push("{lifted} > {laid}: {names(surveyed, next.region)}")
@@ -38,4 +38,23 @@ test "lifting a plank can leave others behind" {
 
 test "with no plank at the start, there's no move" {
   expect openings(samples.leapfrog.replace("@===", "@   ")).is_empty()
+}
+
+test "the moves that are skipped lead only to positions that took fewer moves" {
+  var surveyed = Chart.new(), skipped = 0
+  for seed in 0..300 {
+    surveyed.survey(samples.scattered(seed))
+    first = Position.first(surveyed)
+    var near = Set.of([first])
+    first.each_next(surveyed, Arrival {}, (second, _) => { near.add(second) })
+    first.each_next(surveyed, Arrival {}, (second, arrival) => {
+      var all = Set<Position>(), kept = Set<Position>()
+      second.each_next(surveyed, Arrival {}, (third, _) => { all.add(third) })
+      second.each_next(surveyed, arrival, (third, _) => { kept.add(third) })
+      expect all.has_all(kept) and near.has_all(all.difference(kept))
+      skipped += all.size - kept.size
+    })
+  }
+
+  expect skipped > 100
 }

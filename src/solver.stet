@@ -1,8 +1,8 @@
 // Finds a puzzle's par by breadth-first search.
 import ./chart { Chart, Spans }
-import ./position { Position }
+import ./position { Arrival, Position }
 import ./puzzle { Move, Puzzle, Span }
-import ./visited { Visited }
+import ./visited { Visit, Visited }
 
 // The upper limit lets a u32 number the positions.
 pub type PositionLimit = Int where 1 <= it <= 4_000_000_000
@@ -21,7 +21,7 @@ pub fn Solver.solve(edit self, puzzle: Puzzle) -> Verdict {
   @winner = none
   @chart.survey(puzzle)
   @visited.clear()
-  @visited.add(Position.first(@chart), 0)
+  @visited.add(Visit { position: Position.first(@chart), arrival: Arrival {}, parent: 0 })
 
   // The visits before depth_end take no more than depth moves.
   var next = 0, depth = 0, depth_end = 1
@@ -32,13 +32,16 @@ pub fn Solver.solve(edit self, puzzle: Puzzle) -> Verdict {
       depth_end = @visited.visits.size
     }
 
-    current = copy @visited.visits[next].position
-    if current.is_across(@chart) {
+    current = copy @visited.visits[next]
+    if current.position.is_across(@chart) {
       @winner = next
       return :par(depth)
     }
 
-    current.each_next(@chart, found => @visited.add(found, u32(next)))
+    current.position.each_next(@chart, current.arrival, (found, arrival) => {
+      @visited.add(Visit { position: found, arrival, parent: u32(next) })
+    })
+
     next += 1
   }
 

@@ -1,6 +1,6 @@
 // The positions that a search has found, in the order that it found them. That makes the one list
 // its queue, its record of how it got to each position, and the storage behind its hash table.
-import ./position { Position }
+import ./position { Arrival, Position }
 
 const initial_slots = 1024
 
@@ -8,7 +8,7 @@ const initial_slots = 1024
 const slots_per_visit = 4
 
 // `parent` is the index of the visit that led here.
-pub data Visit { position: Position, parent: u32 }
+pub data Visit { position: Position, arrival: Arrival, parent: u32 }
 
 // A slot has 1 more than a visit's index, or 0 if it's empty. Their number is a power of two.
 pub type Visited { pub readonly visits: List<Visit>, slots: List<u32> }
@@ -25,10 +25,10 @@ pub fn Visited.clear(edit self) {
 }
 
 // Does nothing if the position was found before.
-pub inline fn Visited.add(edit self, position: Position, parent: u32) {
-  slot = @find_slot(position)
+pub inline fn Visited.add(edit self, visit: Visit) {
+  slot = @find_slot(visit.position)
   if @slots[slot] != 0 { return }
-  @visits.push(Visit { position, parent })
+  @visits.push(visit)
   @slots[slot] = u32(@visits.size)
   if @visits.size * slots_per_visit > @slots.size { @grow() }
 }

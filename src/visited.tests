@@ -7,10 +7,9 @@ test "it keeps the first visit to each position, through growing and clearing" {
     visited.clear()
     for parent in 0..additions {
       found = Position { layout: u64(rng.below(200)) << 56, region: u64(rng.below(50)) }
-      visited.add(found, u32(parent))
-      if not model.has(found) {
-        model[found] = Visit { position: found, parent: u32(parent) }
-      }
+      visit = Visit { position: found, arrival: Arrival {}, parent: u32(parent) }
+      visited.add(visit)
+      if not model.has(found) { model[found] = visit }
     }
 
     expect visited.visits == model.values()
