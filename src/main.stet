@@ -2,7 +2,8 @@
 import cli
 import io
 import system
-import ./arrange { Brief, Stock }
+import ./arrange { Brief, Obstacle, Stock }
+import ./chart { max_spans }
 import ./climb { Solved, Tally }
 import ./maker { Count, Plan }
 import ./picture
@@ -36,6 +37,10 @@ Options is cli.Cli {
 fn main() -> u8 {
   options = cli.read<Options>("planks") catch e { return cli.report(e) }
   brief = Brief { lake: options.lake, stock: options.stock }
+  if brief.obstacle() is some(obstacle) {
+    return io.report(2, "planks: {explain(obstacle, brief.lake)}")
+  }
+
   plan = Plan {
     count: options.count,
     min_par: options.min_par,
@@ -83,4 +88,14 @@ fn describe_effort(tally: Tally, seed: u64) -> Text {
   }
 
   text
+}
+
+fn explain(obstacle: Obstacle, lake: Lake) -> LogLine {
+  match obstacle {
+    :too_long(length) => "a plank of length {length} is too long for this lake"
+    :out_of_step(step) =>
+      "the banks are {lake.bank_to_bank()} apart, but these planks go in steps of {step}"
+    :too_wide => "these planks would need more than {max_spans} spans to cross this lake"
+    :too_many_planks => "a puzzle has room for at most {max_spans} planks"
+  }
 }

@@ -66,3 +66,14 @@ test "a bad command line is refused" with scenarios {
     expect refused.exit_code == 2 and refused.stdout == ""
   })
 }
+
+test "a hopeless brief is refused, with the reason" with scenarios {
+  (arguments, reason) = each(
+    ("7x5 1 9", "a plank of length 9 is too long for this lake"),
+    ("8x5 2 4", "the banks are 7 apart, but these planks go in steps of 2"),
+    ("99x5 1", "these planks would need more than 64 spans to cross this lake"),
+  )
+  with_tool(() => {
+    expect run_command(arguments) == CommandResult { exit_code: 2, stderr: "planks: {reason}\n" }
+  })
+}

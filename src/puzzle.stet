@@ -35,6 +35,8 @@ pub data Puzzle { lake: Lake, start: Point, goal: Point, pontoons: List<Point>, 
 
 pub data Move { lift: Span, lay: Span }
 
+pub fn Lake.bank_to_bank(self) -> Int { Int(@width) - 1 }
+
 // Says whether a pontoon is the start or the goal, or holds up a plank.
 pub fn Puzzle.depends_on(self, pontoon: Point) -> Bool {
   pontoon == @start or pontoon == @goal or @planks.any(plank => plank.ends_at(pontoon))
