@@ -48,6 +48,8 @@ pub fn Span.between(a: Point, b: Point) -> Span {
 }
 
 pub fn Span.length(self) -> Length {
+  claim result == max(Int(@to.row) - Int(@from.row), Int(@to.column) - Int(@from.column))
+
   Int(@to.row) - Int(@from.row) + Int(@to.column) - Int(@from.column)
 }
 
@@ -57,6 +59,12 @@ pub fn Span.ends_at(self, point: Point) -> Bool { @from == point or @to == point
 
 // A span doesn't pass over its own ends.
 pub fn Span.passes_over(self, point: Point) -> Bool {
+  claim result
+    == (@from.row <= point.row <= @to.row
+      and @from.column <= point.column <= @to.column
+      and point != @from
+      and point != @to)
+
   if @runs_east() {
     point.row == @from.row and @from.column < point.column < @to.column
   } else {
