@@ -1,0 +1,24 @@
+#!/bin/sh
+# Runs the built program at its default effort, on ordinary lakes and on the largest.
+set -e
+
+# Expects at least the given par of all three puzzles.
+reaches() {
+  par=$1
+  shift
+  "$PROGRAM" "$@" --seed 1 --min-par "$par" > out
+  test "$(grep -c '^Puzzle' out)" -eq 3
+}
+
+reaches 18 7x5 1 2 3
+reaches 60 11x7 1 2 2 3
+reaches 40 255x255 5 8 13
+
+# One row of 64 spans uses every bit of a layout, and has just one puzzle.
+"$PROGRAM" 65x1 1 --seed 1 > out
+test "$(grep '^Puzzle' out)" = "Puzzle 1: par 63"
+
+# The order in which the threads finish makes no difference.
+"$PROGRAM" 8x6 1 2 3 --solutions --seed 5 > first
+"$PROGRAM" 8x6 1 2 3 --solutions --seed 5 > second
+cmp first second
