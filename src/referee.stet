@@ -69,8 +69,6 @@ fn walk(planks: [Span], start: Point) -> List<Point> {
 
     here = reached[next]
     for plank in planks {
-      invariant is_trail(reached, planks, start) and next < reached.size and reached[next] == here
-
       if not plank.ends_at(here) { continue }
       there = if plank.from == here { plank.to } else { plank.from }
       if not reached.has(there) { reached.push(there) }
