@@ -11,3 +11,13 @@
 4. The walker lifts only planks that she can reach, and lays them only where she can carry them.
 5. Every printed puzzle can be solved in its par.
 6. No printed puzzle can be solved in fewer moves than its par.
+
+## Other rules
+- Planks lie along rows and columns, never diagonally. Several may rest on one pontoon.
+- She may lift a plank from either end, and may walk while she carries it. Lifting and laying it is one move.
+- Puzzles whose solutions are the same, or the same upside down, are printed once. So a run may print fewer than `--count`, and still exits with 0.
+- Of two puzzles with the same par, the one with more positions to explore comes first.
+- A pontoon that makes no difference to the search is left out. False trails are kept.
+- A plank that would fit only from bank to bank is refused, since it would leave nothing to solve.
+- A seed gives the same puzzles on any number of cores.
+- The tries are shared among 16 separate searches, or `--count` of them if that's more. A try that breaks a rule isn't counted as an arrangement tested.
