@@ -64,5 +64,5 @@ It's also proved that no puzzle is drawn until the referee has accepted a soluti
 
 **Only tested:**
 - That there's no solution shorter than the par. A plain solver, which has no masks or regions, agrees on 2,000 random arrangements, on annealed puzzles, and on pictures read back from the output.
-- That the referee accepts legal solutions, and refuses one that lays a plank where she can't carry it or that stops short of the goal.
+- That the referee keeps track of where she stands, accepts legal solutions, and refuses one that lays a plank where she can't carry it or that stops short of the goal.
 - That a puzzle has the lake and the stock that were asked for, and that its picture and moves are printed correctly.
