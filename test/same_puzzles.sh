@@ -1,0 +1,22 @@
+#!/bin/sh
+# A seed has to keep giving the same puzzles, solutions and counts, however they're found. These
+# checksums are of what the program printed before it was tuned.
+set -e
+
+prints() {
+  expected=$1
+  shift
+  "$PROGRAM" "$@" --solutions > out
+  test "$(cksum < out | cut -d ' ' -f 1)" = "$expected" || { echo "changed: $*"; exit 1; }
+}
+
+prints 994753601 7x5 1 2 3 -n 10 -t 400000 --seed 1
+prints 3070088299 9x7 1 2 2 3 -n 20 -t 100000 --seed 2
+prints 1305950607 14x10 1 2 3 4 -t 60000 --seed 3
+prints 3040497040 12x8 1 1 2 2 3 3 -t 20000 --seed 4
+prints 2123105076 8x6 1 2 3 -t 100000 --max-positions 60 --seed 5
+prints 3368324664 12x8 1 1 2 2 3 3 -t 4000 --max-positions 300000 --seed 6
+prints 2315019112 10x6 1 1 1 1 2 2 2 2 3 3 -t 2000 --seed 7
+prints 2930282135 40x3 1 2 -t 50000 --seed 8
+prints 986774794 255x255 5 8 13 -t 50000 --seed 9
+prints 2168997257 3x3 2 1 -t 1000 --seed 10
