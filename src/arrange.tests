@@ -1,9 +1,5 @@
-import ./samples { expect_well_made }
+import ./samples { brief_of, expect_well_made }
 import ./solver { Solver }
-
-fn brief_of(width: u8, height: u8, take stock: Stock) -> Brief {
-  Brief { lake: Lake { width, height }, stock }
-}
 
 fn briefs() -> List<Brief> {
   [

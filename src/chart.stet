@@ -14,10 +14,14 @@ pub type Unchartable = too_many_spans | misplaced_plank
 
 // Only spans that are as long as some plank get a number. The arrays are indexed by it, and hold
 // leftovers from `size` on. One chart serves for many arrangements, to save allocating.
+//
+// The tables of masks have one more entry, which is always empty. That's where the trailing zeros
+// of an empty set lead, so a search can look up a set's first span without asking if it has one.
 pub type Chart {
   pub readonly size: Size = 0,
-  pub readonly touching: [Spans; max_spans] = [0; max_spans],  // Each includes the span itself.
-  pub readonly crossing: [Spans; max_spans] = [0; max_spans],
+  // A span touches itself.
+  pub readonly touching: [Spans; max_spans + 1] = [0; max_spans + 1],
+  pub readonly crossing: [Spans; max_spans + 1] = [0; max_spans + 1],
   pub readonly same_length: [Spans; max_spans] = [0; max_spans],
   pub readonly at_start: Spans = 0,
   pub readonly at_goal: Spans = 0,
@@ -37,6 +41,10 @@ data LengthClass { is_stocked: Bool, spans: Spans }
 data Column { latest: u16?, passed_over_by: Spans }
 
 pub inline fn only(span: SpanNumber) -> Spans { u64(1) << span }
+
+// Both of these leave an empty set empty.
+pub inline fn first_of(spans: Spans) -> Spans { spans & (0 -% spans) }
+pub inline fn rest_of(spans: Spans) -> Spans { spans & (spans -% 1) }
 
 pub inline fn each_span(spans: Spans, visit: fn(SpanNumber)) {
   var left = spans

@@ -3,6 +3,7 @@
 import random { Rng }
 import ./arrange { Brief }
 import ./puzzle { Move, Puzzle }
+import ./scout { Scout }
 import ./solver { PositionLimit, Solver }
 
 // The moves are a shortest solution. `positions` is how many the search found on the way.
@@ -15,11 +16,11 @@ pub data Climb { best: Solved?, tally: Tally }
 
 data Rated { puzzle: Puzzle, par: Int }
 
-type Climber { solver: Solver, rng: Rng, tally: Tally = Tally {} }
+type Climber { scout: Scout, solver: Solver, rng: Rng, tally: Tally = Tally {} }
 
 // A try is one attempt at a draft or a change. Those that break a rule aren't tested.
 pub fn run(brief: Brief, tries: Int, limit: PositionLimit, rng: Rng) -> Climb {
-  var climber = Climber { solver: Solver.new(limit), rng }
+  var climber = Climber { scout: Scout.new(limit), solver: Solver.new(limit), rng }
   for tried in 1..=tries {
     drafted = arrange.draft(brief, edit climber.rng) else continue
     par = climber.test(drafted) else continue
@@ -55,7 +56,10 @@ fn temperature(best_par: Int, progress: F64) -> F64 {
 // Returns the par, if the search finds one.
 fn Climber.test(edit self, arrangement: Puzzle) -> Int? {
   @tally.tested += 1
-  match judge(arrangement, edit @solver) {
+
+  // The solver's own survey says what's wrong with an arrangement that can't be charted.
+  scouted = @scout.rate(arrangement) catch _ { none }
+  match scouted else judge(arrangement, edit @solver) {
     :par(par) => par
     :unsolvable => none
     :too_big => {

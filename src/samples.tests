@@ -1,5 +1,6 @@
 // Reads pictures and names back, so that tests can be written in them and can check what's printed.
 import random
+import ./arrange { Brief }
 import ./puzzle { Lake, Move, Point, Puzzle, Span }
 
 // Its par is 2.
@@ -106,6 +107,26 @@ pub fn scattered(seed: Int) -> Puzzle {
   }
 
   Puzzle { lake, start, goal, pontoons: pontoons.sorted(), planks }
+}
+
+// Returns a draft, and then changes to it, solvable or not. Those that add a pontoon are built on,
+// so the searches grow.
+pub fn wandering(brief: Brief, seed: Int) -> List<Puzzle> {
+  var rng = random.new(seed), found = List<Puzzle>()
+  while found.is_empty() { found.push(arrange.draft(brief, edit rng) else continue) }
+  var current = copy found[0]
+  for _ in 0..500 {
+    var changed = copy current
+    if not arrange.vary(edit changed, edit rng) { continue }
+    if current.pontoons.size < changed.pontoons.size <= 32 { current = copy changed }
+    found.push(changed)
+  }
+
+  found
+}
+
+pub fn brief_of(width: u8, height: u8, take stock: arrange.Stock) -> Brief {
+  Brief { lake: Lake { width, height }, stock }
 }
 
 // Checks what every puzzle that's made has to satisfy, whether or not it can be solved.

@@ -1,0 +1,240 @@
+// Gives the solver's verdict in less time, by a breadth-first search that takes a whole level at
+// once, in no particular order, and doesn't record how it got anywhere.
+//
+// A wrong guess at a branch costs about as much as a position does. So a level is three loops
+// (lay, join and lift) that hardly branch: each always stores its result, and then adds 1 or 0 to
+// the size of its list.
+import hint
+import ./carries { Carries }
+import ./chart { Chart, SpanNumber, Spans, each_span, first_of, only, rest_of }
+import ./puzzle { Puzzle }
+import ./solver { PositionLimit, Verdict }
+
+// Every plank of a region costs a lookup here, even in the positions that the solver would list
+// and never get to. With more planks than this, that makes the solver the faster of the two.
+const max_planks = 7
+
+// Joins and lifts go in batches, which stay in the cache however wide the level is.
+const batch_size = 256
+
+// An index into the carries, and spans that its plank can be taken to.
+data Errand { carry: u32, spans: Spans }
+
+// A position with several planks in its region, and all the spans that touch the region.
+data Junction { layout: Spans, reach: Spans }
+
+// An index into the junctions, and a plank to lift there.
+data Lift { junction: u8, plank: u8 }
+
+const no_errand = Errand { carry: 0, spans: 0 }
+
+// The lists only grow, and the counts say how much of them is in use.
+pub type Scout {
+  limit: PositionLimit,
+  chart: Chart = Chart.new(),
+  carries: Carries = Carries.new(),
+  found: Int = 0,              // How many positions there are, up to this level.
+  walked: Spans = 0,           // The spans that are in the region of any of those.
+  errands: List<Errand> = [],  // The moves from this level.
+  errand_count: Size = 0,
+  joins: List<Errand> = [],  // The moves that lay a plank against another.
+  join_count: Size = 0,
+  junctions: [Junction; batch_size] = [Junction { layout: 0, reach: 0 }; batch_size],
+  lifts: [Lift; batch_size * max_planks] =
+    [Lift { junction: 0, plank: 0 }; batch_size * max_planks],
+}
+
+pub fn Scout.new(limit: PositionLimit) -> Scout { Scout { limit } }
+
+// Returns none if it takes the solver to decide. That's so if there are many planks, or if the
+// limit falls in the level after the par's, since the solver's count then depends on its order.
+pub fn Scout.rate(edit self, puzzle: Puzzle) -> Verdict? {
+  if puzzle.planks.size > max_planks { return none }
+  @chart.survey(puzzle)
+  @search()
+}
+
+simd fn Scout.search(edit self) -> Verdict? {
+  @start()
+  var depth = 0
+  while @found <= @limit {
+    if @walked & @chart.at_goal != 0 {
+      if @found + @errand_count * @chart.size > @limit { @advance() }
+      return if @found <= @limit { :par(depth) } else { none }
+    }
+
+    if @errand_count == 0 { return :unsolvable }
+    @advance()
+    depth += 1
+  }
+
+  :too_big
+}
+
+inline fn Scout.start(edit self) {
+  layout = @chart.first_layout
+  var reach = @chart.at_start, rest = layout
+  while reach & rest != 0 { _ = absorb(@chart, edit reach, edit rest) }
+
+  @carries.clear()
+  @errand_count = 0
+  @walked = layout ^ rest
+  @found = Int(@walked == 0)  // Otherwise her first lift counts the first position.
+  @junctions[0] = Junction { layout, reach }
+  var lifts = 0
+  each_span(@walked, plank => {
+    @lifts[lifts] = Lift { junction: 0, plank: u8(plank) }
+    lifts += 1
+  })
+
+  @errands.grow_to(lifts, no_errand)
+  @carries.reserve(lifts)
+  @lift(lifts)
+}
+
+// Finds the next level, or as much of it as takes the count past the limit.
+inline fn Scout.advance(edit self) {
+  planks = @chart.first_layout.count_ones()
+  @joins.grow_to(@errand_count, no_errand)
+  joins = @lay()
+  @joins.grow_to(joins + 1, no_errand)
+
+  var from = 0
+  while from < joins and @found <= @limit {
+    size = min(batch_size, joins - from)
+    @errands.grow_to(@errand_count + size * planks, no_errand)
+    lifts = if planks <= 4 { @join<2>(from, size) } else { @join<4>(from, size) }
+    @carries.reserve(lifts)
+    @lift(lifts)
+    from += size
+  }
+}
+
+// Lays each errand's plank wherever that's new. Where it touches no other plank, it's all that she
+// can lift, so those positions together make one errand for the next level. The others are left
+// in `joins`, and this returns how many there are.
+simd fn Scout.lay(edit self) -> Size {
+  hint.no_inline()
+  edit errands = @errands[..@errand_count]
+  edit joins = @joins[..errands.size]
+  edit entries = @carries.entries[..]
+  var kept = 0, listed = 0, joined = 0, found = 0, walked = @walked
+  for at in 0..errands.size {
+    errand = copy errands[at]
+    edit carry = entries[errand.carry]
+    laid = carry.open & errand.spans
+    carry.open ^= laid
+    walked |= laid
+
+    near = laid & carry.near
+    joins[listed] = Errand { carry: errand.carry, spans: near }
+    listed += Int(near != 0)
+    joined += near.count_ones()
+
+    alone = laid ^ near
+    found += alone.count_ones()
+    reach = reach_of(@chart, alone)
+    errands[kept] = Errand { carry: errand.carry, spans: reach }
+    kept += Int(reach & carry.open != 0)
+  }
+
+  @errand_count = kept
+  @join_count = listed
+  @found += found
+  @walked = walked
+  joined
+}
+
+// Works out the region for a batch of joins, one span at a time, with an errand for the plank that
+// was laid and a lift for each of the others. It returns the number of lifts. Few regions have more
+// than `usual` other planks, so that many steps are taken without looking.
+//
+// Any plank of a region could be the last one laid, so a level can come to a junction several
+// times. It's counted for its lowest-numbered plank, either here or when that one is lifted.
+simd fn Scout.join<usual>(edit self, from: Size, size: Size) -> Size {
+  require size <= batch_size
+
+  hint.no_inline()
+  edit joins = @joins[from..]
+  edit errands = @errands[@errand_count..@errand_count + size]
+  entries = @carries.entries[..]
+  var listed = @join_count - from, kept = 0, lifts = 0, found = 0, walked = @walked
+  for at in 0..size {
+    // Any further spans go to the back of the queue.
+    join = copy joins[at]
+    joins[listed] = Errand { carry: join.carry, spans: rest_of(join.spans) }
+    listed += Int(rest_of(join.spans) != 0)
+
+    carry = entries[join.carry]
+    var reach = @chart.touching[join.spans.trailing_zeros()], rest = carry.others
+    for step in 0..usual {
+      @lifts[lifts + step] = Lift { junction: u8(at), plank: absorb(@chart, edit reach, edit rest) }
+    }
+
+    while reach & rest != 0 {
+      hint.cold_path()
+      step = (carry.others ^ rest).count_ones()
+      @lifts[lifts + step] = Lift { junction: u8(at), plank: absorb(@chart, edit reach, edit rest) }
+    }
+
+    (laid, joined) = (first_of(join.spans), carry.others ^ rest)
+    lifts += joined.count_ones()
+    walked |= joined
+    found += Int(laid < first_of(joined))
+    @junctions[at] = Junction { layout: carry.others | laid, reach }
+    errands[kept] = Errand { carry: join.carry, spans: reach }
+    kept += Int(reach & carry.open != 0)
+  }
+
+  @errand_count += kept
+  @join_count = from + listed
+  @found += found
+  @walked = walked
+  lifts
+}
+
+// Makes an errand of each lift, and marks its position as found for that plank's carry. Lifting a
+// plank may split her region, but she can lift it from either end, so it can go anywhere in reach.
+simd fn Scout.lift(edit self, count: Size) {
+  hint.no_inline()
+  edit errands = @errands[@errand_count..@errand_count + count]
+  var kept = 0, found = 0
+  for lift in @lifts[..count] {
+    (junction, plank) = (@junctions[lift.junction], SpanNumber(lift.plank))
+    index = @carries.find_or_add(@chart, junction.layout ^ only(plank), plank)
+    edit carry = @carries.entries[index]
+    found += Int(carry.open & only(plank) & first_of(junction.layout & junction.reach) != 0)
+    carry.open &= ~only(plank)
+    errands[kept] = Errand { carry: index, spans: junction.reach }
+    kept += Int(carry.open & junction.reach != 0)
+  }
+
+  @errand_count += kept
+  @found += found
+}
+
+// Takes a plank that's in reach out of `rest`, adds what it touches, and returns its number. If
+// none is in reach, this changes nothing.
+inline fn absorb(chart: Chart, edit reach: Spans, edit rest: Spans) -> u8 {
+  in_reach = reach & rest
+  reach |= chart.touching[in_reach.trailing_zeros()]
+  rest ^= first_of(in_reach)
+  u8(in_reach.trailing_zeros())
+}
+
+// Returns all that the spans touch. There are seldom more than two.
+inline fn reach_of(chart: Chart, spans: Spans) -> Spans {
+  var reach: Spans = 0, left = spans
+  for _ in 0..2 {
+    reach |= chart.touching[left.trailing_zeros()]
+    left = rest_of(left)
+  }
+
+  while left != 0 {
+    hint.cold_path()
+    reach |= chart.touching[left.trailing_zeros()]
+    left = rest_of(left)
+  }
+
+  reach
+}
