@@ -13,12 +13,12 @@ pub type Spans = u64
 pub type Unchartable = too_many_spans | misplaced_plank
 
 // Only spans that are as long as some plank get a number. The arrays are indexed by it, and hold
-// leftovers from `size` on. One chart serves for many arrangements, to save allocating.
+// leftovers from `size` on. One chart serves for many arrangements.
 //
-// The tables of masks have one more entry, which is always empty. That's where the trailing zeros
-// of an empty set lead, so a search can look up a set's first span without asking if it has one.
+// `touching` and `crossing` have one more entry, which is always empty. An empty set's trailing
+// zeros lead there, so a search can look up a set's first span without asking if it has one.
 pub type Chart {
-  pub readonly size: Size = 0,
+  pub readonly size: SpanCount = 0,
   // A span touches itself.
   pub readonly touching: [Spans; max_spans + 1] = [0; max_spans + 1],
   pub readonly crossing: [Spans; max_spans + 1] = [0; max_spans + 1],
@@ -26,19 +26,19 @@ pub type Chart {
   pub readonly at_start: Spans = 0,
   pub readonly at_goal: Spans = 0,
   pub readonly first_layout: Spans = 0,
-  ends: [Ends; max_spans] = [Ends { from: 0, to: 0 }; max_spans],
-  pontoons: List<Pontoon> = [],
-  columns: List<Column> = [],
-  lengths: List<LengthClass> = [],
+  ends: [Ends; max_spans + 2] = [0; max_spans + 2],  // One pontoon can bring two spans too many.
 }
 
-// These are indexes of pontoons.
-data Ends { from: u16, to: u16 }
-data Pontoon { point: Point, spans: Spans }
-data LengthClass { is_stocked: Bool, spans: Spans }
+type SpanCount = Int where 0 <= it <= max_spans
 
-// A column's latest pontoon, and the spans that have passed over the column since.
-data Column { latest: u16?, passed_over_by: Spans }
+// A span's four coordinates, a byte each.
+type Ends = u32
+
+// The first n spans, with a vector for each coordinate.
+data Sides<n> { north: [u8; n], west: [u8; n], south: [u8; n], east: [u8; n], length: [u8; n] }
+
+// No plank is this long.
+const too_far = 256
 
 pub inline fn only(span: SpanNumber) -> Spans { u64(1) << span }
 
@@ -59,78 +59,105 @@ pub fn Chart.new() -> Chart { Chart {} }
 pub fn Chart.span(self, number: SpanNumber) -> Span {
   require number < @size
 
-  Span { from: @pontoons[@ends[number].from].point, to: @pontoons[@ends[number].to].point }
+  [north, west, south, east] = @ends[number].le_bytes()
+  Span { from: Point { row: north, column: west }, to: Point { row: south, column: east } }
 }
 
 // Makes this the puzzle's chart. After a failure it's of no use until the next survey.
-pub fn Chart.survey(edit self, puzzle: Puzzle) {
-  @reset(puzzle)
-  for point in puzzle.pontoons { @add_pontoon(point) }
-  for number in 0..@size {
-    @touching[number] = @pontoons[@ends[number].from].spans | @pontoons[@ends[number].to].spans
-    @same_length[number] = @lengths[@span(number).length()].spans
+pub simd fn Chart.survey(edit self, puzzle: Puzzle) {
+  @number_spans(puzzle)
+  if @size <= 32 { @relate_spans<32>(puzzle) } else { @relate_spans<64>(puzzle) }
+}
+
+// Pontoons come in reading order, so each one completes at most two spans: from its nearest
+// neighbor to the west, and from its nearest to the north. That's why none passes over a pontoon.
+// To save a branch, both are written even if they're nonsense, and are counted if they fit a plank.
+inline fn Chart.number_spans(edit self, puzzle: Puzzle) {
+  var is_stocked = [false; 2 * too_far], latest_row = [i16(-too_far); 256]
+  for plank in puzzle.planks { is_stocked[plank.length()] = true }
+
+  var size: SpanCount = 0, previous = -too_far
+  for point in puzzle.pontoons {
+    here = ends_of(point, point)
+    place = Int(point.row) * 2 * too_far + point.column
+    across = min(place - previous, too_far)
+    @ends[size] = here -% u32(across << 8)
+    var counted = size + Int(is_stocked[across])
+
+    down = Int(point.row) - latest_row[point.column]
+    @ends[counted] = here -% u32(down)
+    counted += Int(is_stocked[down])
+
+    size = SpanCount.of(counted) else fail Unchartable.too_many_spans
+    previous = place
+    latest_row[point.column] = point.row
   }
 
-  @at_start = @spans_at(puzzle.start)
-  @at_goal = @spans_at(puzzle.goal)
+  @size = size
+}
+
+// Compares each span with all the others at once, in vectors of n lanes. No span passes over a
+// pontoon, so two that meet either cross or share an end.
+inline fn Chart.relate_spans<n>(edit self, puzzle: Puzzle) {
+  sides = sides_of<n>(@ends)
+  all = if @size == 0 { 0 } else { u64.max_value() >> (max_spans - @size) }
+  for number in 0..@size {
+    [north, west, south, east] = @ends[number].le_bytes()
+    crossing = all & those<n>(k => {
+      rows_overlap = (sides.north[k] < south) & (north < sides.south[k])
+      rows_overlap & (sides.west[k] < east) & (west < sides.east[k])
+    })
+
+    meeting = all & those<n>(k => {
+      rows_meet = (sides.north[k] <= south) & (north <= sides.south[k])
+      rows_meet & (sides.west[k] <= east) & (west <= sides.east[k])
+    })
+
+    length = length_of(north, west, south, east)
+    @crossing[number] = crossing
+    @touching[number] = meeting ^ crossing
+    @same_length[number] = all & those<n>(k => sides.length[k] == length)
+  }
+
+  // The start and the goal are the only pontoons on their banks.
+  @at_start = all & those<n>(k => sides.west[k] == puzzle.start.column)
+  @at_goal = all & those<n>(k => sides.east[k] == puzzle.goal.column)
+  @first_layout = 0
   for plank in puzzle.planks {
-    found = @spans_at(plank.from) & @spans_at(plank.to)
+    wanted = ends_of(plank.from, plank.to)
+    found = all & those<n>(k => @ends[k] == wanted)
     if found == 0 { fail Unchartable.misplaced_plank }
     @first_layout |= found
   }
 }
 
-fn Chart.reset(edit self, puzzle: Puzzle) {
-  @size = 0
-  @first_layout = 0
-  @pontoons.clear()
-  @columns.clear()
-  @columns.grow_to(puzzle.lake.width, Column { latest: none, passed_over_by: 0 })
-  @lengths.clear()
-  for plank in puzzle.planks {
-    @lengths.grow_to(plank.length() + 1, LengthClass { is_stocked: false, spans: 0 })
-    @lengths[plank.length()].is_stocked = true
-  }
-}
-
-// Pontoons come in reading order, so each one completes at most two spans: from its nearest
-// neighbor to the west, and from its nearest to the north. That's why none passes over a pontoon.
-fn Chart.add_pontoon(edit self, point: Point) {
-  here = u16(@pontoons.size)
-  @pontoons.push(Pontoon { point, spans: 0 })
-
-  if here > 0 and @pontoons[here - 1].point.row == point.row {
-    west = @pontoons[here - 1].point.column
-    if @add_span(here - 1, here, point.column - west) is some(span) {
-      for edit column in @columns[Int(west) + 1..point.column] {
-        column.passed_over_by |= only(span)
-      }
-    }
+inline fn sides_of<n>(ends: [Ends; max_spans + 2]) -> Sides<n> {
+  var sides = Sides<n> { north: [0; n], west: [0; n], south: [0; n], east: [0; n], length: [0; n] }
+  for k in 0..n { sides.north[k] = u8.wrap(ends[k]) }
+  for k in 0..n { sides.west[k] = u8.wrap(ends[k] >> 8) }
+  for k in 0..n { sides.south[k] = u8.wrap(ends[k] >> 16) }
+  for k in 0..n { sides.east[k] = u8.wrap(ends[k] >> 24) }
+  for k in 0..n {
+    sides.length[k] = length_of(sides.north[k], sides.west[k], sides.south[k], sides.east[k])
   }
 
-  column = replace(edit @columns[point.column], Column { latest: here, passed_over_by: 0 })
-  north = column.latest else return
-  if @add_span(north, here, point.row - @pontoons[north].point.row) is some(span) {
-    @crossing[span] = column.passed_over_by
-    each_span(column.passed_over_by, other => { @crossing[other] |= only(span) })
+  sides
+}
+
+// This wraps only for the leftovers in lanes that aren't in use.
+inline fn length_of(north: u8, west: u8, south: u8, east: u8) -> u8 {
+  (south -% north) | (east -% west)
+}
+
+inline fn ends_of(from: Point, to: Point) -> Ends {
+  u32(from.row) | u32(from.column) << 8 | u32(to.row) << 16 | u32(to.column) << 24
+}
+
+inline fn those<n>(is_wanted: fn(SpanNumber) -> Bool) -> Spans {
+  var found: Spans = 0
+  for k in 0..n {
+    found |= if is_wanted(k) { only(k) } else { 0 }
   }
-}
 
-// Returns none if no plank is that long.
-inline fn Chart.add_span(edit self, from: u16, to: u16, length: u8) -> SpanNumber? {
-  if length >= @lengths.size or not @lengths[length].is_stocked { return none }
-  span = SpanNumber.of(@size) else fail Unchartable.too_many_spans
-  @size += 1
-  @ends[span] = Ends { from, to }
-  @crossing[span] = 0
-  @lengths[length].spans |= only(span)
-  @pontoons[from].spans |= only(span)
-  @pontoons[to].spans |= only(span)
-  span
-}
-
-// No span ends at a point that has no pontoon.
-fn Chart.spans_at(self, point: Point) -> Spans {
-  at = @pontoons.partition_point(pontoon => pontoon.point < point)
-  if @pontoons.get(at) is some(found) and found.point == point { found.spans } else { 0 }
+  found
 }

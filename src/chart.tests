@@ -1,6 +1,6 @@
-import ./samples { point, read_picture, span }
+import ./samples { brief_of, point, read_picture, span }
 
-fn those(spans: [Span], is_wanted: fn(Span) -> Bool) -> Spans {
+fn matching(spans: [Span], is_wanted: fn(Span) -> Bool) -> Spans {
   var found: Spans = 0
   for number, candidate in spans {
     if is_wanted(candidate) { found |= u64(1) << number }
@@ -9,29 +9,37 @@ fn those(spans: [Span], is_wanted: fn(Span) -> Bool) -> Spans {
   found
 }
 
+fn surveyed_samples() -> List<Puzzle> {
+  List.filled_by(500, samples.scattered)
+    + samples.wandering(brief_of(9, 7, [1, 2, 3]), 1)
+    + samples.wandering(brief_of(255, 255, [1, 127, 253, 254]), 1)
+}
+
 test "a chart agrees with the geometry, whatever it held before" {
-  var chart = Chart.new(), crossings = 0
-  for seed in 0..500 {
-    sample = samples.scattered(seed)
+  var chart = Chart.new(), crossings = 0, largest = 0
+  for sample in surveyed_samples() {
     chart.survey(sample)
     spans = List.filled_by(chart.size, number => chart.span(number))
     lengths = sample.planks.map(plank => plank.length())
     expected = samples.gaps(sample.pontoons).filter(gap => lengths.has(gap.length()))
-    expect spans.size == expected.size and Set.of(spans) == Set.of(expected)
-    expect chart.at_start == those(spans, other => other.ends_at(sample.start))
-    expect chart.at_goal == those(spans, other => other.ends_at(sample.goal))
-    expect chart.first_layout == those(spans, other => sample.planks.has(other))
+
+    // The numbering decides which of several shortest solutions is printed.
+    expect spans == expected.sorted_by(gap => (gap.to, not gap.runs_east()))
+    largest = max(largest, spans.size)
+    expect chart.at_start == matching(spans, other => other.ends_at(sample.start))
+    expect chart.at_goal == matching(spans, other => other.ends_at(sample.goal))
+    expect chart.first_layout == matching(spans, other => sample.planks.has(other))
     for number, own in spans {
       expect chart.touching[number]
-        == those(spans, other => other.ends_at(own.from) or other.ends_at(own.to))
+        == matching(spans, other => other.ends_at(own.from) or other.ends_at(own.to))
       expect chart.crossing[number]
-        == those(spans, other => other != own and other.collides_with(own))
-      expect chart.same_length[number] == those(spans, other => other.length() == own.length())
+        == matching(spans, other => other != own and other.collides_with(own))
+      expect chart.same_length[number] == matching(spans, other => other.length() == own.length())
       crossings += chart.crossing[number].count_ones()
     }
   }
 
-  expect crossings > 50
+  expect crossings > 50 and largest > 32
 }
 
 fn causeway(width: u8) -> Puzzle {
