@@ -1,4 +1,4 @@
-// Makes random arrangements of pontoons and planks, and small random changes to them.
+// Makes random arrangements of pontoons and planks.
 import random { Rng }
 import ./chart
 import ./puzzle { Lake, Length, Point, Puzzle, Span }
@@ -28,11 +28,11 @@ pub fn Brief.obstacle(self) -> Obstacle? {
   none
 }
 
-table Heading | down: Int | across: Int {
-  north       | -1        | 0
-  south       | 1         | 0
-  west        | 0         | -1
-  east        | 0         | 1
+pub table Heading | down: Int | across: Int {
+  north           | -1        | 0
+  south           | 1         | 0
+  west            | 0         | -1
+  east            | 0         | 1
 }
 
 // How many random places a draft tries for one plank before it gives up.
@@ -98,59 +98,6 @@ fn persist(attempt: fn() -> Point?) -> Point? {
   none
 }
 
-// Makes one small change, which keeps the arrangement legal but may leave it with no solution.
-// Returns false if the change didn't work out, and then the arrangement has to be thrown away.
-pub fn vary(edit arrangement: Puzzle, edit rng: Rng) -> Bool {
-  match rng.below(20) {
-    0..=2 => add_neighbor(edit arrangement, edit rng)
-    3..=6 => sink_pontoon(edit arrangement, edit rng)
-    7..=12 => sink_pontoon(edit arrangement, edit rng) and add_neighbor(edit arrangement, edit rng)
-    13..=17 => shift_plank(edit arrangement, edit rng)
-    else => shift_goal(edit arrangement, edit rng)
-  }
-}
-
-// Adds a pontoon that's a plank's length from another, since elsewhere it could only be in the way.
-fn add_neighbor(edit arrangement: Puzzle, edit rng: Rng) -> Bool {
-  from = pick(arrangement.pontoons, edit rng)
-  distance = pick(arrangement.planks, edit rng).length()
-  point = site(arrangement, from, pick(Heading.all, edit rng), distance) else return false
-  add_pontoon(edit arrangement, point)
-}
-
-fn sink_pontoon(edit arrangement: Puzzle, edit rng: Rng) -> Bool {
-  sunk = arrangement.pontoons.remove(rng.below(arrangement.pontoons.size))
-  not arrangement.depends_on(sunk)
-}
-
-// Lays a plank somewhere else. She can't begin without the one at the start, so the start goes
-// along with that one.
-fn shift_plank(edit arrangement: Puzzle, edit rng: Rng) -> Bool {
-  plank = arrangement.planks.swap_remove(rng.below(arrangement.planks.size))
-  if not plank.ends_at(arrangement.start) {
-    from = pick(arrangement.pontoons, edit rng)
-    return build(edit arrangement, from, pick(Heading.all, edit rng), plank.length()) is not none
-  }
-
-  arrangement.start = slide(edit arrangement, arrangement.start, edit rng) else return false
-  build(edit arrangement, arrangement.start, :east, plank.length()) is not none
-}
-
-fn shift_goal(edit arrangement: Puzzle, edit rng: Rng) -> Bool {
-  if arrangement.planks.any(plank => plank.ends_at(arrangement.goal)) { return false }
-  arrangement.goal = slide(edit arrangement, arrangement.goal, edit rng) else return false
-  true
-}
-
-// Moves a bank's pontoon to a random row, and returns where, or none if that's where it was.
-fn slide(edit arrangement: Puzzle, from: Point, edit rng: Rng) -> Point? {
-  to = Point { ..from, row: u8(rng.below(arrangement.lake.height)) }
-  if to == from { return none }
-  arrangement.pontoons.retain(point => point != from)
-  _ = add_pontoon(edit arrangement, to)
-  to
-}
-
 // Lays a plank from a pontoon, with a new pontoon under its far end if need be, and returns that
 // end. If the rules forbid it, this changes nothing and returns none.
 fn build(edit arrangement: Puzzle, from: Point, heading: Heading, length: Length) -> Point? {
@@ -158,7 +105,7 @@ fn build(edit arrangement: Puzzle, from: Point, heading: Heading, length: Length
   plank = Span.between(from, to)
   if arrangement.planks.any(other => plank.collides_with(other)) { return none }
   if arrangement.pontoons.any(point => plank.passes_over(point)) { return none }
-  _ = add_pontoon(edit arrangement, to)
+  add_pontoon(edit arrangement, to)
   arrangement.planks.push(plank)
   to
 }
@@ -174,12 +121,10 @@ fn site(arrangement: Puzzle, from: Point, heading: Heading, distance: Length) ->
   point
 }
 
-// Returns false if there was one already.
-fn add_pontoon(edit arrangement: Puzzle, point: Point) -> Bool {
+// There may be one there already.
+fn add_pontoon(edit arrangement: Puzzle, point: Point) {
   at = arrangement.pontoons.partition_point(other => other < point)
-  if arrangement.pontoons.get(at) == point { return false }
-  arrangement.pontoons.insert(at, point)
-  true
+  if arrangement.pontoons.get(at) != point { arrangement.pontoons.insert(at, point) }
 }
 
-fn pick<T: Copy>(items: [T], edit rng: Rng) -> T { items[rng.below(items.size)] }
+pub inline fn pick<T: Copy>(items: [T], edit rng: Rng) -> T { items[rng.below(items.size)] }

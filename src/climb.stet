@@ -2,6 +2,7 @@
 // leaves the par no lower, and a few that lower it, so as not to be stuck on the first peak.
 import random { Rng }
 import ./arrange { Brief }
+import ./change { Arrangement }
 import ./puzzle { Move, Puzzle }
 import ./scout { Scout }
 import ./solver { PositionLimit, Solver }
@@ -32,16 +33,20 @@ pub fn run(brief: Brief, tries: Int, limit: PositionLimit, rng: Rng) -> Climb {
 }
 
 fn Climber.anneal(edit self, first: Rated, tries: Int) -> Rated {
-  var best = first, current = first
+  var current = Arrangement.of(first.puzzle), current_par = first.par
+  var best = first, changed = first.puzzle
   for tried in 0..tries {
-    var changed = copy current.puzzle
-    if not arrange.vary(edit changed, edit @rng) { continue }
+    proposed = current.propose(edit @rng) else continue
+    current.preview(proposed, edit changed)
     par = @test(changed) else continue
+    if par < current_par {
+      heat = temperature(best.par, F64(tried) / F64(tries))
+      if not @rng.chance((F64(par - current_par) / heat).exp()) { continue }
+    }
 
-    heat = temperature(best.par, F64(tried) / F64(tries))
-    if par < current.par and not @rng.chance((F64(par - current.par) / heat).exp()) { continue }
-    current = Rated { puzzle: changed, par }
-    if par > best.par { best = current }
+    current.accept(proposed, edit changed)
+    current_par = par
+    if par > best.par { best = Rated { puzzle: current.puzzle, par } }
   }
 
   best

@@ -1,6 +1,7 @@
 // Reads pictures and names back, so that tests can be written in them and can check what's printed.
 import random
 import ./arrange { Brief }
+import ./plain
 import ./puzzle { Lake, Move, Point, Puzzle, Span }
 
 // Its par is 2.
@@ -117,7 +118,7 @@ pub fn wandering(brief: Brief, seed: Int) -> List<Puzzle> {
   var current = copy found[0]
   for _ in 0..500 {
     var changed = copy current
-    if not arrange.vary(edit changed, edit rng) { continue }
+    if not plain.vary(edit changed, edit rng) { continue }
     if current.pontoons.size < changed.pontoons.size <= 32 { current = copy changed }
     found.push(changed)
   }
@@ -127,6 +128,32 @@ pub fn wandering(brief: Brief, seed: Int) -> List<Puzzle> {
 
 pub fn brief_of(width: u8, height: u8, take stock: arrange.Stock) -> Brief {
   Brief { lake: Lake { width, height }, stock }
+}
+
+pub fn briefs() -> List<Brief> {
+  [
+    brief_of(7, 5, [1, 2, 3]),
+    brief_of(3, 1, [1]),
+    brief_of(3, 1, [2]),
+    brief_of(8, 1, [1, 5]),
+    brief_of(15, 1, [3, 5]),  // She can't keep both planks all the way.
+    brief_of(8, 9, [3, 5]),   // Every route has to go west at some point.
+    brief_of(4, 9, [1, 7]),   // The long plank only fits north to south.
+    brief_of(5, 3, [1, 1, 1, 1, 1, 1, 2, 2]),
+    brief_of(255, 255, [127, 254]),
+  ]
+}
+
+// On the most awkward of those lakes, about one attempt in 700 works out.
+pub fn drafts_for(brief: Brief) -> List<Puzzle> {
+  var rng = random.new(1), drafts = List<Puzzle>()
+  for _ in 0..100_000 {
+    drafts.push(arrange.draft(brief, edit rng) else continue)
+    if drafts.size == 50 { break }
+  }
+
+  expect drafts.size == 50
+  drafts
 }
 
 // Checks what every puzzle that's made has to satisfy, whether or not it can be solved.

@@ -1,0 +1,211 @@
+// Proposes small random changes to an arrangement. Most break a rule, and most of the rest are
+// turned down, so a change is only a description until it's wanted.
+import random { Rng }
+import ./arrange { Heading, pick }
+import ./puzzle { Length, Point, Puzzle, Span }
+
+// A change keeps the arrangement legal, but may leave it with no solution. A pontoon that's sunk
+// or added on a bank is the start or the goal.
+pub data Change {
+  sunk: Point? = none,
+  added: Point? = none,
+  support: Point? = none,  // A new pontoon for the far end of the shifted plank.
+  shifted: Shift? = none,
+}
+
+// `index` is the plank's place in the puzzle's list.
+pub data Shift { index: Size, to: Span }
+
+// A puzzle, with a bit for each point of the lake that says whether it has a pontoon.
+pub type Arrangement { pub readonly puzzle: Puzzle, marks: List<u64> }
+
+pub fn Arrangement.of(take given: Puzzle) -> Arrangement {
+  points = Int(given.lake.width) * given.lake.height
+  var arrangement = Arrangement { puzzle: given, marks: List.filled(points.ceil_div(64), u64(0)) }
+  for point in given.pontoons { arrangement.flip(point) }
+  arrangement
+}
+
+// Returns none if the change that it chose would break a rule.
+pub inline fn Arrangement.propose(self, edit rng: Rng) -> Change? {
+  match rng.below(20) {
+    0..=2 => Change { added: try @new_neighbor(none, edit rng) }
+    3..=6 => Change { sunk: @puzzle.pontoons[try @spare_pontoon(edit rng)] }
+    7..=12 => {
+      index = try @spare_pontoon(edit rng)
+      Change { sunk: @puzzle.pontoons[index], added: try @new_neighbor(index, edit rng) }
+    }
+    13..=17 => @shift_plank(edit rng)
+    else => @shift_goal(edit rng)
+  }
+}
+
+// Writes the changed puzzle over another one of the same lake and stock.
+pub inline fn Arrangement.preview(self, change: Change, edit changed: Puzzle) {
+  merge_pontoons(@puzzle.pontoons, change, edit changed.pontoons)
+  (changed.start, changed.goal) = (@puzzle.start, @puzzle.goal)
+  if change.added is some(point) {
+    if point.column == changed.start.column { changed.start = point }
+    if point.column == changed.goal.column { changed.goal = point }
+  }
+
+  // Planks are picked by their place in the list, so a seed's puzzles depend on this order.
+  changed.planks.copy_from(@puzzle.planks)
+  if change.shifted is some(shift) {
+    last = changed.planks.size - 1
+    changed.planks[shift.index] = changed.planks[last]
+    changed.planks[last] = shift.to
+  }
+}
+
+// Makes the change by trading puzzles with its preview.
+pub inline fn Arrangement.accept(edit self, change: Change, edit changed: Puzzle) {
+  if change.sunk is some(point) { @flip(point) }
+  if change.added is some(point) { @flip(point) }
+  if change.support is some(point) { @flip(point) }
+  swap(edit @puzzle, edit changed)
+}
+
+// Picks a pontoon, and returns its index if it isn't the start or the goal and holds up no plank.
+inline fn Arrangement.spare_pontoon(self, edit rng: Rng) -> Int? {
+  index = rng.below(@puzzle.pontoons.size)
+  point = @puzzle.pontoons[index]
+  if @is_water(Int(point.row), Int(point.column)) & (not @is_covered(point)) { index } else { none }
+}
+
+// Picks a place for a pontoon that's a plank's length from another, since elsewhere it could only
+// be in the way. The pontoon at the index `sunk` is taken to be gone.
+inline fn Arrangement.new_neighbor(self, sunk: Int?, edit rng: Rng) -> Point? {
+  gone = sunk else @puzzle.pontoons.size
+  index = rng.below(@puzzle.pontoons.size - Int(sunk is not none))
+  from = @puzzle.pontoons[index + Int(index >= gone)]
+  distance = pick(@puzzle.planks, edit rng).length()
+  heading = pick(Heading.all, edit rng)
+  (row, column) = (from.row + distance * heading.down, from.column + distance * heading.across)
+  if not @is_water(row, column) { return none }
+
+  point = Point { row: u8(row), column: u8(column) }
+  is_taken = @has_pontoon(point) & (sunk is none or @puzzle.pontoons[gone] != point)
+  if is_taken | @is_covered(point) { none } else { point }
+}
+
+// Lays a plank somewhere else. She can't begin without the one at the start, so the start goes
+// along with that one.
+inline fn Arrangement.shift_plank(self, edit rng: Rng) -> Change? {
+  index = rng.below(@puzzle.planks.size)
+  if @puzzle.planks[index].from != @puzzle.start {
+    from = pick(@puzzle.pontoons, edit rng)
+    return @lay(index, from, pick(Heading.all, edit rng))
+  }
+
+  start = try @slide(@puzzle.start, edit rng)
+  Change { ..try @lay(index, start, :east), sunk: @puzzle.start, added: start }
+}
+
+inline fn Arrangement.shift_goal(self, edit rng: Rng) -> Change? {
+  if @is_covered(@puzzle.goal) { return none }
+  Change { sunk: @puzzle.goal, added: try @slide(@puzzle.goal, edit rng) }
+}
+
+// Picks another row for a bank's pontoon, or returns none if it picks the same one.
+inline fn Arrangement.slide(self, from: Point, edit rng: Rng) -> Point? {
+  row = u8(rng.below(@puzzle.lake.height))
+  if row == from.row { none } else { Point { ..from, row } }
+}
+
+// Moves the plank at that index so that it runs from a pontoon, if the rules allow it.
+inline fn Arrangement.lay(self, index: Size, from: Point, heading: Heading) -> Change? {
+  length = @puzzle.planks[index].length()
+  (row, column) = (from.row + length * heading.down, from.column + length * heading.across)
+  is_goal = (row == @puzzle.goal.row) & (column == @puzzle.goal.column)
+  if not (@is_water(row, column) | is_goal) { return none }
+
+  to = Point { row: u8(row), column: u8(column) }
+  plank = Span {
+    from: Point { row: min(from.row, to.row), column: min(from.column, to.column) },
+    to: Point { row: max(from.row, to.row), column: max(from.column, to.column) },
+  }
+
+  // Two planks that overlap in a line either are the same or pass over one another's ends.
+  is_supported = @has_pontoon(to)
+  var is_blocked = false
+  for other_index, other in @puzzle.planks {
+    is_in_the_way =
+      crosses(plank, other) | (plank == other) | (covers(other, to) & (not is_supported))
+    is_blocked |= is_in_the_way & (other_index != index)
+  }
+
+  for step in 1..length {
+    is_blocked |= @is_marked(
+      @mark(from.row + step * heading.down, from.column + step * heading.across)
+    )
+  }
+
+  if is_blocked { return none }
+  Change { support: if is_supported { none } else { to }, shifted: Shift { index, to: plank } }
+}
+
+// The tests below use & and | since their answers are too random for a branch to predict.
+inline fn Arrangement.is_water(self, row: Int, column: Int) -> Bool {
+  (0 <= row) & (row < @puzzle.lake.height) & (0 < column) & (column < @puzzle.lake.bank_to_bank())
+}
+
+inline fn Arrangement.is_covered(self, point: Point) -> Bool {
+  var found = false
+  for plank in @puzzle.planks { found |= covers(plank, point) }
+  found
+}
+
+// A plank covers its ends, as well as the points that it passes over.
+inline fn covers(plank: Span, point: Point) -> Bool {
+  in_rows = (plank.from.row <= point.row) & (point.row <= plank.to.row)
+  in_rows & (plank.from.column <= point.column) & (point.column <= plank.to.column)
+}
+
+inline fn crosses(a: Span, b: Span) -> Bool {
+  rows_overlap = (a.from.row < b.to.row) & (b.from.row < a.to.row)
+  rows_overlap & (a.from.column < b.to.column) & (b.from.column < a.to.column)
+}
+
+inline fn Arrangement.mark(self, row: Int, column: Int) -> Size {
+  row * @puzzle.lake.width + column
+}
+
+inline fn Arrangement.is_marked(self, mark: Size) -> Bool {
+  (@marks[mark / 64] >> (mark % 64)) & 1 != 0
+}
+
+inline fn Arrangement.has_pontoon(self, point: Point) -> Bool {
+  @is_marked(@mark(point.row, point.column))
+}
+
+inline fn Arrangement.flip(edit self, point: Point) {
+  mark = @mark(point.row, point.column)
+  @marks[mark / 64] ^= u64(1) << (mark % 64)
+}
+
+// Each pontoon's new index is its old one, give or take the changes that come before it. The sunk
+// one is written too, and is then overwritten or cut off.
+inline fn merge_pontoons(pontoons: [Point], change: Change, edit merged: List<Point>) {
+  (sunk, added, support) = (rank(change.sunk), rank(change.added), rank(change.support))
+  merged.grow_to(pontoons.size + 2, Point { row: 0, column: 0 })
+  var before_added = Int(support < added) - Int(sunk < added)
+  var before_support = Int(added < support) - Int(sunk < support)
+  for index, point in pontoons {
+    own = rank(point)
+    merged[index + Int(added < own) + Int(support < own) - Int(sunk < own)] = point
+    before_added += Int(own < added)
+    before_support += Int(own < support)
+  }
+
+  if change.added is some(point) { merged[before_added] = point }
+  if change.support is some(point) { merged[before_support] = point }
+  gain =
+    Int(change.added is not none) + Int(change.support is not none) - Int(change.sunk is not none)
+  merged.truncate(pontoons.size + gain)
+}
+
+// Numbers points in reading order, with none after them all.
+inline fn rank(point: Point?) -> Int {
+  if point is some(given) { Int(given.row) * 256 + given.column } else { 256 * 256 }
+}

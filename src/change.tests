@@ -1,0 +1,44 @@
+import ./plain
+import ./samples { briefs, drafts_for, expect_well_made }
+
+fn Arrangement.changed_by(self, change: Change) -> Puzzle {
+  var changed = copy @puzzle
+  @preview(change, edit changed)
+  changed
+}
+
+test "every change is the one that the plain code makes, and keeps the arrangement well made" {
+  brief = each(briefs())
+  var rng = random.new(2), plain_rng = random.new(2)
+  for drafted in drafts_for(brief) {
+    var current = Arrangement.of(drafted), changed = copy drafted
+    for _ in 0..100 {
+      var expected = copy current.puzzle
+      proposed = current.propose(edit rng)
+      expect plain.vary(edit expected, edit plain_rng) == (proposed is not none)
+      change = proposed else continue
+      current.preview(change, edit changed)
+      expect changed == expected
+      expect_well_made(changed, brief.lake, brief.stock)
+      current.accept(change, edit changed)
+      expect current == Arrangement.of(expected)
+    }
+  }
+
+  expect rng.next() == plain_rng.next()
+}
+
+test "changes reach every part of an arrangement" {
+  original = samples.read_picture(samples.leapfrog)
+  arrangement = Arrangement.of(original)
+  var rng = random.new(3), results = List<Puzzle>()
+  for _ in 0..500 {
+    results.push(arrangement.changed_by(arrangement.propose(edit rng) else continue))
+  }
+
+  expect results.any(changed => changed.start != original.start)
+  expect results.any(changed => changed.goal != original.goal)
+  expect results.any(changed => changed.pontoons.size > original.pontoons.size)
+  expect results.any(changed => changed.pontoons.size < original.pontoons.size)
+  expect results.any(changed => not changed.planks.has(samples.span("B1-B3")))
+}
