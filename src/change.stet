@@ -2,7 +2,7 @@
 // turned down, so a change is only a description until it's wanted.
 import random { Rng }
 import ./arrange { Heading, pick }
-import ./puzzle { Length, Point, Puzzle, Span }
+import ./puzzle { Lake, Point, Puzzle, Span }
 
 // A change keeps the arrangement legal, but may leave it with no solution. A pontoon that's sunk
 // or added on a bank is the start or the goal.
@@ -16,14 +16,19 @@ pub data Change {
 // `index` is the plank's place in the puzzle's list.
 pub data Shift { index: Size, to: Span }
 
-// A puzzle, with a bit for each point of the lake that says whether it has a pontoon.
+// The marks are three bits for each point of the lake: whether it has a pontoon, whether a plank
+// runs east from it, and whether one runs south. A plank ends at the next pontoon, so two
+// arrangements of one lake are the same if their marks are.
 pub type Arrangement { pub readonly puzzle: Puzzle, marks: List<u64> }
 
+pub fn words_of_marks(lake: Lake) -> Size { (3 * Int(lake.width) * lake.height).ceil_div(64) }
+
 pub fn Arrangement.of(take given: Puzzle) -> Arrangement {
-  points = Int(given.lake.width) * given.lake.height
-  var arrangement = Arrangement { puzzle: given, marks: List.filled(points.ceil_div(64), u64(0)) }
-  for point in given.pontoons { arrangement.flip(point) }
-  arrangement
+  lake = given.lake
+  var marks = List.filled(words_of_marks(lake), u64(0))
+  for point in given.pontoons { flip(edit marks, pontoon_mark(lake, point)) }
+  for plank in given.planks { flip(edit marks, plank_mark(lake, plank)) }
+  Arrangement { puzzle: given, marks }
 }
 
 // Returns none if the change that it chose would break a rule.
@@ -40,7 +45,7 @@ pub inline fn Arrangement.propose(self, edit rng: Rng) -> Change? {
   }
 }
 
-// Writes the changed puzzle over another one of the same lake and stock.
+// Writes the changed puzzle over another one of the same lake.
 pub inline fn Arrangement.preview(self, change: Change, edit changed: Puzzle) {
   merge_pontoons(@puzzle.pontoons, change, edit changed.pontoons)
   (changed.start, changed.goal) = (@puzzle.start, @puzzle.goal)
@@ -50,7 +55,8 @@ pub inline fn Arrangement.preview(self, change: Change, edit changed: Puzzle) {
   }
 
   // Planks are picked by their place in the list, so a seed's puzzles depend on this order.
-  changed.planks.copy_from(@puzzle.planks)
+  changed.planks.clear()
+  for plank in @puzzle.planks { changed.planks.push(plank) }
   if change.shifted is some(shift) {
     last = changed.planks.size - 1
     changed.planks[shift.index] = changed.planks[last]
@@ -58,11 +64,15 @@ pub inline fn Arrangement.preview(self, change: Change, edit changed: Puzzle) {
   }
 }
 
+// Writes the marks that the changed puzzle would have.
+pub inline fn Arrangement.preview_marks(self, change: Change, edit marks: [u64]) {
+  for index, word in @marks { marks[index] = word }
+  flip_changed(edit marks, @puzzle, change)
+}
+
 // Makes the change by trading puzzles with its preview.
 pub inline fn Arrangement.accept(edit self, change: Change, edit changed: Puzzle) {
-  if change.sunk is some(point) { @flip(point) }
-  if change.added is some(point) { @flip(point) }
-  if change.support is some(point) { @flip(point) }
+  flip_changed(edit @marks, @puzzle, change)
   swap(edit @puzzle, edit changed)
 }
 
@@ -136,9 +146,10 @@ inline fn Arrangement.lay(self, index: Size, from: Point, heading: Heading) -> C
   }
 
   for step in 1..length {
-    is_blocked |= @is_marked(
-      @mark(from.row + step * heading.down, from.column + step * heading.across)
-    )
+    is_blocked |= @has_pontoon(Point {
+      row: u8(from.row + step * heading.down),
+      column: u8(from.column + step * heading.across),
+    })
   }
 
   if is_blocked { return none }
@@ -167,21 +178,29 @@ inline fn crosses(a: Span, b: Span) -> Bool {
   rows_overlap & (a.from.column < b.to.column) & (b.from.column < a.to.column)
 }
 
-inline fn Arrangement.mark(self, row: Int, column: Int) -> Size {
-  row * @puzzle.lake.width + column
-}
-
-inline fn Arrangement.is_marked(self, mark: Size) -> Bool {
+inline fn Arrangement.has_pontoon(self, point: Point) -> Bool {
+  mark = pontoon_mark(@puzzle.lake, point)
   (@marks[mark / 64] >> (mark % 64)) & 1 != 0
 }
 
-inline fn Arrangement.has_pontoon(self, point: Point) -> Bool {
-  @is_marked(@mark(point.row, point.column))
+inline fn pontoon_mark(lake: Lake, point: Point) -> Size {
+  3 * (Int(point.row) * lake.width + point.column)
 }
 
-inline fn Arrangement.flip(edit self, point: Point) {
-  mark = @mark(point.row, point.column)
-  @marks[mark / 64] ^= u64(1) << (mark % 64)
+inline fn plank_mark(lake: Lake, plank: Span) -> Size {
+  pontoon_mark(lake, plank.from) + 1 + Int(plank.runs_east())
+}
+
+inline fn flip(edit marks: [u64], mark: Size) { marks[mark / 64] ^= u64(1) << (mark % 64) }
+
+inline fn flip_changed(edit marks: [u64], before: Puzzle, change: Change) {
+  if change.sunk is some(point) { flip(edit marks, pontoon_mark(before.lake, point)) }
+  if change.added is some(point) { flip(edit marks, pontoon_mark(before.lake, point)) }
+  if change.support is some(point) { flip(edit marks, pontoon_mark(before.lake, point)) }
+  if change.shifted is some(shift) {
+    flip(edit marks, plank_mark(before.lake, before.planks[shift.index]))
+    flip(edit marks, plank_mark(before.lake, shift.to))
+  }
 }
 
 // Each pontoon's new index is its old one, give or take the changes that come before it. The sunk

@@ -20,8 +20,10 @@ test "every change is the one that the plain code makes, and keeps the arrangeme
       current.preview(change, edit changed)
       expect changed == expected
       expect_well_made(changed, brief.lake, brief.stock)
+      var marks = copy current.marks
+      current.preview_marks(change, edit marks)
       current.accept(change, edit changed)
-      expect current == Arrangement.of(expected)
+      expect current == Arrangement.of(expected) and current.marks == marks
     }
   }
 
@@ -41,4 +43,18 @@ test "changes reach every part of an arrangement" {
   expect results.any(changed => changed.pontoons.size > original.pontoons.size)
   expect results.any(changed => changed.pontoons.size < original.pontoons.size)
   expect results.any(changed => not changed.planks.has(samples.span("B1-B3")))
+}
+
+test "arrangements have the same marks only if they're the same" {
+  var seen = Map<List<u64>, Puzzle>(), repeats = 0
+  for seed in 0..20 {
+    for sample in samples.wandering(samples.brief_of(5, 3, [1, 1, 2]), seed) {
+      sorted = Puzzle { ..sample, planks: sample.planks.sorted_by(plank => (plank.from, plank.to)) }
+      marks = Arrangement.of(sample).marks
+      repeats += Int(seen.has(marks))
+      expect seen.get_or_insert(marks, sorted) == sorted
+    }
+  }
+
+  expect repeats > 100 and seen.size > 100
 }

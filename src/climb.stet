@@ -3,9 +3,9 @@
 import random { Rng }
 import ./arrange { Brief }
 import ./change { Arrangement }
+import ./judge { Judge }
 import ./puzzle { Move, Puzzle }
-import ./scout { Scout }
-import ./solver { PositionLimit, Solver }
+import ./solver { PositionLimit, Verdict }
 
 // The moves are a shortest solution. `positions` is how many the search found on the way.
 pub data Solved { puzzle: Puzzle, moves: List<Move>, positions: Int }
@@ -17,16 +17,16 @@ pub data Climb { best: Solved?, tally: Tally }
 
 data Rated { puzzle: Puzzle, par: Int }
 
-type Climber { scout: Scout, solver: Solver, rng: Rng, tally: Tally = Tally {} }
+type Climber { judge: Judge, rng: Rng, tally: Tally = Tally {} }
 
 // A try is one attempt at a draft or a change. Those that break a rule aren't tested.
 pub fn run(brief: Brief, tries: Int, limit: PositionLimit, rng: Rng) -> Climb {
-  var climber = Climber { scout: Scout.new(limit), solver: Solver.new(limit), rng }
+  var climber = Climber { judge: Judge.new(brief, limit, tries), rng }
   for tried in 1..=tries {
     drafted = arrange.draft(brief, edit climber.rng) else continue
-    par = climber.test(drafted) else continue
+    par = climber.tally.count(climber.judge.rate(drafted)) else continue
     peak = climber.anneal(Rated { puzzle: drafted, par }, tries - tried)
-    return Climb { best: tidy(peak.puzzle, edit climber.solver), tally: climber.tally }
+    return Climb { best: tidy(peak.puzzle, edit climber.judge), tally: climber.tally }
   }
 
   Climb { best: none, tally: climber.tally }
@@ -34,17 +34,16 @@ pub fn run(brief: Brief, tries: Int, limit: PositionLimit, rng: Rng) -> Climb {
 
 fn Climber.anneal(edit self, first: Rated, tries: Int) -> Rated {
   var current = Arrangement.of(first.puzzle), current_par = first.par
-  var best = first, changed = first.puzzle
+  var best = first
   for tried in 0..tries {
     proposed = current.propose(edit @rng) else continue
-    current.preview(proposed, edit changed)
-    par = @test(changed) else continue
+    par = @tally.count(@judge.rate_change(current, proposed)) else continue
     if par < current_par {
       heat = temperature(best.par, F64(tried) / F64(tries))
       if not @rng.chance((F64(par - current_par) / heat).exp()) { continue }
     }
 
-    current.accept(proposed, edit changed)
+    @judge.accept(edit current, proposed)
     current_par = par
     if par > best.par { best = Rated { puzzle: current.puzzle, par } }
   }
@@ -58,45 +57,29 @@ fn temperature(best_par: Int, progress: F64) -> F64 {
   (0.04 - 0.02 * progress) * F64(best_par + 25)
 }
 
-// Returns the par, if the search finds one.
-fn Climber.test(edit self, arrangement: Puzzle) -> Int? {
-  @tally.tested += 1
-
-  // The solver's own survey says what's wrong with an arrangement that can't be charted.
-  scouted = @scout.rate(arrangement) catch _ { none }
-  match scouted else judge(arrangement, edit @solver) {
-    :par(par) => par
-    :unsolvable => none
-    :too_big => {
-      @tally.too_big += 1
-      none
-    }
-  }
-}
-
-fn judge(arrangement: Puzzle, edit searcher: Solver) -> solver.Verdict {
-  searcher.solve(arrangement) catch reason {
-    match reason {
-      :too_many_spans => :too_big
-      :misplaced_plank => panic("drafts and changes keep every plank between neighboring pontoons")
-    }
-  }
+// Returns the par, if there is one.
+inline fn Tally.count(edit self, verdict: Verdict) -> Int? {
+  @tested += 1
+  @too_big += Int(verdict is :too_big)
+  if verdict is :par(par) { par } else { none }
 }
 
 // Sinks the pontoons that make no difference to the search of a solvable puzzle. False trails add
 // positions, so they stay.
-fn tidy(take peak: Puzzle, edit searcher: Solver) -> Solved {
+fn tidy(take peak: Puzzle, edit searcher: Judge) -> Solved {
   var kept = peak
-  verdict = judge(kept, edit searcher)
-  positions = searcher.positions()
+  verdict = searcher.solve(kept)
+  positions = searcher.solver.positions()
   for at in reverse 0..kept.pontoons.size {
     if kept.depends_on(kept.pontoons[at]) { continue }
     var fewer = copy kept
     _ = fewer.pontoons.remove(at)
-    if judge(fewer, edit searcher) == verdict and searcher.positions() == positions { kept = fewer }
+    if searcher.rate(fewer) != verdict { continue }
+    _ = searcher.solve(fewer)
+    if searcher.solver.positions() == positions { kept = fewer }
   }
 
-  _ = judge(kept, edit searcher)
-  moves = searcher.solution() else panic("tidying keeps the par")
+  _ = searcher.solve(kept)
+  moves = searcher.solver.solution() else panic("tidying keeps the par")
   Solved { puzzle: kept, moves, positions }
 }

@@ -1,6 +1,7 @@
 import ./model
+import ./plain
 import ./referee
-import ./samples { point, read_picture }
+import ./samples { brief_of, point, read_picture }
 
 fn classic() -> Brief {
   Brief { lake: puzzle.Lake { width: 7, height: 5 }, stock: [1, 2, 3] }
@@ -17,6 +18,22 @@ test "a climb ends on a long puzzle, whose par is the plain model's" {
   expect best.moves.size >= 10
 }
 
+test "a climb gives just what the plain one does" {
+  (brief, tries) = each(
+    (classic(), 20_000),
+    (brief_of(3, 3, [1, 2]), 300),
+    (brief_of(4, 9, [1, 7]), 2000),
+    (brief_of(9, 7, [1, 2, 2, 3]), 3000),
+    (brief_of(8, 6, [1, 1, 2, 2, 3, 3]), 1000),
+    (brief_of(5, 3, [1, 1, 1, 1, 1, 1, 2, 2]), 300),
+    (brief_of(56, 4, [1, 1]), 3000),  // It's often at the limit of 64 spans.
+    (brief_of(255, 255, [5, 8, 13]), 1000),
+  )
+  (limit, seed) = (each(1, 40, 400, 20_000), each(0..2))
+  expect run(brief, tries, limit, random.new(seed))
+    == plain.climb(brief, tries, limit, random.new(seed))
+}
+
 test "arrangements that are too big to search are counted, and never chosen" {
   climbed = run(classic(), 2000, 20, random.new(1))
   expect climbed.best is some(best) and best.positions <= 20
@@ -26,10 +43,10 @@ test "arrangements that are too big to search are counted, and never chosen" {
 expect run(classic(), 0, 100, random.new(1)) == Climb { best: none, tally: Tally {} }
 
 test "tidying sinks a useless pontoon, and keeps a false trail" {
-  plain = read_picture(samples.crossroads)
-  with_trail = Puzzle { ..plain, pontoons: (plain.pontoons + [point("D1")]).sorted() }
-  cluttered = Puzzle { ..plain, pontoons: (with_trail.pontoons + [point("C7")]).sorted() }
-  var searcher = Solver.new(1000)
+  bare = read_picture(samples.crossroads)
+  with_trail = Puzzle { ..bare, pontoons: (bare.pontoons + [point("D1")]).sorted() }
+  cluttered = Puzzle { ..bare, pontoons: (with_trail.pontoons + [point("C7")]).sorted() }
+  var searcher = Judge.new(classic(), 1000, 1)
   taller = puzzle.Lake { width: 5, height: 7 }
   expect tidy(Puzzle { ..cluttered, lake: taller }, edit searcher).puzzle.pontoons
     == with_trail.pontoons

@@ -1,7 +1,55 @@
 // The annealing as it was first written, for the fast code to be compared with. It copies the
 // arrangement for every change, and gives every one to the solver.
 import random { Rng }
+import ./arrange { Brief }
+import ./climb { Climb, Solved, Tally }
+import ./solver { Solver, Verdict }
 import ./puzzle { Length, Point, Puzzle, Span }
+
+pub fn climb(brief: Brief, tries: Int, limit: solver.PositionLimit, take rng: Rng) -> Climb {
+  var searcher = Solver.new(limit), tally = Tally {}
+  for tried in 1..=tries {
+    var current = arrange.draft(brief, edit rng) else continue
+    :par(first_par) = judge(current, edit searcher, edit tally) else continue
+    var best = current, best_par = first_par, current_par = first_par
+    for step in 0..tries - tried {
+      var changed = copy current
+      if not vary(edit changed, edit rng) { continue }
+      :par(par) = judge(changed, edit searcher, edit tally) else continue
+      heat = (0.04 - 0.02 * (F64(step) / F64(tries - tried))) * F64(best_par + 25)
+      if par < current_par and not rng.chance((F64(par - current_par) / heat).exp()) { continue }
+      (current, current_par) = (changed, par)
+      if par > best_par { (best, best_par) = (current, par) }
+    }
+
+    return Climb { best: tidy(best, edit searcher), tally }
+  }
+
+  Climb { best: none, tally }
+}
+
+fn judge(arrangement: Puzzle, edit searcher: Solver, edit tally: Tally) -> Verdict {
+  verdict = searcher.solve(arrangement) catch :too_many_spans { :too_big }
+  tally.tested += 1
+  if verdict is :too_big { tally.too_big += 1 }
+  verdict
+}
+
+fn tidy(take kept: Puzzle, edit searcher: Solver) -> Solved {
+  verdict = searcher.solve(kept)
+  positions = searcher.positions()
+  for at in reverse 0..kept.pontoons.size {
+    if kept.depends_on(kept.pontoons[at]) { continue }
+    var fewer = copy kept
+    _ = fewer.pontoons.remove(at)
+    fewer_verdict = searcher.solve(fewer) catch :too_many_spans { :too_big }
+    if fewer_verdict == verdict and searcher.positions() == positions { kept = fewer }
+  }
+
+  _ = searcher.solve(kept)
+  moves = searcher.solution() else panic("tidying keeps the par")
+  Solved { puzzle: kept, moves, positions }
+}
 
 table Heading | down: Int | across: Int {
   north       | -1        | 0

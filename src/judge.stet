@@ -1,0 +1,79 @@
+// Gives the solver's verdict on each arrangement of a climb, by the cheapest means that's exact.
+import ./arrange { Brief }
+import ./chart
+import ./change { Arrangement, Change }
+import ./memo { Memo }
+import ./puzzle { Puzzle }
+import ./scout { Scout }
+import ./solver { PositionLimit, Solver, Verdict }
+
+// A larger memo is no faster, since what comes up again mostly does so soon.
+const memo_words = 12 * 1024
+
+// On a larger lake the keys are long, and arrangements seldom come up twice.
+const max_key_words = 8
+
+pub type Judge {
+  pub readonly solver: Solver,
+  scout: Scout,
+  memo: Memo?,
+  key: List<u64>,
+  changed: Puzzle,
+  is_previewed: Bool = false,  // Whether `changed` has the latest change.
+}
+
+// `tries` only saves making a larger memo than a short climb could fill.
+pub fn Judge.new(brief: Brief, limit: PositionLimit, tries: Int) -> Judge {
+  words = change.words_of_marks(brief.lake)
+  rows = max(1, min(tries, memo_words / (words + 1)))
+  corner = puzzle.Point { row: 0, column: 0 }
+  Judge {
+    solver: Solver.new(limit),
+    scout: Scout.new(limit),
+    memo: if words <= max_key_words { Memo.new(words, rows) } else { none },
+    key: List.filled(min(words, max_key_words), u64(0)),
+    changed: Puzzle { lake: brief.lake, start: corner, goal: corner, pontoons: [], planks: [] },
+  }
+}
+
+pub fn Judge.rate(edit self, arrangement: Puzzle) -> Verdict {
+  search(arrangement, edit @scout, edit @solver)
+}
+
+pub inline fn Judge.rate_change(edit self, current: Arrangement, proposed: Change) -> Verdict {
+  @is_previewed = false
+  var place: memo.Place = 0
+  if @memo is some(recent) {
+    current.preview_marks(proposed, edit @key)
+    place = recent.place_for(@key)
+    if recent.get(place, @key) is some(verdict) { return verdict }
+  }
+
+  current.preview(proposed, edit @changed)
+  @is_previewed = true
+  verdict = search(@changed, edit @scout, edit @solver)
+  if edit @memo is some(recent) { recent.put(place, @key, verdict) }
+  verdict
+}
+
+// Makes the change that was last rated.
+pub inline fn Judge.accept(edit self, edit current: Arrangement, proposed: Change) {
+  if not @is_previewed { current.preview(proposed, edit @changed) }
+  current.accept(proposed, edit @changed)
+}
+
+// Always uses the solver, which then has the solution and its count of positions.
+pub fn Judge.solve(edit self, arrangement: Puzzle) -> Verdict {
+  @solver.solve(arrangement) catch reason { uncharted(reason) }
+}
+
+inline fn search(arrangement: Puzzle, edit quick: Scout, edit exact: Solver) -> Verdict {
+  (quick.rate(arrangement) else exact.solve(arrangement)) catch reason { uncharted(reason) }
+}
+
+fn uncharted(reason: chart.Unchartable) -> Verdict {
+  match reason {
+    :too_many_spans => :too_big
+    :misplaced_plank => panic("drafts and changes keep every plank between neighboring pontoons")
+  }
+}
