@@ -45,6 +45,21 @@ pub inline fn Arrangement.propose(self, edit rng: Rng) -> Change? {
   }
 }
 
+// Returns the goal's row after the change, if everything else stays as it is.
+pub inline fn Arrangement.only_moves_goal(self, change: Change) -> u8? {
+  point = try change.added
+  if point.column == @puzzle.goal.column { point.row } else { none }
+}
+
+// A pontoon may be put back where it was sunk, or a plank laid where it was lifted.
+pub inline fn Arrangement.is_unchanged_by(self, change: Change) -> Bool {
+  if change.shifted is some(shift) {
+    shift.to == @puzzle.planks[shift.index]
+  } else {
+    change.sunk == change.added
+  }
+}
+
 // Writes the changed puzzle over another one of the same lake.
 pub inline fn Arrangement.preview(self, change: Change, edit changed: Puzzle) {
   merge_pontoons(@puzzle.pontoons, change, edit changed.pontoons)

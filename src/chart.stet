@@ -25,6 +25,8 @@ pub type Chart {
   pub readonly same_length: [Spans; max_spans] = [0; max_spans],
   pub readonly at_start: Spans = 0,
   pub readonly at_goal: Spans = 0,
+  pub readonly exits: Spans = 0,  // All the spans that end on the east bank.
+  pub readonly has_every_exit: Bool = false,
   pub readonly first_layout: Spans = 0,
   ends: [Ends; max_spans + 2] = [0; max_spans + 2],  // One pontoon can bring two spans too many.
 }
@@ -63,20 +65,31 @@ pub fn Chart.span(self, number: SpanNumber) -> Span {
   Span { from: Point { row: north, column: west }, to: Point { row: south, column: east } }
 }
 
+// Returns the span that a goal in that row would have, which may be none at all.
+pub fn Chart.exit_in(self, row: u8) -> Spans {
+  require @has_every_exit
+
+  var found: Spans = 0
+  each_span(@exits, number => { found |= u64(@ends[number].le_bytes()[0] == row) << number })
+  found
+}
+
 // Makes this the puzzle's chart. After a failure it's of no use until the next survey.
-pub simd fn Chart.survey(edit self, puzzle: Puzzle) {
-  @number_spans(puzzle)
+// With `spare_exits`, it also numbers the span that the goal would have in each other row, if
+// there's room for them all.
+pub simd fn Chart.survey(edit self, puzzle: Puzzle, spare_exits: Bool = false) {
+  var is_stocked = [false; 2 * too_far]
+  for plank in puzzle.planks { is_stocked[plank.length()] = true }
+  @number_spans(puzzle, is_stocked)
+  @has_every_exit = spare_exits and @number_exits(puzzle, is_stocked)
   if @size <= 32 { @relate_spans<32>(puzzle) } else { @relate_spans<64>(puzzle) }
 }
 
 // Pontoons come in reading order, so each one completes at most two spans: from its nearest
 // neighbor to the west, and from its nearest to the north. That's why none passes over a pontoon.
 // To save a branch, both are written even if they're nonsense, and are counted if they fit a plank.
-inline fn Chart.number_spans(edit self, puzzle: Puzzle) {
-  var is_stocked = [false; 2 * too_far], latest_row = [i16(-too_far); 256]
-  for plank in puzzle.planks { is_stocked[plank.length()] = true }
-
-  var size: SpanCount = 0, previous = -too_far
+inline fn Chart.number_spans(edit self, puzzle: Puzzle, is_stocked: [Bool; 2 * too_far]) {
+  var size: SpanCount = 0, previous = -too_far, latest_row = [i16(-too_far); 256]
   for point in puzzle.pontoons {
     here = ends_of(point, point)
     place = Int(point.row) * 2 * too_far + point.column
@@ -94,6 +107,21 @@ inline fn Chart.number_spans(edit self, puzzle: Puzzle) {
   }
 
   @size = size
+}
+
+// Adds a span from each row's last pontoon to the bank, or adds none and returns false.
+inline fn Chart.number_exits(edit self, puzzle: Puzzle, is_stocked: [Bool; 2 * too_far]) -> Bool {
+  var size = @size, later_row = -1
+  for point in reverse puzzle.pontoons {
+    bank = Point { ..point, column: puzzle.goal.column }
+    @ends[size] = ends_of(point, bank)
+    is_exit = (point.row != later_row) & is_stocked[bank.column - point.column]
+    size = SpanCount.of(size + Int(is_exit)) else return false
+    later_row = point.row
+  }
+
+  @size = size
+  true
 }
 
 // Compares each span with all the others at once, in vectors of n lanes. No span passes over a
@@ -121,7 +149,8 @@ inline fn Chart.relate_spans<n>(edit self, puzzle: Puzzle) {
 
   // The start and the goal are the only pontoons on their banks.
   @at_start = all & those<n>(k => sides.west[k] == puzzle.start.column)
-  @at_goal = all & those<n>(k => sides.east[k] == puzzle.goal.column)
+  @exits = all & those<n>(k => sides.east[k] == puzzle.goal.column)
+  @at_goal = @exits & those<n>(k => sides.south[k] == puzzle.goal.row)
   @first_layout = 0
   for plank in puzzle.planks {
     wanted = ends_of(plank.from, plank.to)

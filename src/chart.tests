@@ -60,3 +60,35 @@ test "a plank can't pass over a pontoon, or end in the water" {
   var chart = Chart.new()
   expect chart.survey(sample) fails :misplaced_plank
 }
+
+test "a spare exit is the span that the goal would have in that row" {
+  var spare = Chart.new(), moved = Chart.new()
+  for sample in surveyed_samples() {
+    if sample.planks.any(plank => plank.ends_at(sample.goal)) { continue }
+    spare.survey(sample, spare_exits: true)
+    for row in sample.pontoons.map(pontoon => pontoon.row) + [0] {
+      moved.survey(samples.with_goal_in(sample, row))
+      expect spans_in(spare, spare.exit_in(row)) == spans_in(moved, moved.at_goal)
+    }
+  }
+}
+
+test "spare exits are left out if there's no room for them all" {
+  for (width, has_room) in [(63, true), (64, false)] {
+    // The pontoon in the second row has one span to the north, and one to the bank.
+    single = causeway(u8(width))
+    pontoons = single.pontoons + [Point { row: 1, column: u8(width - 2) }]
+    var chart = Chart.new()
+    chart.survey(
+      Puzzle { ..single, pontoons, lake: puzzle.Lake { ..single.lake, height: 2 } },
+      spare_exits: true,
+    )
+    expect chart.size == 64 and chart.has_every_exit == has_room
+  }
+}
+
+fn spans_in(chart: Chart, spans: Spans) -> List<Span> {
+  var found = List<Span>()
+  each_span(spans, number => found.push(chart.span(number)))
+  found
+}

@@ -13,13 +13,17 @@ const memo_words = 12 * 1024
 // On a larger lake the keys are long, and arrangements seldom come up twice.
 const max_key_words = 8
 
+// One scout is kept on the current arrangement, so that moving the goal only has to resume its
+// search. The other tries the rest of the changes, and they trade places if one is accepted.
 pub type Judge {
   pub readonly solver: Solver,
-  scout: Scout,
+  kept: Box<Scout>,
+  is_kept_current: Bool = false,
+  trial: Box<Scout>,
   memo: Memo?,
   key: List<u64>,
   changed: Puzzle,
-  is_previewed: Bool = false,  // Whether `changed` has the latest change.
+  is_tried: Bool = false,  // Whether `changed` and `trial` both have the latest change.
 }
 
 // `tries` only saves making a larger memo than a short climb could fill.
@@ -29,7 +33,8 @@ pub fn Judge.new(brief: Brief, limit: PositionLimit, tries: Int) -> Judge {
   corner = puzzle.Point { row: 0, column: 0 }
   Judge {
     solver: Solver.new(limit),
-    scout: Scout.new(limit),
+    kept: Box.of(Scout.new(limit)),
+    trial: Box.of(Scout.new(limit)),
     memo: if words <= max_key_words { Memo.new(words, rows) } else { none },
     key: List.filled(min(words, max_key_words), u64(0)),
     changed: Puzzle { lake: brief.lake, start: corner, goal: corner, pontoons: [], planks: [] },
@@ -37,11 +42,12 @@ pub fn Judge.new(brief: Brief, limit: PositionLimit, tries: Int) -> Judge {
 }
 
 pub fn Judge.rate(edit self, arrangement: Puzzle) -> Verdict {
-  search(arrangement, edit @scout, edit @solver)
+  @is_kept_current = false
+  search(arrangement, edit @trial, edit @solver)
 }
 
 pub inline fn Judge.rate_change(edit self, current: Arrangement, proposed: Change) -> Verdict {
-  @is_previewed = false
+  @is_tried = false
   var place: memo.Place = 0
   if @memo is some(recent) {
     current.preview_marks(proposed, edit @key)
@@ -49,16 +55,41 @@ pub inline fn Judge.rate_change(edit self, current: Arrangement, proposed: Chang
     if recent.get(place, @key) is some(verdict) { return verdict }
   }
 
-  current.preview(proposed, edit @changed)
-  @is_previewed = true
-  verdict = search(@changed, edit @scout, edit @solver)
+  verdict = @search_change(current, proposed)
   if edit @memo is some(recent) { recent.put(place, @key, verdict) }
   verdict
 }
 
+inline fn Judge.search_change(edit self, current: Arrangement, proposed: Change) -> Verdict {
+  goal_row = current.only_moves_goal(proposed)
+  if goal_row is some(row) and @is_kept_current and @kept.can_move_goal() {
+    if @kept.rate_goal(row) is some(verdict) { return verdict }
+    current.preview(proposed, edit @changed)
+    return @solver.solve(@changed) catch reason { uncharted(reason) }
+  }
+
+  current.preview(proposed, edit @changed)
+  verdict = search(@changed, edit @trial, edit @solver)
+  if goal_row is none { @is_tried = true } else { @keep_trial() }
+  verdict
+}
+
+inline fn Judge.keep_trial(edit self) {
+  swap(edit @kept, edit @trial)
+  @is_kept_current = true
+}
+
 // Makes the change that was last rated.
 pub inline fn Judge.accept(edit self, edit current: Arrangement, proposed: Change) {
-  if not @is_previewed { current.preview(proposed, edit @changed) }
+  if @is_tried {
+    @keep_trial()
+  } else {
+    current.preview(proposed, edit @changed)
+    if current.only_moves_goal(proposed) is none and not current.is_unchanged_by(proposed) {
+      @is_kept_current = false
+    }
+  }
+
   current.accept(proposed, edit @changed)
 }
 

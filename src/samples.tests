@@ -126,6 +126,12 @@ pub fn wandering(brief: Brief, seed: Int) -> List<Puzzle> {
   found
 }
 
+pub fn with_goal_in(given: Puzzle, row: u8) -> Puzzle {
+  goal = Point { ..given.goal, row }
+  pontoons = given.pontoons.filter(pontoon => pontoon != given.goal) + [goal]
+  Puzzle { ..given, goal, pontoons: pontoons.sorted() }
+}
+
 pub fn brief_of(width: u8, height: u8, take stock: arrange.Stock) -> Brief {
   Brief { lake: Lake { width, height }, stock }
 }

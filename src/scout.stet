@@ -4,6 +4,9 @@
 // A wrong guess at a branch costs about as much as a position does. So a level is three loops
 // (lay, join and lift) that hardly branch: each always stores its result, and then adds 1 or 0 to
 // the size of its list.
+//
+// She has won as soon as she's on the east bank, so the search never goes on from there. That makes
+// it the same search wherever the goal is, and one that can be resumed if the goal moves.
 import hint
 import ./carries { Carries }
 import ./chart { Chart, SpanNumber, Spans, each_span, first_of, only, rest_of }
@@ -26,15 +29,26 @@ data Junction { layout: Spans, reach: Spans }
 // An index into the junctions, and a plank to lift there.
 data Lift { junction: u8, plank: u8 }
 
+// What the search knew when it had found the positions that take some number of moves.
+data Level {
+  found: Int,     // How many positions there are so far, leaving out lays on an exit.
+  walked: Spans,  // The spans that have been in her region so far.
+  exit_lays: Int,
+  errands: Size,
+}
+
 const no_errand = Errand { carry: 0, spans: 0 }
 
-// The lists only grow, and the counts say how much of them is in use.
+// The lists of errands only grow, and the counts say how much of them is in use.
 pub type Scout {
   limit: PositionLimit,
   chart: Chart = Chart.new(),
+  is_charted: Bool = false,
   carries: Carries = Carries.new(),
-  found: Int = 0,              // How many positions there are, up to this level.
-  walked: Spans = 0,           // The spans that are in the region of any of those.
+  levels: List<Level> = [],
+  found: Int = 0,
+  walked: Spans = 0,
+  exit_lays: Int = 0,
   errands: List<Errand> = [],  // The moves from this level.
   errand_count: Size = 0,
   joins: List<Errand> = [],  // The moves that lay a plank against another.
@@ -49,26 +63,65 @@ pub fn Scout.new(limit: PositionLimit) -> Scout { Scout { limit } }
 // Returns none if it takes the solver to decide. That's so if there are many planks, or if the
 // limit falls in the level after the par's, since the solver's count then depends on its order.
 pub fn Scout.rate(edit self, puzzle: Puzzle) -> Verdict? {
+  @levels.clear()
+  @is_charted = false
   if puzzle.planks.size > max_planks { return none }
-  @chart.survey(puzzle)
-  @search()
+  @chart.survey(puzzle, spare_exits: true)
+  @is_charted = true
+  @search(@chart.at_goal)
 }
 
-simd fn Scout.search(edit self) -> Verdict? {
-  @start()
+// Rates the latest puzzle again, with its goal moved to that row. No plank may rest on the old one.
+pub fn Scout.rate_goal(edit self, row: u8) -> Verdict? {
+  require @can_move_goal()
+
+  @search(@chart.exit_in(row))
+}
+
+pub fn Scout.can_move_goal(self) -> Bool { @is_charted and @chart.has_every_exit }
+
+simd fn Scout.search(edit self, at_goal: Spans) -> Verdict? {
+  if at_goal == 0 and @most_positions() <= @limit { return :unsolvable }
+
+  if @levels.is_empty() { @start() }
   var depth = 0
-  while @found <= @limit {
-    if @walked & @chart.at_goal != 0 {
-      if @found + @errand_count * @chart.size > @limit { @advance() }
-      return if @found <= @limit { :par(depth) } else { none }
+  loop {
+    level = @level(depth)
+    if level.found > @limit { return :too_big }
+    if level.walked & at_goal != 0 {
+      return if @is_within_limit(depth) { :par(depth) } else { none }
     }
 
-    if @errand_count == 0 { return :unsolvable }
-    @advance()
+    if level.errands == 0 { return :unsolvable }
     depth += 1
   }
+}
 
-  :too_big
+// The solver counts all of the par's level, and some of the next. The first sum is a rough bound on
+// that, which usually saves finding the next level.
+inline fn Scout.is_within_limit(edit self, par: Size) -> Bool {
+  last = copy @levels[par]
+  if last.found + last.exit_lays + last.errands * @chart.size <= @limit { return true }
+  next = @level(par + 1)
+  next.found + last.exit_lays + next.exit_lays <= @limit
+}
+
+inline fn Scout.level(edit self, depth: Size) -> Level {
+  if depth == @levels.size { @advance() }
+  @levels[depth]
+}
+
+// She's on one of the planks, and those of each length are on some of the spans of that length.
+inline fn Scout.most_positions(self) -> Int {
+  layout = @chart.first_layout
+  var most = max(layout.count_ones(), 1)
+  each_span(layout, plank => {
+    places = @chart.same_length[plank]
+    taken = (places & layout & (only(plank) - 1)).count_ones()
+    most = most * (places.count_ones() - taken) / (taken + 1)
+  })
+
+  most
 }
 
 inline fn Scout.start(edit self) {
@@ -90,6 +143,7 @@ inline fn Scout.start(edit self) {
   @errands.grow_to(lifts, no_errand)
   @carries.reserve(lifts)
   @lift(lifts)
+  @levels.push(Level { found: @found, walked: @walked, exit_lays: 0, errands: @errand_count })
 }
 
 // Finds the next level, or as much of it as takes the count past the limit.
@@ -108,6 +162,13 @@ inline fn Scout.advance(edit self) {
     @lift(lifts)
     from += size
   }
+
+  @levels.push(Level {
+    found: @found,
+    walked: @walked,
+    exit_lays: @exit_lays,
+    errands: @errand_count,
+  })
 }
 
 // Lays each errand's plank wherever that's new. Where it touches no other plank, it's all that she
@@ -118,13 +179,15 @@ simd fn Scout.lay(edit self) -> Size {
   edit errands = @errands[..@errand_count]
   edit joins = @joins[..errands.size]
   edit entries = @carries.entries[..]
-  var kept = 0, listed = 0, joined = 0, found = 0, walked = @walked
+  var kept = 0, listed = 0, lays = 0, joined = 0, found = 0, walked = @walked
   for at in 0..errands.size {
     errand = copy errands[at]
     edit carry = entries[errand.carry]
-    laid = carry.open & errand.spans
-    carry.open ^= laid
-    walked |= laid
+    new = carry.open & errand.spans
+    carry.open ^= new
+    walked |= new
+    lays += new.count_ones()
+    laid = new & ~@chart.exits
 
     near = laid & carry.near
     joins[listed] = Errand { carry: errand.carry, spans: near }
@@ -142,6 +205,7 @@ simd fn Scout.lay(edit self) -> Size {
   @join_count = listed
   @found += found
   @walked = walked
+  @exit_lays = lays - joined - found
   joined
 }
 

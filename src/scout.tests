@@ -1,3 +1,4 @@
+import random
 import ./samples { brief_of }
 import ./solver { Solver }
 
@@ -51,4 +52,24 @@ test "it gives the solver's verdict on drafts and their changes" {
 test "it leaves a large stock to the solver" {
   var scout = Scout.new(1000)
   expect scout.rate(samples.wandering(brief_of(5, 5, List.filled(8, 1)), 1)[0]) is none
+}
+
+test "moving the goal gives the solver's verdict, in whatever order the rows are tried" {
+  (brief, limit) =
+    (each(brief_of(5, 5, [1, 2, 4]), brief_of(9, 7, [1, 2, 2, 3])), each(5, 60, 9999))
+  var scout = Scout.new(limit), exact = Solver.new(limit), rng = random.new(1), pars = 0
+  for seed in 0..4 {
+    for sample in samples.wandering(brief, seed) {
+      if sample.planks.any(plank => plank.ends_at(sample.goal)) { continue }
+      _ = scout.rate(sample)
+      for _ in 0..4 {
+        moved = samples.with_goal_in(sample, u8(rng.below(brief.lake.height)))
+        verdict = scout.rate_goal(moved.goal.row) else continue
+        expect verdict == exact.solve(moved)
+        pars += Int(verdict is :par(_) and moved != sample)
+      }
+    }
+  }
+
+  expect pars > 0
 }
