@@ -5,7 +5,7 @@ import ./arrange { Brief }
 import ./change { Arrangement }
 import ./judge { Judge }
 import ./puzzle { Move, Puzzle }
-import ./solver { PositionLimit, Verdict }
+import ./solver { Verdict }
 
 // The moves are a shortest solution. `positions` is how many the search found on the way.
 pub data Solved { puzzle: Puzzle, moves: List<Move>, positions: Int }
@@ -17,38 +17,60 @@ pub data Climb { best: Solved?, tally: Tally }
 
 data Rated { puzzle: Puzzle, par: Int }
 
-type Climber { judge: Judge, rng: Rng, tally: Tally = Tally {} }
+// `first_try` is how many tries it took to get a draft.
+type Ascent { current: Arrangement, par: Int, best: Rated, first_try: Int }
 
-// A try is one attempt at a draft or a change. Those that break a rule aren't tested.
-pub fn run(brief: Brief, tries: Int, limit: PositionLimit, rng: Rng) -> Climb {
-  var climber = Climber { judge: Judge.new(brief, limit, tries), rng }
-  for tried in 1..=tries {
-    drafted = arrange.draft(brief, edit climber.rng) else continue
-    par = climber.tally.count(climber.judge.rate(drafted)) else continue
-    peak = climber.anneal(Rated { puzzle: drafted, par }, tries - tried)
-    return Climb { best: tidy(peak.puzzle, edit climber.judge), tally: climber.tally }
-  }
-
-  Climb { best: none, tally: climber.tally }
+// A climb that can be put down and taken up again. A try is one attempt at a draft or a change.
+// Those that break a rule aren't tested.
+pub type Climber {
+  tries: Int,
+  tried: Int = 0,
+  rng: Rng,
+  tally: Tally = Tally {},
+  ascent: Ascent? = none,
 }
 
-fn Climber.anneal(edit self, first: Rated, tries: Int) -> Rated {
-  var current = Arrangement.of(first.puzzle), current_par = first.par
-  var best = first
-  for tried in 0..tries {
-    proposed = current.propose(edit @rng) else continue
-    par = @tally.count(@judge.rate_change(current, proposed)) else continue
-    if par < current_par {
-      heat = temperature(best.par, F64(tried) / F64(tries))
-      if not @rng.chance((F64(par - current_par) / heat).exp()) { continue }
-    }
+pub fn Climber.new(tries: Int, rng: Rng) -> Climber { Climber { tries, rng } }
 
-    @judge.accept(edit current, proposed)
-    current_par = par
-    if par > best.par { best = Rated { puzzle: current.puzzle, par } }
+pub fn Climber.is_done(self) -> Bool { @tried == @tries }
+
+// Makes up to that many more tries. Any judge of this brief will do, whatever it was used for last.
+pub fn Climber.advance(edit self, brief: Brief, edit searcher: Judge, more: Int) {
+  end = @tried + min(more, @tries - @tried)
+  while @ascent is none and @tried < end {
+    @tried += 1
+    drafted = arrange.draft(brief, edit @rng) else continue
+    par = @tally.count(searcher.rate(drafted)) else continue
+    best = Rated { puzzle: drafted, par }
+    @ascent = Ascent { current: Arrangement.of(drafted), par, best, first_try: @tried }
   }
 
-  best
+  @anneal(edit searcher, end)
+}
+
+pub fn Climber.finish(self, edit searcher: Judge) -> Climb {
+  Climb { best: @ascent.map(ascent => tidy(ascent.best.puzzle, edit searcher)), tally: @tally }
+}
+
+fn Climber.anneal(edit self, edit searcher: Judge, end: Int) {
+  edit ascent = @ascent else return
+  searcher.forget_current()
+  var rng = @rng
+  for tried in @tried..end {
+    proposed = ascent.current.propose(edit rng) else continue
+    par = @tally.count(searcher.rate_change(ascent.current, proposed)) else continue
+    if par < ascent.par {
+      progress = F64(tried - ascent.first_try) / F64(@tries - ascent.first_try)
+      heat = temperature(ascent.best.par, progress)
+      if not rng.chance((F64(par - ascent.par) / heat).exp()) { continue }
+    }
+
+    searcher.accept(edit ascent.current, proposed)
+    ascent.par = par
+    if par > ascent.best.par { ascent.best = Rated { puzzle: ascent.current.puzzle, par } }
+  }
+
+  (@rng, @tried) = (rng, end)
 }
 
 // The loss of par that's accepted about one time in three. It grows with the par, since one change

@@ -7,6 +7,12 @@ fn classic() -> Brief {
   Brief { lake: puzzle.Lake { width: 7, height: 5 }, stock: [1, 2, 3] }
 }
 
+fn run(brief: Brief, tries: Int, limit: solver.PositionLimit, rng: Rng) -> Climb {
+  var climber = Climber.new(tries, rng), searcher = Judge.new(brief, limit, tries)
+  climber.advance(brief, edit searcher, tries)
+  climber.finish(edit searcher)
+}
+
 // A climb hunts for high pars, so it would seek out any move that the search overlooks.
 test "a climb ends on a long puzzle, whose par is the plain model's" {
   brief = each(classic(), Brief { lake: puzzle.Lake { width: 8, height: 6 }, stock: [1, 2, 2, 3] })
@@ -32,6 +38,19 @@ test "a climb gives just what the plain one does" {
   (limit, seed) = (each(1, 40, 400, 20_000), each(0..2))
   expect run(brief, tries, limit, random.new(seed))
     == plain.climb(brief, tries, limit, random.new(seed))
+}
+
+test "climbs that take turns with one judge give what each would alone" {
+  var climbers = List.filled_by(3, seed => Climber.new(3000, random.new(seed)))
+  var searcher = Judge.new(classic(), 100, 3000)
+  turn = each(1, 7, 500)
+  while not climbers[0].is_done() {
+    for edit climber in climbers { climber.advance(classic(), edit searcher, turn) }
+  }
+
+  for seed, climber in climbers {
+    expect climber.finish(edit searcher) == plain.climb(classic(), 3000, 100, random.new(seed))
+  }
 }
 
 test "arrangements that are too big to search are counted, and never chosen" {

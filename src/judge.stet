@@ -26,7 +26,7 @@ pub type Judge {
   is_tried: Bool = false,  // Whether `changed` and `trial` both have the latest change.
 }
 
-// `tries` only saves making a larger memo than a short climb could fill.
+// `tries` only saves making a larger memo than a short run could fill.
 pub fn Judge.new(brief: Brief, limit: PositionLimit, tries: Int) -> Judge {
   words = change.words_of_marks(brief.lake)
   rows = max(1, min(tries, memo_words / (words + 1)))
@@ -42,9 +42,11 @@ pub fn Judge.new(brief: Brief, limit: PositionLimit, tries: Int) -> Judge {
 }
 
 pub fn Judge.rate(edit self, arrangement: Puzzle) -> Verdict {
-  @is_kept_current = false
   search(arrangement, edit @trial, edit @solver)
 }
+
+// Call this before rating changes to an arrangement that didn't come from `accept`.
+pub fn Judge.forget_current(edit self) { @is_kept_current = false }
 
 pub inline fn Judge.rate_change(edit self, current: Arrangement, proposed: Change) -> Verdict {
   @is_tried = false
@@ -86,7 +88,7 @@ pub inline fn Judge.accept(edit self, edit current: Arrangement, proposed: Chang
   } else {
     current.preview(proposed, edit @changed)
     if current.only_moves_goal(proposed) is none and not current.is_unchanged_by(proposed) {
-      @is_kept_current = false
+      @forget_current()
     }
   }
 

@@ -1,13 +1,19 @@
 // Runs many climbs on all cores, and chooses the longest puzzles that they find.
+import cores
 import parallel
 import random
 import ./arrange { Brief }
-import ./climb { Solved, Tally }
+import ./climb { Climb, Climber, Solved, Tally }
+import ./judge { Judge }
 import ./puzzle { Lake, Move, Point, Span }
 import ./solver { PositionLimit }
 
 // This doesn't depend on the number of cores, so that the puzzles don't either.
 const min_climbs = 16
+
+const turns_per_climb = 32
+const min_tries_per_turn = 256
+const max_waiting = 32
 
 pub type Count = Int where it >= 1
 
@@ -16,20 +22,68 @@ pub data Plan { count: Count, min_par: Count, tries: Count, limit: PositionLimit
 // The puzzles are in order, longest first.
 pub data Batch { puzzles: List<Solved>, tally: Tally }
 
+// One climb can take several times as long as another, so they take turns and end together, which
+// leaves no core idle. A judge has most of the memory, so there's only one for each core.
+type Agenda {
+  climb_count: Count,
+  waiting: Deque<(Int, Climber)> = Deque(),
+  judges: List<Box<Judge>> = [],
+  bests: List<Solved?> = [],  // There's one for each climb that has begun.
+  tally: Tally = Tally {},
+}
+
+type Turn { index: Int, climber: Climber, judge: Box<Judge>, finished: Climb? = none }
+
 pub fn make(brief: Brief, plan: Plan) -> Batch {
   // A climb offers only its best puzzle, since its runners-up would be near copies of that one.
   climb_count = min(plan.tries, max(plan.count, min_climbs))
-  climbs = parallel.filled_by(climb_count, index => {
-    tries = plan.tries / climb_count + Int(index < plan.tries % climb_count)
-    climb.run(brief, tries, plan.limit, random.stream(plan.seed, index))
-  })
+  tries_per_turn = max(plan.tries / climb_count / turns_per_climb, min_tries_per_turn)
+  done = parallel.work_through(
+    Agenda { climb_count },
+    at_once: cores.count(),
+    next: (edit agenda) => agenda.next_turn(brief, plan),
+    run: (take turn) => play(turn, brief, tries_per_turn),
+    finish: (edit agenda, take turn) => agenda.end_turn(turn),
+  )
 
   Batch {
-    puzzles: choose(climbs.filter_map(climbed => climbed.best), plan.count, plan.min_par),
-    tally: Tally {
-      tested: climbs.sum(climbed => climbed.tally.tested),
-      too_big: climbs.sum(climbed => climbed.tally.too_big),
-    },
+    puzzles: choose(done.bests.filter_map(best => best), plan.count, plan.min_par),
+    tally: done.tally,
+  }
+}
+
+fn Agenda.next_turn(edit self, brief: Brief, plan: Plan) -> Turn? {
+  has_room = @bests.size < @climb_count and @waiting.size < max_waiting
+  (index, climber) = if has_room { @begin_climb(plan) } else { try @waiting.pop_front() }
+  Turn {
+    index,
+    climber,
+    judge: @judges.pop() else Box.of(Judge.new(brief, plan.limit, plan.tries)),
+  }
+}
+
+fn Agenda.begin_climb(edit self, plan: Plan) -> (Int, Climber) {
+  index = @bests.size
+  @bests.push(none)
+  tries = plan.tries / @climb_count + Int(index < plan.tries % @climb_count)
+  (index, Climber.new(tries, random.stream(plan.seed, index)))
+}
+
+fn play(take turn: Turn, brief: Brief, tries: Int) -> Turn {
+  turn.climber.advance(brief, edit turn.judge, tries)
+  if turn.climber.is_done() { turn.finished = turn.climber.finish(edit turn.judge) }
+  turn
+}
+
+fn Agenda.end_turn(edit self, take turn: Turn) {
+  Turn { index, climber, judge, finished } = take turn
+  @judges.push(judge)
+  if finished is some(climbed) {
+    @bests[index] = climbed.best
+    @tally.tested += climbed.tally.tested
+    @tally.too_big += climbed.tally.too_big
+  } else {
+    @waiting.push_back((index, climber))
   }
 }
 

@@ -1,3 +1,4 @@
+import ./plain
 import ./samples { move, read_picture }
 
 fn batch_for(seed: u64, tries: Count = 8000) -> Batch {
@@ -8,6 +9,19 @@ fn batch_for(seed: u64, tries: Count = 8000) -> Batch {
 test "the seed decides the puzzles" {
   expect batch_for(1).puzzles.size == 4
   expect batch_for(1) == batch_for(1) and batch_for(1) != batch_for(2)
+}
+
+test "taking turns gives what the plain climbs give one after another" {
+  brief = samples.brief_of(7, 5, [1, 2, 3])
+  (count, climb_count) = each((4, 16), (50, 50))  // That's more than can wait at once.
+  climbs = List.filled_by(climb_count, index => {
+    plain.climb(brief, 600 + Int(index < 7), 50, random.stream(9, index))
+  })
+
+  batch = make(brief, Plan { count, min_par: 1, tries: 600 * climb_count + 7, limit: 50, seed: 9 })
+  expect batch.puzzles == choose(climbs.filter_map(climbed => climbed.best), count, 1)
+  expect batch.tally.tested == climbs.sum(climbed => climbed.tally.tested)
+  expect batch.tally.too_big == climbs.sum(climbed => climbed.tally.too_big)
 }
 
 test "no more arrangements are tested than were asked for" {

@@ -22,3 +22,5 @@ test "$(grep '^Puzzle' out)" = "Puzzle 1: par 63"
 "$PROGRAM" 8x6 1 2 3 --solutions --seed 5 > first
 "$PROGRAM" 8x6 1 2 3 --solutions --seed 5 > second
 cmp first second
+STET_CORES=1 "$PROGRAM" 8x6 1 2 3 --solutions --seed 5 > alone
+cmp first alone
