@@ -1,55 +1,50 @@
 // A position in two words, and the moves that lead on from it.
-import ./chart { Chart, Spans, each_span, only }
+import ./chart { Chart, Spans, each_span, first_of, only }
 
 // The layout has the spans that planks lie on. Walking is free, so in place of the walker's pontoon
-// there's her region, which is the planks that she can walk to.
-pub data Position { layout: Spans, region: Spans }
-
-// How the search came to a position: the plank that it had just laid, and the spans that were in
-// reach when it chose where. Both are empty for the first position.
-pub data Arrival { laid: Spans = 0, was_in_reach: Spans = 0 }
+// there's her reach, which is all the spans that end at a pontoon that she can walk to.
+pub data Position { layout: Spans, reach: Spans }
 
 pub fn Position.first(chart: Chart) -> Position {
-  layout = chart.first_layout
-  Position { layout, region: flood(chart, layout, layout & chart.at_start) }
+  Position { layout: chart.first_layout, reach: flood(chart, chart.first_layout, chart.at_start) }
 }
 
-pub fn Position.is_across(self, chart: Chart) -> Bool { @region & chart.at_goal != 0 }
+// Her region is the planks that she can walk to.
+pub fn Position.region(self) -> Spans { @layout & @reach }
+
+pub fn Position.is_across(self, chart: Chart) -> Bool { @region() & chart.at_goal != 0 }
 
 // Calls visit with the position after each legal move, except that the plank that was just laid
-// isn't moved to where it could have gone in the first place. A breadth-first search has already
-// found those positions.
-pub inline fn Position.each_next(
-  self,
-  chart: Chart,
-  arrival: Arrival,
-  visit: fn(Position, Arrival),
-) {
+// isn't moved to where it could have gone from the position before. A breadth-first search has
+// already found those positions. To skip nothing, pass this position as the one before.
+pub inline fn Position.each_next(self, chart: Chart, before: Position, visit: fn(Position)) {
   // Lifting a plank may split her region, but she can lift it from either end. So whichever she
   // lifts, she can carry it to any pontoon of the region.
-  var in_reach: Spans = 0
-  each_span(@region, plank => { in_reach |= chart.touching[plank] })
-
-  each_span(@region, lifted => {
+  each_span(@region(), lifted => {
     others = @layout & ~only(lifted)
-    tried = if only(lifted) == arrival.laid { arrival.was_in_reach } else { 0 }
-    each_span(in_reach & ~(@layout | tried) & chart.same_length[lifted], laid => {
+    tried = if only(lifted) & before.layout == 0 { before.reach } else { 0 }
+    each_span(@reach & ~(@layout | tried) & chart.same_length[lifted], laid => {
       if chart.crossing[laid] & others != 0 { return }
-      layout = others | only(laid)
-      region = flood(chart, layout, only(laid))
-      visit(Position { layout, region }, Arrival { laid: only(laid), was_in_reach: in_reach })
+      visit(Position {
+        layout: others | only(laid),
+        reach: flood(chart, others, chart.touching[laid]),
+      })
     })
   })
 }
 
-// Returns the planks of the layout that are connected to the seeds.
-inline fn flood(chart: Chart, layout: Spans, seeds: Spans) -> Spans {
-  var region = seeds, pending = seeds
-  while pending != 0 {
-    found = chart.touching[pending.trailing_zeros()] & layout & ~region
-    region |= found
-    pending = (pending & (pending - 1)) | found
-  }
+// Returns her reach once she has walked along all of those planks that she can.
+inline fn flood(chart: Chart, planks: Spans, first_reach: Spans) -> Spans {
+  var reach = first_reach, rest = planks
+  while reach & rest != 0 { _ = absorb(chart, edit reach, edit rest) }
+  reach
+}
 
-  region
+// Takes a plank that's in reach out of `rest`, adds what it touches, and returns its number. If
+// none is in reach, this changes nothing.
+pub inline fn absorb(chart: Chart, edit reach: Spans, edit rest: Spans) -> u8 {
+  in_reach = reach & rest
+  reach |= chart.touching[in_reach.trailing_zeros()]
+  rest ^= first_of(in_reach)
+  u8(in_reach.trailing_zeros())
 }

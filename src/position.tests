@@ -18,10 +18,10 @@ fn openings(drawing: Str) -> List<Text> {
   surveyed = chart_of(drawing)
   first = Position.first(surveyed)
   var found = List<Text>()
-  first.each_next(surveyed, Arrival {}, (next, _) => {
+  first.each_next(surveyed, first, next => {
     lifted = names(surveyed, first.layout & ~next.layout)
     laid = names(surveyed, next.layout & ~first.layout)
-    found.push("{lifted} > {laid}: {names(surveyed, next.region)}")
+    found.push("{lifted} > {laid}: {names(surveyed, next.region())}")
   })
 
   found.sorted()
@@ -46,11 +46,11 @@ test "the moves that are skipped lead only to positions that took fewer moves" {
     surveyed.survey(samples.scattered(seed))
     first = Position.first(surveyed)
     var near = Set.of([first])
-    first.each_next(surveyed, Arrival {}, (second, _) => { near.add(second) })
-    first.each_next(surveyed, Arrival {}, (second, arrival) => {
+    first.each_next(surveyed, first, second => { near.add(second) })
+    first.each_next(surveyed, first, second => {
       var all = Set<Position>(), kept = Set<Position>()
-      second.each_next(surveyed, Arrival {}, (third, _) => { all.add(third) })
-      second.each_next(surveyed, arrival, (third, _) => { kept.add(third) })
+      second.each_next(surveyed, second, third => { all.add(third) })
+      second.each_next(surveyed, first, third => { kept.add(third) })
       expect all.has_all(kept) and near.has_all(all.difference(kept))
       skipped += all.size - kept.size
     })

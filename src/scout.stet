@@ -10,6 +10,7 @@
 import hint
 import ./carries { Carries }
 import ./chart { Chart, SpanNumber, Spans, each_span, first_of, only, rest_of }
+import ./position { Position, absorb }
 import ./puzzle { Puzzle }
 import ./solver { PositionLimit, Verdict }
 
@@ -23,10 +24,8 @@ const batch_size = 256
 // An index into the carries, and spans that its plank can be taken to.
 data Errand { carry: u32, spans: Spans }
 
-// A position with several planks in its region, and all the spans that touch the region.
-data Junction { layout: Spans, reach: Spans }
-
-// An index into the junctions, and a plank to lift there.
+// An index into the junctions, which are positions with several planks in their region, and a plank
+// to lift there.
 data Lift { junction: u8, plank: u8 }
 
 // What the search knew when it had found the positions that take some number of moves.
@@ -53,7 +52,7 @@ pub type Scout {
   errand_count: Size = 0,
   joins: List<Errand> = [],  // The moves that lay a plank against another.
   join_count: Size = 0,
-  junctions: [Junction; batch_size] = [Junction { layout: 0, reach: 0 }; batch_size],
+  junctions: [Position; batch_size] = [Position { layout: 0, reach: 0 }; batch_size],
   lifts: [Lift; batch_size * max_planks] =
     [Lift { junction: 0, plank: 0 }; batch_size * max_planks],
 }
@@ -125,15 +124,11 @@ inline fn Scout.most_positions(self) -> Int {
 }
 
 inline fn Scout.start(edit self) {
-  layout = @chart.first_layout
-  var reach = @chart.at_start, rest = layout
-  while reach & rest != 0 { _ = absorb(@chart, edit reach, edit rest) }
-
+  @junctions[0] = Position.first(@chart)
   @carries.clear()
   @errand_count = 0
-  @walked = layout ^ rest
+  @walked = @junctions[0].region()
   @found = Int(@walked == 0)  // Otherwise her first lift counts the first position.
-  @junctions[0] = Junction { layout, reach }
   var lifts = 0
   each_span(@walked, plank => {
     @lifts[lifts] = Lift { junction: 0, plank: u8(plank) }
@@ -245,7 +240,7 @@ simd fn Scout.join<usual>(edit self, from: Size, size: Size) -> Size {
     lifts += joined.count_ones()
     walked |= joined
     found += Int(laid < first_of(joined))
-    @junctions[at] = Junction { layout: carry.others | laid, reach }
+    @junctions[at] = Position { layout: carry.others | laid, reach }
     errands[kept] = Errand { carry: join.carry, spans: reach }
     kept += Int(reach & carry.open != 0)
   }
@@ -267,7 +262,7 @@ simd fn Scout.lift(edit self, count: Size) {
     (junction, plank) = (@junctions[lift.junction], SpanNumber(lift.plank))
     index = @carries.find_or_add(@chart, junction.layout ^ only(plank), plank)
     edit carry = @carries.entries[index]
-    found += Int(carry.open & only(plank) & first_of(junction.layout & junction.reach) != 0)
+    found += Int(carry.open & only(plank) & first_of(junction.region()) != 0)
     carry.open &= ~only(plank)
     errands[kept] = Errand { carry: index, spans: junction.reach }
     kept += Int(carry.open & junction.reach != 0)
@@ -275,15 +270,6 @@ simd fn Scout.lift(edit self, count: Size) {
 
   @errand_count += kept
   @found += found
-}
-
-// Takes a plank that's in reach out of `rest`, adds what it touches, and returns its number. If
-// none is in reach, this changes nothing.
-inline fn absorb(chart: Chart, edit reach: Spans, edit rest: Spans) -> u8 {
-  in_reach = reach & rest
-  reach |= chart.touching[in_reach.trailing_zeros()]
-  rest ^= first_of(in_reach)
-  u8(in_reach.trailing_zeros())
 }
 
 // Returns all that the spans touch. There are seldom more than two.

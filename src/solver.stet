@@ -1,6 +1,6 @@
 // Finds a puzzle's par by breadth-first search.
 import ./chart { Chart, Spans }
-import ./position { Arrival, Position }
+import ./position { Position }
 import ./puzzle { Move, Puzzle, Span }
 import ./visited { Visit, Visited }
 
@@ -21,7 +21,7 @@ pub fn Solver.solve(edit self, puzzle: Puzzle) -> Verdict {
   @winner = none
   @chart.survey(puzzle)
   @visited.clear()
-  @visited.add(Visit { position: Position.first(@chart), arrival: Arrival {}, parent: 0 })
+  @visited.add(Visit { position: Position.first(@chart), parent: 0 })
 
   // The visits before depth_end take no more than depth moves.
   var next = 0, depth = 0, depth_end = 1
@@ -38,8 +38,9 @@ pub fn Solver.solve(edit self, puzzle: Puzzle) -> Verdict {
       return :par(depth)
     }
 
-    current.position.each_next(@chart, current.arrival, (found, arrival) => {
-      @visited.add(Visit { position: found, arrival, parent: u32(next) })
+    before = copy @visited.visits[current.parent].position
+    current.position.each_next(@chart, before, found => {
+      @visited.add(Visit { position: found, parent: u32(next) })
     })
 
     next += 1

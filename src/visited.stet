@@ -1,14 +1,14 @@
 // The positions that a search has found, in the order that it found them. That makes the one list
 // its queue, its record of how it got to each position, and the storage behind its hash table.
-import ./position { Arrival, Position }
+import ./position { Position }
 
 const initial_slots = 1024
 
 // With the table this sparse, the first slot that's tried nearly always settles a lookup.
-const slots_per_visit = 4
+const slots_per_visit = 3
 
 // `parent` is the index of the visit that led here.
-pub data Visit { position: Position, arrival: Arrival, parent: u32 }
+pub data Visit { position: Position, parent: u32 }
 
 // A slot has 1 more than a visit's index, or 0 if it's empty. Their number is a power of two.
 pub type Visited { pub readonly visits: List<Visit>, slots: List<u32> }
@@ -17,10 +17,10 @@ pub fn Visited.new() -> Visited {
   Visited { visits: [], slots: List.filled(initial_slots, u32(0)) }
 }
 
-// Most searches are small, so the table shrinks again, though it keeps its memory.
+// One search is usually much like the last, so the table shrinks only if that left it nearly empty.
 pub fn Visited.clear(edit self) {
+  if @visits.size * 64 < @slots.size { @slots.truncate(max(initial_slots, @slots.size / 4)) }
   @visits.clear()
-  @slots.truncate(initial_slots)
   @slots.fill(0)
 }
 
@@ -50,9 +50,9 @@ inline fn Visited.find_slot(self, position: Position) -> Int {
   slot
 }
 
-// The region is often the whole layout, so it's scrambled first, or the two would cancel.
+// The reach shares bits with the layout, so it's scrambled first, or those would cancel.
 inline fn hash(position: Position) -> u64 {
-  key = position.layout ^ (position.region *% 0xff51_afd7_ed55_8ccd).rotate_left(32)
+  key = position.layout ^ (position.reach *% 0xff51_afd7_ed55_8ccd).rotate_left(32)
   factor: u64 = 0xc4ce_b9fe_1a85_ec53
   key.mul_high(factor) ^ (key *% factor)
 }
