@@ -5,7 +5,7 @@ import hint
 import ./chart { Chart, SpanNumber, Spans, rest_of }
 
 const initial_slot_bits = 6
-const slots_per_carry = 4
+const slots_per_carry = 3
 
 pub data Carry {
   others: Spans,  // The planks that stay put. What's missing is the plank that's carried.
@@ -27,7 +27,13 @@ pub type Carries {
 
 type SlotBits = Int where 1 <= it <= 40
 
-pub fn Carries.new() -> Carries { Carries {} }
+// Room is set aside for the expected number of entries, and costs nothing until it's used.
+pub fn Carries.new(expected: Size) -> Carries {
+  var table = Carries {}
+  table.entries.reserve(expected)
+  table.slots.reserve(2 * slots_per_carry * expected)
+  table
+}
 
 pub inline fn Carries.clear(edit self) {
   @base += @size
@@ -42,8 +48,8 @@ pub inline fn Carries.reserve(edit self, more: Size) {
 
 fn Carries.grow(edit self, needed: Size) {
   hint.no_inline()
-  @entries.grow_to(needed + needed / 4, no_carry)
-  while 1 << @slot_bits < needed * slots_per_carry { @slot_bits += 1 }
+  @entries.grow_to(needed + needed / 8, no_carry)
+  while 1 << @slot_bits < @entries.size * slots_per_carry { @slot_bits += 1 }
   @slots.fill(0)
   @slots.grow_to(1 << @slot_bits, 0)
   @base = 1

@@ -1,7 +1,7 @@
 import random
 
 test "a layout keeps its index through growing, and loses it when the table is cleared" {
-  var table = Carries.new(), rng = random.new(1)
+  var table = Carries.new(100), rng = random.new(1)
   table.base = each(1, u32.max_value() - 50)  // The slots' numbers soon run out.
   for additions in [10, 30, 30, 20_000, 10, 2000] {
     var model = Map<Spans, u32>()

@@ -43,7 +43,7 @@ pub type Scout {
   limit: PositionLimit,
   chart: Chart = Chart.new(),
   is_charted: Bool = false,
-  carries: Carries = Carries.new(),
+  carries: Carries,
   levels: List<Level> = [],
   found: Int = 0,
   walked: Spans = 0,
@@ -57,7 +57,13 @@ pub type Scout {
     [Lift { junction: 0, plank: 0 }; batch_size * max_planks],
 }
 
-pub fn Scout.new(limit: PositionLimit) -> Scout { Scout { limit } }
+pub fn Scout.new(limit: PositionLimit) -> Scout {
+  room = solver.room_for(limit)
+  var scout = Scout { limit, carries: Carries.new(room) }
+  scout.errands.reserve(room)
+  scout.joins.reserve(room)
+  scout
+}
 
 // Returns none if it takes the solver to decide. That's so if there are many planks, or if the
 // limit falls in the level after the par's, since the solver's count then depends on its order.

@@ -7,6 +7,10 @@ import ./visited { Visit, Visited }
 // The upper limit lets a u32 number the positions.
 pub type PositionLimit = Int where 1 <= it <= 4_000_000_000
 
+// How many positions to set room aside for. A list that grows a step at a time leaves its old
+// blocks behind, which doubles the memory. A search can still go past this, and grow its lists.
+pub fn room_for(limit: PositionLimit) -> Size { min(limit + limit / 4, 1 << 16) }
+
 // `too_big` means that the search gave up, so the par is unknown.
 pub type Verdict = par(Int) | unsolvable | too_big
 
@@ -14,7 +18,7 @@ pub type Verdict = par(Int) | unsolvable | too_big
 pub type Solver { chart: Chart, visited: Visited, limit: PositionLimit, winner: Int? }
 
 pub fn Solver.new(limit: PositionLimit) -> Solver {
-  Solver { chart: Chart.new(), visited: Visited.new(), limit, winner: none }
+  Solver { chart: Chart.new(), visited: Visited.new(room_for(limit)), limit, winner: none }
 }
 
 pub fn Solver.solve(edit self, puzzle: Puzzle) -> Verdict {

@@ -13,8 +13,12 @@ pub data Visit { position: Position, parent: u32 }
 // A slot has 1 more than a visit's index, or 0 if it's empty. Their number is a power of two.
 pub type Visited { pub readonly visits: List<Visit>, slots: List<u32> }
 
-pub fn Visited.new() -> Visited {
-  Visited { visits: [], slots: List.filled(initial_slots, u32(0)) }
+// Room is set aside for the expected number of visits, and costs nothing until it's used.
+pub fn Visited.new(expected: Size) -> Visited {
+  var visited = Visited { visits: [], slots: List.filled(initial_slots, u32(0)) }
+  visited.visits.reserve(expected)
+  visited.slots.reserve(2 * slots_per_visit * expected)
+  visited
 }
 
 // One search is usually much like the last, so the table shrinks only if that left it nearly empty.

@@ -1,7 +1,7 @@
 import random
 
 test "it keeps the first visit to each position, through growing and clearing" {
-  var visited = Visited.new(), rng = random.new(1)
+  var visited = Visited.new(100), rng = random.new(1)
   for additions in [20_000, 10, 10, 2000] {
     var model = Map<Position, Visit>()
     visited.clear()
