@@ -33,15 +33,19 @@ pub fn Arrangement.of(take given: Puzzle) -> Arrangement {
 
 // Returns none if the change that it chose would break a rule.
 pub inline fn Arrangement.propose(self, edit rng: Rng) -> Change? {
-  match rng.below(20) {
-    0..=2 => Change { added: try @new_neighbor(none, edit rng) }
-    3..=6 => Change { sunk: @puzzle.pontoons[try @spare_pontoon(edit rng)] }
-    7..=12 => {
-      index = try @spare_pontoon(edit rng)
-      Change { sunk: @puzzle.pontoons[index], added: try @new_neighbor(index, edit rng) }
-    }
-    13..=17 => @shift_plank(edit rng)
-    else => @shift_goal(edit rng)
+  // A `match` would be a jump through a table, which is slower to recover from a wrong guess.
+  kind = rng.below(20)
+  if 3 <= kind <= 12 {
+    index = try @spare_pontoon(edit rng)
+    if kind <= 6 { return Change { sunk: @puzzle.pontoons[index] } }
+    return Change { sunk: @puzzle.pontoons[index], added: try @new_neighbor(index, edit rng) }
+  }
+
+  if 13 <= kind <= 17 { return @shift_plank(edit rng) }
+  if kind <= 2 {
+    Change { added: try @new_neighbor(none, edit rng) }
+  } else {
+    @shift_goal(edit rng)
   }
 }
 
