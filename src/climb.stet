@@ -55,7 +55,7 @@ pub fn Climber.finish(self, edit searcher: Judge) -> Climb {
 fn Climber.anneal(edit self, edit searcher: Judge, end: Int) {
   edit ascent = @ascent else return
   searcher.forget_current()
-  var rng = @rng
+  var rng = @rng  // A local one can stay in registers.
   for tried in @tried..end {
     proposed = ascent.current.propose(edit rng) else continue
     par = @tally.count(searcher.rate_change(ascent.current, proposed)) else continue

@@ -72,6 +72,8 @@ inline fn Judge.search_change(edit self, current: Arrangement, proposed: Change)
 
   current.preview(proposed, edit @changed)
   verdict = search(@changed, edit @trial, edit @solver)
+
+  // If only the goal moved, this search serves for the current arrangement either way.
   if goal_row is none { @is_tried = true } else { @keep_trial() }
   verdict
 }

@@ -11,6 +11,8 @@ import ./solver { PositionLimit }
 // This doesn't depend on the number of cores, so that the puzzles don't either.
 const min_climbs = 16
 
+// These affect only the time and the memory. A short climb is done in one turn, and a run of very
+// many climbs doesn't begin them all at once.
 const turns_per_climb = 32
 const min_tries_per_turn = 256
 const max_waiting = 32

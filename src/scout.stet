@@ -45,7 +45,7 @@ pub type Scout {
   is_charted: Bool = false,
   carries: Carries,
   levels: List<Level> = [],
-  found: Int = 0,
+  found: Int = 0,  // These three become the next Level's.
   walked: Spans = 0,
   exit_lays: Int = 0,
   errands: List<Errand> = [],  // The moves from this level.
