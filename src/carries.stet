@@ -1,7 +1,6 @@
 // The positions that a search has found, filed by the planks that stay put while one is carried.
 // One entry stands for all the places where the carried plank could be laid, so moving the same
 // plank again needs no lookup.
-import hint
 import ./chart { Chart, SpanNumber, Spans, rest_of }
 
 const initial_slot_bits = 6
@@ -47,7 +46,6 @@ pub inline fn Carries.reserve(edit self, more: Size) {
 }
 
 fn Carries.grow(edit self, needed: Size) {
-  hint.no_inline()
   @entries.grow_to(needed + needed / 8, no_carry)
   while 1 << @slot_bits < @entries.size * slots_per_carry { @slot_bits += 1 }
   @slots.fill(0)
@@ -74,7 +72,6 @@ pub inline fn Carries.find_or_add(
   var slot = home(others, @slot_bits)
   var index = @index_in(slot)
   while @entries[index].others != others {
-    hint.cold_path()
     slot = (slot + 1) & (@slots.size - 1)
     index = @index_in(slot)
   }

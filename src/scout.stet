@@ -7,7 +7,6 @@
 //
 // She has won as soon as she's on the east bank, so the search never goes on from there. That makes
 // it the same search wherever the goal is, and one that can be resumed if the goal moves.
-import hint
 import ./carries { Carries }
 import ./chart { Chart, SpanNumber, Spans, each_span, first_of, only, rest_of }
 import ./position { Position, absorb }
@@ -176,7 +175,6 @@ inline fn Scout.advance(edit self) {
 // can lift, so those positions together make one errand for the next level. The others are left
 // in `joins`, and this returns how many there are.
 simd fn Scout.lay(edit self) -> Size {
-  hint.no_inline()
   edit errands = @errands[..@errand_count]
   edit joins = @joins[..errands.size]
   edit entries = @carries.entries[..]
@@ -219,7 +217,6 @@ simd fn Scout.lay(edit self) -> Size {
 simd fn Scout.join<usual>(edit self, from: Size, size: Size) -> Size {
   require size <= batch_size
 
-  hint.no_inline()
   edit joins = @joins[from..]
   edit errands = @errands[@errand_count..@errand_count + size]
   entries = @carries.entries[..]
@@ -237,7 +234,6 @@ simd fn Scout.join<usual>(edit self, from: Size, size: Size) -> Size {
     }
 
     while reach & rest != 0 {
-      hint.cold_path()
       step = (carry.others ^ rest).count_ones()
       @lifts[lifts + step] = Lift { junction: u8(at), plank: absorb(@chart, edit reach, edit rest) }
     }
@@ -261,7 +257,6 @@ simd fn Scout.join<usual>(edit self, from: Size, size: Size) -> Size {
 // Makes an errand of each lift, and marks its position as found for that plank's carry. Lifting a
 // plank may split her region, but she can lift it from either end, so it can go anywhere in reach.
 simd fn Scout.lift(edit self, count: Size) {
-  hint.no_inline()
   edit errands = @errands[@errand_count..@errand_count + count]
   var kept = 0, found = 0
   for lift in @lifts[..count] {
@@ -287,7 +282,6 @@ inline fn reach_of(chart: Chart, spans: Spans) -> Spans {
   }
 
   while left != 0 {
-    hint.cold_path()
     reach |= chart.touching[left.trailing_zeros()]
     left = rest_of(left)
   }
