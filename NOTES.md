@@ -19,5 +19,6 @@
 - Of two puzzles with the same par, the one with more positions to explore comes first.
 - A pontoon that makes no difference to the search is left out. False trails are kept.
 - A plank that would fit only from bank to bank is refused, since it would leave nothing to solve.
-- A seed gives the same puzzles on any number of cores.
+- A seed gives the same puzzles, solutions and counts on any number of cores.
+- An arrangement is too big if a search that tries spans in reading order has listed more than `--max-positions` positions by the time it gets across or runs out of moves.
 - The tries are shared among 16 separate searches, or `--count` of them if that's more. A try that breaks a rule isn't counted as an arrangement tested.

@@ -38,7 +38,7 @@ It exits with 1 if it finds no puzzle, and with 2 for a bad command line or a pl
 
 A lake's side is at most 255, and a puzzle has at most 64 spans that its planks could lie on. An arrangement with more spans or too many positions is counted as "too big to search", and is never printed. So a very wide lake spends its spans on a fairly straight route, and the best puzzles come from lakes up to about 20 wide with three to six planks.
 
-On four cores, `7x5 1 2 3` takes 0.03 s for a par in the 20s, and `14x10 1 2 3 4` about a second for a par over 100. A dozen planks or more can take 15 s.
+On four cores, `7x5 1 2 3` takes 0.01 s for a par in the 20s, and `14x10 1 2 3 4` about 0.3 s for a par over 100. A dozen planks can take 10 s. Fifty million tries on the small lake take about 1.3 s and 2.4 MB.
 
 ## How it works
 
@@ -46,9 +46,12 @@ On four cores, `7x5 1 2 3` takes 0.03 s for a par in the 20s, and `14x10 1 2 3 4
 |-|-|
 | puzzle, picture | Points, spans and puzzles, and drawing them |
 | chart | Numbers an arrangement's spans in one sweep, with masks of which touch and which cross |
-| position | A layout and the walker's region as two words, and the moves from there |
-| visited, solver | Breadth-first search, on a hash table that's reused for each arrangement |
-| arrange, climb, maker | Draft an easy puzzle, anneal it into a long one, and do many of those on all cores |
+| position | A layout and the walker's reach as two words, and the moves from there |
+| visited, solver | Breadth-first search, a position at a time. It decides every printed par and solution |
+| carries, scout | A faster breadth-first search, a level at a time, which gives only a verdict |
+| memo, judge | Rate each change from memory, by resuming a search, by the scout, or else by the solver |
+| arrange, change, climb | Draft an easy puzzle, propose changes to it, and anneal it into a long one |
+| maker | Has many climbs take turns on all cores, and chooses their best puzzles |
 | referee | Replays a solution with plain coordinates, before its puzzle is printed |
 
 ## What's proved, checked and tested
@@ -60,9 +63,10 @@ On four cores, `7x5 1 2 3` takes 0.03 s for a par in the 20s, and `14x10 1 2 3 4
 
 It's also proved that no puzzle is drawn until the referee has accepted a solution to it.
 
-**Checked on every run.** The bitmask search itself isn't proved. The referee replays each printed puzzle's solution, and the program panics if that breaks a rule or doesn't get her across.
+**Checked on every run.** The bitmask searches themselves aren't proved. The referee replays each printed puzzle's solution, and the program panics if that breaks a rule or doesn't get her across.
 
 **Only tested:**
 - That there's no solution shorter than the par. A plain solver, which has no masks or regions, agrees on 2,000 random arrangements, on annealed puzzles, and on pictures read back from the output.
+- That the shortcuts change no answer. The scout is compared with the solver, at limits on each side of its count. Whole climbs are compared with plain ones (src/plain.tests), and test/same_puzzles.sh pins what ten seeds print.
 - That the referee keeps track of where she stands, accepts legal solutions, and refuses one that lays a plank where she can't carry it or that stops short of the goal.
 - That a puzzle has the lake and the stock that were asked for, and that its picture and moves are printed correctly.
