@@ -1,0 +1,84 @@
+// The rules of the game, as the words that claims use. Nothing here runs. What's proved of the
+// referee and the solver is only as good as these, so read them beside NOTES.md.
+import ./puzzle { Move, Point, Puzzle, Span }
+
+// The puzzle is laid out legally, each move is legal in its turn, and then she's across.
+pub spec fn is_solution(puzzle: Puzzle, moves: [Move]) -> Bool {
+  is_laid_out(puzzle.pontoons, puzzle.planks)
+    and (every turn in 0..moves.size { is_legal_turn(puzzle, moves, turn) })
+    and is_across_after(puzzle, moves, moves.size)
+}
+
+// Every plank is supported, and no two cross or overlap.
+pub spec fn is_laid_out(pontoons: [Point], planks: [Span]) -> Bool {
+  every i in 0..planks.size {
+    is_supported(pontoons, planks[i]) and every j in 0..i { not planks[i].collides_with(planks[j]) }
+  }
+}
+
+// A plank rests on a pontoon at each end, and passes over none.
+pub spec fn is_supported(pontoons: [Point], plank: Span) -> Bool {
+  pontoons.has(plank.from)
+    and pontoons.has(plank.to)
+    and every point in pontoons { not plank.passes_over(point) }
+}
+
+// She walks to a plank, lifts it from either end, carries it over the others, and lays it across a
+// free gap of its own length.
+pub spec fn is_legal(pontoons: [Point], planks: [Span], walker: Point, move: Move) -> Bool {
+  others = left_lying(planks, move.lift)
+  planks.has(move.lift)
+    and can_reach(planks, walker, move.lift)
+    and (can_reach(others, move.lift.from, move.lay) or can_reach(others, move.lift.to, move.lay))
+    and move.lay.length() == move.lift.length()
+    and is_supported(pontoons, move.lay)
+    and every other in others { not move.lay.collides_with(other) }
+}
+
+pub spec fn left_lying(planks: [Span], lifted: Span) -> [Span] {
+  planks.filter(plank => plank != lifted)
+}
+
+pub spec fn is_legal_turn(puzzle: Puzzle, moves: [Move], turn: Int) -> Bool {
+  (planks, walker) = (planks_after(puzzle, moves, turn), walker_after(puzzle, moves, turn))
+  0 <= turn < moves.size and is_legal(puzzle.pontoons, planks, walker, moves[turn])
+}
+
+pub spec fn is_across_after(puzzle: Puzzle, moves: [Move], count: Int) -> Bool {
+  can_walk(planks_after(puzzle, moves, count), walker_after(puzzle, moves, count), puzzle.goal)
+}
+
+// Where the planks lie after the first `count` moves.
+pub spec fn planks_after(puzzle: Puzzle, moves: [Move], count: Int) -> [Span] {
+  move = moves.get(count - 1) else return puzzle.planks
+  left_lying(planks_after(puzzle, moves, count - 1), move.lift) + [move.lay]
+}
+
+// She can walk along the plank that she has just laid, so either end of it would do.
+pub spec fn walker_after(puzzle: Puzzle, moves: [Move], count: Int) -> Point {
+  if moves.get(count - 1) is some(move) { move.lay.from } else { puzzle.start }
+}
+
+pub spec fn can_reach(planks: [Span], walker: Point, span: Span) -> Bool {
+  can_walk(planks, walker, span.from) or can_walk(planks, walker, span.to)
+}
+
+// A walk can be of any length.
+pub spec data Walk { points: List<Point> }
+
+pub spec fn can_walk(planks: [Span], from: Point, to: Point) -> Bool {
+  opaque
+  any walk: Walk { is_walk(planks, walk.points, from, to) }
+}
+
+// She never swims: a plank joins each point to the one before.
+pub spec fn is_walk(planks: [Span], points: [Point], from: Point, to: Point) -> Bool {
+  points.size > 0
+    and points[0] == from
+    and points[points.size - 1] == to
+    and every i in 1..points.size { is_joined(planks, points[i - 1], points[i]) }
+}
+
+pub spec fn is_joined(planks: [Span], a: Point, b: Point) -> Bool {
+  any plank in planks { plank.ends_at(a) and plank.ends_at(b) }
+}
