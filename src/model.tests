@@ -1,6 +1,6 @@
 // A plain solver, written from the words of SPEC.md. It has no masks and no regions: the walker
 // stands on one pontoon, and walks, lifts and lays a step at a time. It calls none of the program.
-import ./puzzle { Point, Puzzle }
+import ./puzzle { Move, Point, Puzzle, Span }
 
 type Spot = (Int, Int)
 
@@ -9,11 +9,12 @@ type Plank = List<Spot>
 
 data State { walker: Spot, planks: List<Plank>, carried_length: Int? }
 
+pub type Outcome = across | not_across | foul
+
 pub fn fewest_moves(given: Puzzle) -> Int? {
   pontoons = Set.of(given.pontoons.map(spot))
-  planks = given.planks.map(plank => spots_under(spot(plank.from), spot(plank.to))).sorted()
   var seen = Set<State>(), queue = Deque<(State, Int)>()
-  queue.push_back((State { walker: spot(given.start), planks, carried_length: none }, 0))
+  queue.push_back((first_state(given), 0))
   while queue.pop_front() is some((state, moves)) {
     if state.walker == spot(given.goal) { return moves }
     if seen.has(state) { continue }
@@ -25,6 +26,39 @@ pub fn fewest_moves(given: Puzzle) -> Int? {
   }
 
   none
+}
+
+// Follows every way in which she could make those moves.
+pub fn outcome(given: Puzzle, moves: [Move]) -> Outcome {
+  pontoons = Set.of(given.pontoons.map(spot))
+  var states = before_next_lay([first_state(given)])
+  for move in moves {
+    (lifted, laid) = (plank_on(move.lift), plank_on(move.lay))
+    if not states[0].planks.has(lifted) { return :foul }
+    carrying = states.filter(state => not state.planks.has(lifted))
+    ends = carrying.flat_map(state => lays(state, pontoons))
+    wanted = (states[0].planks.filter(plank => plank != lifted) + [laid]).sorted()
+    states = before_next_lay(ends.filter(state => state.planks == wanted))
+    if states.is_empty() { return :foul }
+  }
+
+  if states.any(state => state.walker == spot(given.goal)) { :across } else { :not_across }
+}
+
+// Returns those states, and then all that she can get to without laying a plank.
+fn before_next_lay(first: [State]) -> List<State> {
+  var states = copy first, next = 0
+  while next < states.size {
+    for found in walks_and_lifts(states[next]) { states.push_unique(found) }
+    next += 1
+  }
+
+  states
+}
+
+fn first_state(given: Puzzle) -> State {
+  planks = given.planks.map(plank_on).sorted()
+  State { walker: spot(given.start), planks, carried_length: none }
 }
 
 fn walks_and_lifts(state: State) -> List<State> {
@@ -58,6 +92,8 @@ fn lays(state: State, pontoons: Set<Spot>) -> List<State> {
 
   found
 }
+
+fn plank_on(span: Span) -> Plank { spots_under(spot(span.from), spot(span.to)) }
 
 fn spots_under(a: Spot, b: Spot) -> Plank {
   var spots = List<Spot>()

@@ -79,11 +79,31 @@ pub fn Span.collides_with(self, other: Span) -> Bool {
     if @passes_over(point) and other.passes_over(point) { result }
   }
 
+  // Nothing else counts as a collision, which would hide a move and so raise a par.
+  claim result == any place: HalfStep { lies_over(self, place) and lies_over(other, place) }
+
+  spec (row, column) = (max(@from.row, other.from.row), max(@from.column, other.from.column))
+  spec meeting = HalfStep {
+    row: 2 * row + Int(not @runs_east() and not other.runs_east()),
+    column: 2 * column + Int(@runs_east() and other.runs_east()),
+  }
+
   columns_overlap = @from.column < other.to.column and other.from.column < @to.column
   rows_overlap = @from.row < other.to.row and other.from.row < @to.row
-  match (@runs_east(), other.runs_east()) {
+  collides = match (@runs_east(), other.runs_east()) {
     (true, true) => @from.row == other.from.row and columns_overlap
     (false, false) => @from.column == other.from.column and rows_overlap
     else => columns_overlap and rows_overlap
   }
+
+  prove if collides { lies_over(self, meeting) and lies_over(other, meeting) }
+  collides
+}
+
+// A place on a grid that's twice as fine as the points', so that even the shortest span has one.
+spec data HalfStep { row: Int, column: Int }
+
+spec fn lies_over(span: Span, place: HalfStep) -> Bool {
+  (place.row == 2 * span.from.row and 2 * span.from.column < place.column < 2 * span.to.column)
+    or (place.column == 2 * span.from.column and 2 * span.from.row < place.row < 2 * span.to.row)
 }

@@ -59,8 +59,7 @@ fn Game.play(edit self, move: Move) {
 
   // She lifts only a plank that's there, and that she can walk to.
   claim if succeeds {
-    (old @planks).has(move.lift)
-      and any point in walk(old @planks, old @walker) { move.lift.ends_at(point) }
+    (old @planks).has(move.lift) and can_reach(old @planks, old @walker, move.lift)
   }
 
   lifted = @planks.find(move.lift) else fail Foul.no_such_plank

@@ -1,3 +1,5 @@
+import random
+import ./model { Outcome }
 import ./samples { crossroads, leapfrog, move, read_picture, span }
 
 test "a plank is carried over the others, to clear the way" {
@@ -31,4 +33,42 @@ test "a puzzle that's laid out illegally is refused" {
   expect check_solution(Puzzle { ..legal, planks: [span("A2-E2")] }, []) fails :off_pontoons
   crossed = Puzzle { ..legal, planks: ["A2-B2", "B2-E2", "C1-C3"].map(span) }
   expect check_solution(crossed, []) fails :collision
+}
+
+fn outcome(sample: Puzzle, moves: [Move]) -> Outcome {
+  check_solution(sample, moves) catch foul {
+    return if foul is :not_across { :not_across } else { :foul }
+  }
+
+  :across
+}
+
+// The referee is proved to follow rules.stet, so this is a test of how the rules are worded there.
+test "at each turn of a random game, it allows just the moves that the plain model does" {
+  var seen = Set<Outcome>(), longest = 0
+  for seed in 0..200 {
+    sample = samples.scattered(seed)
+    spans = samples.gaps(sample.pontoons) + [span("A1-C1"), span("B1-B3")]
+    var rng = random.new(seed), moves = List<Move>(), planks = copy sample.planks
+    for _ in 0..5 {
+      var allowed = List<Move>()
+      for lift in planks + [spans[0]] {
+        for lay in spans {
+          tried = moves + [Move { lift, lay }]
+          expected = model.outcome(sample, tried)
+          expect outcome(sample, tried) == expected
+          seen.add(expected)
+          if expected is not :foul and lift != lay { allowed.push(Move { lift, lay }) }
+        }
+      }
+
+      chosen = rng.choice(allowed) else break
+      moves.push(chosen)
+      planks = planks.filter(plank => plank != chosen.lift) + [chosen.lay]
+    }
+
+    longest = max(longest, moves.size)
+  }
+
+  expect seen.size == 3 and longest == 5
 }
