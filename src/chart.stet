@@ -1,6 +1,9 @@
 // Numbers the spans between an arrangement's pontoons, and works out once how they touch and cross,
 // so that the search needs no geometry.
+part proofs/numbering
+
 import ./puzzle { Point, Puzzle, Span }
+import ./rules { is_in_order, is_place }
 
 pub const max_spans = 64
 
@@ -58,6 +61,16 @@ pub inline fn each_span(spans: Spans, visit: fn(SpanNumber)) {
 
 pub fn Chart.new() -> Chart { Chart {} }
 
+// The spans that have numbers, in order.
+pub spec fn Chart.spans(self) -> [Span] { @ends[..@size].map(ends => span_of(ends)) }
+
+// Each place where a plank could lie has just one number, and nothing else has any.
+pub spec fn numbers_every_place(spans: [Span], puzzle: Puzzle) -> Bool {
+  (every span: Span { spans.has(span) == is_place(puzzle, span) }) and every n in 0..spans.size {
+    every m in 0..n { spans[m] != spans[n] }
+  }
+}
+
 pub fn Chart.span(self, number: SpanNumber) -> Span {
   require number < @size
 
@@ -78,8 +91,17 @@ pub fn Chart.exit_in(self, row: u8) -> Spans {
 // With `spare_exits`, it also numbers the span that the goal would have in each other row, if
 // there's room for them all.
 pub simd fn Chart.survey(edit self, puzzle: Puzzle, spare_exits: Bool = false) {
+  claim if succeeds and is_in_order(puzzle.pontoons) and not spare_exits {
+    numbers_every_place(@spans(), puzzle)
+  }
+
   var is_stocked = [false; 2 * too_far]
-  for plank in puzzle.planks { is_stocked[plank.length()] = true }
+  for at, plank in puzzle.planks {
+    invariant lists_lengths(is_stocked, puzzle.planks[..at])
+
+    is_stocked[plank.length()] = true
+  }
+
   @number_spans(puzzle, is_stocked)
   @has_every_exit = spare_exits and @number_exits(puzzle, is_stocked)
   if @size <= 32 { @relate_spans<32>(puzzle) } else { @relate_spans<64>(puzzle) }
@@ -89,8 +111,20 @@ pub simd fn Chart.survey(edit self, puzzle: Puzzle, spare_exits: Bool = false) {
 // neighbor to the west, and from its nearest to the north. That's why none passes over a pontoon.
 // To save a branch, both are written even if they're nonsense, and are counted if they fit a plank.
 inline fn Chart.number_spans(edit self, puzzle: Puzzle, is_stocked: [Bool; 2 * too_far]) {
+  proved require lists_lengths(is_stocked, puzzle.planks)
+  claim if succeeds and is_in_order(puzzle.pontoons) {
+    are_spans(@ends[..@size]) and numbers_every_place(@spans(), puzzle)
+  }
+
   var size: SpanCount = 0, previous = -too_far, latest_row = [i16(-too_far); 256]
-  for point in puzzle.pontoons {
+  for at, point in puzzle.pontoons {
+    invariant previous == if at == 0 { -too_far } else { place_of(puzzle.pontoons[at - 1]) }
+    invariant if is_in_order(puzzle.pontoons) {
+      has_latest_rows(latest_row, puzzle.pontoons, previous)
+        and is_swept(@ends[..size], puzzle, previous)
+    }
+
+    spec earlier = @ends[..size]
     here = ends_of(point, point)
     place = Int(point.row) * 2 * too_far + point.column
     across = min(place - previous, too_far)
@@ -102,11 +136,22 @@ inline fn Chart.number_spans(edit self, puzzle: Puzzle, is_stocked: [Bool; 2 * t
     counted += Int(is_stocked[down])
 
     size = SpanCount.of(counted) else fail Unchartable.too_many_spans
+    proof if is_in_order(puzzle.pontoons) {
+      finds_western_span(puzzle, at, previous, is_stocked)
+      finds_northern_span(puzzle, at, previous, latest_row, is_stocked)
+      spec west = found_span(is_stocked[across], here -% u32(across << 8))
+      spec north = found_span(is_stocked[down], here -% u32(down))
+      prove @ends[..size] == earlier + west + north
+      sweeps_on(earlier, west, north, puzzle, at, previous)
+      comes_next(puzzle.pontoons, at, previous)
+    }
+
     previous = place
     latest_row[point.column] = point.row
   }
 
   @size = size
+  proof if is_in_order(puzzle.pontoons) { ends_sweep(@ends[..size], puzzle, previous) }
 }
 
 // Adds a span from each row's last pontoon to the bank, or adds none and returns false.

@@ -82,3 +82,16 @@ pub spec fn is_walk(planks: [Span], points: [Point], from: Point, to: Point) -> 
 pub spec fn is_joined(planks: [Span], a: Point, b: Point) -> Bool {
   any plank in planks { plank.ends_at(a) and plank.ends_at(b) }
 }
+
+// Somewhere that one of the puzzle's planks could lie, if the others weren't in the way.
+pub spec fn is_place(puzzle: Puzzle, span: Span) -> Bool {
+  is_supported(puzzle.pontoons, span)
+    and any plank in puzzle.planks { plank.length() == span.length() }
+}
+
+// The points are in reading order, and none is there twice.
+pub spec fn is_in_order(points: [Point]) -> Bool {
+  every j in 0..points.size {
+    every i in 0..j { points[i] < points[j] }
+  }
+}
