@@ -1,9 +1,9 @@
 // Numbers the spans between an arrangement's pontoons, and works out once how they touch and cross,
 // so that the search needs no geometry.
-part proofs/numbering
+part proofs/numbering, proofs/relating
 
 import ./puzzle { Point, Puzzle, Span }
-import ./rules { is_in_order, is_place }
+import ./rules { has_banks, is_in_order, is_place }
 
 pub const max_spans = 64
 
@@ -64,6 +64,35 @@ pub fn Chart.new() -> Chart { Chart {} }
 // The spans that have numbers, in order.
 pub spec fn Chart.spans(self) -> [Span] { @ends[..@size].map(ends => span_of(ends)) }
 
+// The numbers and the masks say just what the puzzle's geometry does.
+pub spec fn Chart.describes(self, puzzle: Puzzle) -> Bool {
+  numbers_every_place(@spans(), puzzle)
+    and (every n in 0..@size {
+      are_relations(@touching[n], @crossing[n], @same_length[n], @spans(), n)
+    })
+    and is_set_of(@at_start, @spans(), span => span.ends_at(puzzle.start))
+    and is_set_of(@at_goal, @spans(), span => span.ends_at(puzzle.goal))
+    and is_set_of(@first_layout, @spans(), span => puzzle.planks.has(span))
+    and every plank in puzzle.planks { @spans().has(plank) }
+}
+
+pub spec fn are_relations(
+  touching: Spans,
+  crossing: Spans,
+  same_length: Spans,
+  spans: [Span],
+  number: Int,
+) -> Bool {
+  own = spans.get(number) else return false
+  is_set_of(touching, spans, span => span.ends_at(own.from) or span.ends_at(own.to))
+    and is_set_of(crossing, spans, span => span != own and span.collides_with(own))
+    and is_set_of(same_length, spans, span => span.length() == own.length())
+}
+
+pub spec fn is_set_of(set: Spans, spans: [Span], is_member: fn(Span) -> Bool) -> Bool {
+  every n in 0..max_spans { has_bit(set, n) == (n < spans.size and is_member(spans[n])) }
+}
+
 // Each place where a plank could lie has just one number, and nothing else has any.
 pub spec fn numbers_every_place(spans: [Span], puzzle: Puzzle) -> Bool {
   (every span: Span { spans.has(span) == is_place(puzzle, span) }) and every n in 0..spans.size {
@@ -91,8 +120,8 @@ pub fn Chart.exit_in(self, row: u8) -> Spans {
 // With `spare_exits`, it also numbers the span that the goal would have in each other row, if
 // there's room for them all.
 pub simd fn Chart.survey(edit self, puzzle: Puzzle, spare_exits: Bool = false) {
-  claim if succeeds and is_in_order(puzzle.pontoons) and not spare_exits {
-    numbers_every_place(@spans(), puzzle)
+  claim if succeeds and is_in_order(puzzle.pontoons) and has_banks(puzzle) and not spare_exits {
+    @describes(puzzle)
   }
 
   var is_stocked = [false; 2 * too_far]
@@ -172,9 +201,24 @@ inline fn Chart.number_exits(edit self, puzzle: Puzzle, is_stocked: [Bool; 2 * t
 // Compares each span with all the others at once, in vectors of n lanes. No span passes over a
 // pontoon, so two that meet either cross or share an end.
 inline fn Chart.relate_spans<n>(edit self, puzzle: Puzzle) {
+  proved require @size <= n
+  spec is_numbered =
+    are_spans(old @ends[..@size]) and numbers_every_place((old self).spans(), puzzle)
+  claim if succeeds and is_numbered and has_banks(puzzle) { @describes(puzzle) }
+
+  spec spans = @spans()
   sides = sides_of<n>(@ends)
   all = if @size == 0 { 0 } else { u64.max_value() >> (max_spans - @size) }
+  proof has_first_spans(all, @size)
+  proof if is_numbered { has_sides(@ends[..@size]) }
+  prove if is_numbered { are_sides(sides, spans) }
   for number in 0..@size {
+    invariant if is_numbered {
+      every earlier in 0..number {
+        are_relations(@touching[earlier], @crossing[earlier], @same_length[earlier], spans, earlier)
+      }
+    }
+
     [north, west, south, east] = @ends[number].le_bytes()
     crossing = all & those<n>(k => {
       rows_overlap = (sides.north[k] < south) & (north < sides.south[k])
@@ -190,22 +234,54 @@ inline fn Chart.relate_spans<n>(edit self, puzzle: Puzzle) {
     @crossing[number] = crossing
     @touching[number] = meeting ^ crossing
     @same_length[number] = all & those<n>(k => sides.length[k] == length)
+    proof if is_numbered {
+      prove is_set_of(crossing, spans, span => overlaps(span, spans[number]))
+      prove is_set_of(meeting, spans, span => meets(span, spans[number]))
+      prove is_set_of(@same_length[number], spans, span => span.length() == spans[number].length())
+      are_apart(meeting, crossing, spans, puzzle, number)
+    }
   }
 
   // The start and the goal are the only pontoons on their banks.
   @at_start = all & those<n>(k => sides.west[k] == puzzle.start.column)
   @exits = all & those<n>(k => sides.east[k] == puzzle.goal.column)
   @at_goal = @exits & those<n>(k => sides.south[k] == puzzle.goal.row)
+  proof if is_numbered and has_banks(puzzle) {
+    prove every k in 0..spans.size { is_place(puzzle, spans[k]) }
+    prove is_set_of(@at_start, spans, span => span.ends_at(puzzle.start))
+    prove is_set_of(@at_goal, spans, span => span.ends_at(puzzle.goal))
+  }
+
   @first_layout = 0
-  for plank in puzzle.planks {
+  for at, plank in puzzle.planks {
+    invariant if is_numbered {
+      is_set_of(@first_layout, spans, span => puzzle.planks[..at].has(span))
+        and every laid in puzzle.planks[..at] { spans.has(laid) }
+    }
+
     wanted = ends_of(plank.from, plank.to)
     found = all & those<n>(k => @ends[k] == wanted)
     if found == 0 { fail Unchartable.misplaced_plank }
+    proof if is_numbered {
+      unpacks(plank)
+      prove is_set_of(found, spans, span => span == plank)
+      prove has_bit(found, found.trailing_zeros())
+      prove spans[found.trailing_zeros()] == plank
+    }
+
     @first_layout |= found
   }
 }
 
 inline fn sides_of<n>(ends: [Ends; max_spans + 2]) -> Sides<n> {
+  claim every k in 0..n {
+    result.north[k] == from_of(ends[k]).row
+      and result.west[k] == from_of(ends[k]).column
+      and result.south[k] == to_of(ends[k]).row
+      and result.east[k] == to_of(ends[k]).column
+      and result.length[k] == length_between(ends[k])
+  }
+
   var sides = Sides<n> { north: [0; n], west: [0; n], south: [0; n], east: [0; n], length: [0; n] }
   for k in 0..n { sides.north[k] = u8.wrap(ends[k]) }
   for k in 0..n { sides.west[k] = u8.wrap(ends[k] >> 8) }
@@ -228,8 +304,12 @@ inline fn ends_of(from: Point, to: Point) -> Ends {
 }
 
 inline fn those<n>(is_wanted: fn(SpanNumber) -> Bool) -> Spans {
+  claim every k in 0..max_spans { has_bit(result, k) == (k < n and is_wanted(k)) }
+
   var found: Spans = 0
   for k in 0..n {
+    invariant every j in 0..max_spans { has_bit(found, j) == (j < k and is_wanted(j)) }
+
     found |= if is_wanted(k) { only(k) } else { 0 }
   }
 

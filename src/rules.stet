@@ -95,3 +95,15 @@ pub spec fn is_in_order(points: [Point]) -> Bool {
     every i in 0..j { points[i] < points[j] }
   }
 }
+
+// The start is the one pontoon on the west bank, and the goal is the one on the east bank.
+pub spec fn has_banks(puzzle: Puzzle) -> Bool {
+  puzzle.pontoons.has(puzzle.start)
+    and puzzle.pontoons.has(puzzle.goal)
+    and every point in puzzle.pontoons {
+      point.row < puzzle.lake.height
+        and point.column < puzzle.lake.width
+        and (point.column == 0) == (point == puzzle.start)
+        and (point.column == puzzle.lake.width - 1) == (point == puzzle.goal)
+    }
+}
