@@ -1,3 +1,4 @@
+import ./chart { each_span }
 import ./picture
 import ./samples
 
@@ -13,16 +14,22 @@ fn names(surveyed: Chart, spans: Spans) -> Text {
   found.sorted().join(" ")
 }
 
+fn Position.next(self, surveyed: Chart, before: Position) -> List<Position> {
+  var found = Visited.new(0)
+  @add_next(surveyed, before, 0, edit found)
+  found.visits.map(visit => visit.position)
+}
+
 // Describes each opening move as "lifted > laid: her region afterward".
 fn openings(drawing: Str) -> List<Text> {
   surveyed = chart_of(drawing)
   first = Position.first(surveyed)
   var found = List<Text>()
-  first.each_next(surveyed, first, next => {
+  for next in first.next(surveyed, first) {
     lifted = names(surveyed, first.layout & ~next.layout)
     laid = names(surveyed, next.layout & ~first.layout)
     found.push("{lifted} > {laid}: {names(surveyed, next.region())}")
-  })
+  }
 
   found.sorted()
 }
@@ -45,15 +52,13 @@ test "the moves that are skipped lead only to positions that took fewer moves" {
   for seed in 0..300 {
     surveyed.survey(samples.scattered(seed))
     first = Position.first(surveyed)
-    var near = Set.of([first])
-    first.each_next(surveyed, first, second => { near.add(second) })
-    first.each_next(surveyed, first, second => {
-      var all = Set<Position>(), kept = Set<Position>()
-      second.each_next(surveyed, second, third => { all.add(third) })
-      second.each_next(surveyed, first, third => { kept.add(third) })
+    seconds = first.next(surveyed, first)
+    near = Set.of(seconds + [first])
+    for second in seconds {
+      (all, kept) = (Set.of(second.next(surveyed, second)), Set.of(second.next(surveyed, first)))
       expect all.has_all(kept) and near.has_all(all.difference(kept))
       skipped += all.size - kept.size
-    })
+    }
   }
 
   expect skipped > 100

@@ -43,10 +43,7 @@ pub fn Solver.solve(edit self, puzzle: Puzzle) -> Verdict {
     }
 
     before = copy @visited.visits[current.parent].position
-    current.position.each_next(@chart, before, found => {
-      @visited.add(Visit { position: found, parent: u32(next) })
-    })
-
+    current.position.add_next(@chart, before, u32(next), edit @visited)
     next += 1
   }
 

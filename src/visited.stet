@@ -23,6 +23,8 @@ pub fn Visited.new(expected: Size) -> Visited {
 
 // One search is usually much like the last, so the table shrinks only if that left it nearly empty.
 pub fn Visited.clear(edit self) {
+  claim @visits.is_empty()
+
   if @visits.size * 64 < @slots.size { @slots.truncate(max(initial_slots, @slots.size / 4)) }
   @visits.clear()
   @slots.fill(0)
@@ -30,6 +32,9 @@ pub fn Visited.clear(edit self) {
 
 // Does nothing if the position was found before.
 pub inline fn Visited.add(edit self, visit: Visit) {
+  claim @visits == old @visits or @visits == old @visits + [visit]
+  claim any found in @visits { found.position == visit.position }
+
   slot = @find_slot(visit.position)
   if @slots[slot] != 0 { return }
   @visits.push(visit)
