@@ -9,6 +9,13 @@ pub spec fn is_solution(puzzle: Puzzle, moves: [Move]) -> Bool {
     and is_across_after(puzzle, moves, moves.size)
 }
 
+// No solution has fewer moves than that.
+pub spec fn takes_at_least(puzzle: Puzzle, par: Int) -> Bool {
+  every moves: List<Move> {
+    if is_solution(puzzle, moves) { moves.size >= par }
+  }
+}
+
 // Every plank is supported, and no two cross or overlap.
 pub spec fn is_laid_out(pontoons: [Point], planks: [Span]) -> Bool {
   every i in 0..planks.size {

@@ -1,7 +1,10 @@
 // Finds a puzzle's par by breadth-first search.
+part proofs/shortest
+
 import ./chart { Chart, Spans }
 import ./position { Position }
 import ./puzzle { Move, Puzzle, Span }
+import ./rules { has_banks, is_in_order, is_solution, takes_at_least }
 import ./visited { Visit, Visited }
 
 // The upper limit lets a u32 number the positions.
@@ -22,16 +25,33 @@ pub fn Solver.new(limit: PositionLimit) -> Solver {
 }
 
 pub fn Solver.solve(edit self, puzzle: Puzzle) -> Verdict {
+  spec is_orderly = is_in_order(puzzle.pontoons) and has_banks(puzzle)
+
+  // No solution is shorter than the par. That one is as short is for the referee to say.
+  claim if succeeds and is_orderly and result is :par(par) { takes_at_least(puzzle, par) }
+  claim if succeeds and is_orderly and result is :unsolvable {
+    every moves: List<Move> { not is_solution(puzzle, moves) }
+  }
+
   @winner = none
   @chart.survey(puzzle)
   @visited.clear()
   @visited.add(Visit { position: Position.first(@chart), parent: 0 })
+  proof if is_orderly { begins(@chart, puzzle, @visited.visits) }
 
   // The visits before depth_end take no more than depth moves.
   var next = 0, depth = 0, depth_end = 1
   while next < @visited.visits.size {
+    invariant 0 <= next <= depth_end <= @visited.visits.size and depth >= 0
+    invariant if is_orderly {
+      is_searched(@chart, @visited.visits, next)
+        and has_games(@chart, puzzle, @visited.visits, depth_end, depth)
+        and takes_at_least(puzzle, depth)
+    }
+
     if @visited.visits.size > @limit { return :too_big }
     if next == depth_end {
+      proof if is_orderly { goes_deeper(@chart, puzzle, @visited.visits, next, depth) }
       depth += 1
       depth_end = @visited.visits.size
     }
@@ -43,10 +63,17 @@ pub fn Solver.solve(edit self, puzzle: Puzzle) -> Verdict {
     }
 
     before = copy @visited.visits[current.parent].position
+    spec earlier = @visited.visits
     current.position.add_next(@chart, before, u32(next), edit @visited)
+    proof if is_orderly {
+      searches_on(@chart, puzzle, earlier, @visited.visits, next)
+      keeps_games(@chart, puzzle, earlier, @visited.visits, depth_end, depth)
+    }
+
     next += 1
   }
 
+  proof if is_orderly { runs_out(@chart, puzzle, @visited.visits) }
   :unsolvable
 }
 
