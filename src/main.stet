@@ -2,17 +2,25 @@
 import cli
 import io
 import system
+import ./approval { Approved }
 import ./arrange { Brief, Obstacle, Stock }
 import ./chart { max_spans }
-import ./climb { Solved, Tally }
+import ./climb { Tally }
 import ./maker { Count, Plan }
 import ./picture
 import ./puzzle { Lake }
 import ./referee
-import ./solver { PositionLimit }
+import ./solver { PositionLimit, Solver }
 
 // No puzzle is drawn until the referee has seen it solved.
 claim before picture.draw(drawn) { referee.check_solution(drawn, _) returned _ }
+
+// Each page is for the lake and the stock on the command line.
+claim before page(_, approved, _) {
+  any cli.read<Options>(_, _, _, _, _) returned options {
+    approved.brief.lake == options.lake and approved.brief.stock == options.stock
+  }
+}
 
 // Makes puzzles in which a walker crosses a lake by carrying planks between pontoons.
 data Options {
@@ -58,21 +66,25 @@ fn main() -> u8 {
     )
   }
 
-  for index, solved in batch.puzzles { Console.print(page(index + 1, solved, options.solutions)) }
+  var exact = Solver.new(plan.limit)
+  for index, solved in batch.puzzles {
+    approved = approval.approve(brief, solved.puzzle, solved.moves, edit exact) catch flaw {
+      panic("the search broke a rule: {flaw}")
+    }
+
+    Console.print(page(index + 1, approved, options.solutions))
+  }
+
   Console.print(picture.legend)
   Console.print(effort)
   0
 }
 
-fn page(number: Int, solved: Solved, shows_solution: Bool) -> Text {
-  referee.check_solution(solved.puzzle, solved.moves) catch foul {
-    panic("the search broke a rule: {foul}")
-  }
-
-  var text = "Puzzle {number}: par {solved.moves.size}\n\n{picture.draw(solved.puzzle)}"
+fn page(number: Int, approved: Approved, shows_solution: Bool) -> Text {
+  var text = "Puzzle {number}: par {approved.moves.size}\n\n{picture.draw(approved.puzzle)}"
   if shows_solution {
     text.add("\n")
-    for index, move in solved.moves {
+    for index, move in approved.moves {
       step = "{index + 1}.".pad_start(4)
       text.add("{step} lift {picture.span_name(move.lift)}, lay {picture.span_name(move.lay)}\n")
     }
