@@ -8,7 +8,7 @@ import ./chart { max_spans }
 import ./climb { Tally }
 import ./maker { Count, Plan }
 import ./picture
-import ./puzzle { Lake }
+import ./puzzle { Lake, Move }
 import ./referee
 import ./solver { PositionLimit, Solver }
 
@@ -21,6 +21,15 @@ claim before page(_, approved, _) {
     approved.brief.lake == options.lake and approved.brief.stock == options.stock
   }
 }
+
+// Nothing is printed but those pages, the legend and the counts.
+claim before Console.print(text) {
+  (last page returned latest and text == latest)
+    or text == picture.legend
+    or (last describe_effort returned effort and text == effort)
+}
+
+claim never uses Stdout except [Console.print, cli.read, cli.report]  // cli prints the help.
 
 // Makes puzzles in which a walker crosses a lake by carrying planks between pontoons.
 data Options {
@@ -81,16 +90,33 @@ fn main() -> u8 {
 }
 
 fn page(number: Int, approved: Approved, shows_solution: Bool) -> Text {
+  // The par, the picture and the moves are the approved ones, and the moves are all there, in
+  // order.
+  spec top = "Puzzle {number}: par {approved.moves.size}\n\n{picture.draw(approved.puzzle)}"
+  claim result.bytes
+    == top.bytes + if shows_solution { "\n".bytes + listing(approved.moves) } else { [] }
+
   var text = "Puzzle {number}: par {approved.moves.size}\n\n{picture.draw(approved.puzzle)}"
   if shows_solution {
     text.add("\n")
     for index, move in approved.moves {
-      step = "{index + 1}.".pad_start(4)
-      text.add("{step} lift {picture.span_name(move.lift)}, lay {picture.span_name(move.lay)}\n")
+      invariant text.bytes == top.bytes + "\n".bytes + listing(approved.moves[..index])
+
+      text.add(move_line(index + 1, move))
     }
   }
 
   text
+}
+
+spec fn listing(moves: [Move]) -> [u8] {
+  last = moves.last() else return []
+  listing(moves[..moves.size - 1]) + move_line(moves.size, last).bytes
+}
+
+fn move_line(number: Int, move: Move) -> Text {
+  step = "{number}.".pad_start(4)
+  "{step} lift {picture.span_name(move.lift)}, lay {picture.span_name(move.lay)}\n"
 }
 
 fn describe_effort(tally: Tally, seed: u64) -> Text {

@@ -91,8 +91,26 @@ fn Agenda.end_turn(edit self, take turn: Turn) {
 
 // Puzzles whose solutions are the same, or the same upside down, count as one.
 fn choose(found: [Solved], count: Count, min_par: Count) -> List<Solved> {
+  claim result.size <= count
+  claim every solved in result { found.has(solved) and solved.moves.size >= min_par }
+  claim every i in 1..result.size { result[i - 1].moves.size >= result[i].moves.size }
+
+  // The longest is never left out, if it's long enough.
+  claim every solved in found {
+    if solved.moves.size >= min_par {
+      result.size > 0 and result[0].moves.size >= solved.moves.size
+    }
+  }
+
   var chosen = List<Solved>(), solutions = Set<List<Move>>()
-  for solved in found.sorted_by(solved => (-solved.moves.size, -solved.positions)) {
+  ranked = found.sorted_by(solved => (-solved.moves.size, -solved.positions))
+  for at, solved in ranked {
+    invariant if at == 0 {
+      chosen.is_empty() and solutions.is_empty()
+    } else {
+      chosen.size > 0 and chosen[0] == ranked[0]
+    }
+
     if chosen.size == count or solved.moves.size < min_par { break }
     if solutions.has(solved.moves) { continue }
     lake = solved.puzzle.lake
