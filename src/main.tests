@@ -27,6 +27,43 @@ test "each printed picture has the stock, the printed par and the printed soluti
   })
 }
 
+// Expects the one puzzle that's printed to be right, and returns it with its par.
+fn expect_right_page(brief: Brief, options: Str) -> (puzzle.Puzzle, Int) {
+  stock = brief.stock.map(length => "{length}").join(" ")
+  printed = run_command("{brief.lake} {stock} --count 1 --solutions {options}")
+  [title, drawing, solution, _] = printed.stdout.split_text("\n\n").list() else {
+    panic("that isn't one page")
+  }
+
+  drawn = samples.read_strictly(drawing)
+  samples.expect_well_made(drawn, brief.lake, brief.stock)
+  par = model.fewest_moves(drawn) else panic("a printed puzzle has no solution")
+  expect printed.exit_code == 0 and title == "Puzzle 1: par {par}"
+  lines = solution.lines()
+  expect lines.size == par
+  for index, line in lines { expect line.trim_start().starts_with("{index + 1}. lift ") }
+  expect model.outcome(drawn, lines.map(read_move)) == :across
+  (drawn, par)
+}
+
+// The least par and spans are there so that each case stays as large as it's meant to be.
+test "on an author's lakes, the plain model confirms the printed page" with scenarios {
+  set_time_limit(120s)
+  (brief, tries, least_par, least_spans) = each(
+    (samples.brief_of(14, 10, [1, 2, 3, 4]), 200_000, 100, 60),
+    (samples.brief_of(12, 8, [1, 1, 2, 2, 3, 3]), 20_000, 50, 40),
+    (samples.brief_of(10, 6, [1, 1, 1, 2, 2, 2, 3, 3]), 3000, 10, 30),
+    (samples.brief_of(30, 12, [1, 2, 3]), 200_000, 50, 60),
+    (samples.brief_of(56, 4, [1, 1]), 10_000, 60, 64),
+    (samples.brief_of(65, 1, [1]), 100, 63, 64),
+    (samples.brief_of(255, 255, [5, 8, 13]), 10_000, 50, 64),
+  )
+  with_tool(() => {
+    (drawn, par) = expect_right_page(brief, "--tries {tries} --seed 1")
+    expect par >= least_par and samples.span_count(drawn) >= least_spans
+  })
+}
+
 test "the smallest lake has one puzzle" with scenarios {
   expected = """
     Puzzle 1: par 1

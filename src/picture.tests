@@ -16,3 +16,26 @@ test "a picture shows every pontoon and plank where it is" {
 expect draw(read_picture(samples.crossroads)) == samples.crossroads + "\n"
 expect span_name(span("B9-B12")) == "B9-B12"
 expect [0, 25, 26, 51, 52, 254].map(column_name) == ["A", "Z", "AA", "AZ", "BA", "IU"]
+
+test "a large picture reads back as the puzzle that was drawn" {
+  brief = each(
+    samples.brief_of(14, 10, [1, 2, 3, 4]),
+    samples.brief_of(30, 12, [1, 1, 2, 2, 3, 3]),
+    samples.brief_of(65, 1, [1]),
+    samples.brief_of(4, 120, [1, 7, 100]),
+    samples.brief_of(255, 255, [5, 8, 13]),
+  )
+  for drawn in samples.drafts_for(brief).first_items(3) {
+    planks = drawn.planks.sorted_by(plank => (plank.from, not plank.runs_east()))
+    expect samples.read_strictly(draw(drawn)) == Puzzle { ..drawn, planks }
+  }
+}
+
+test "every point's name reads back" {
+  for row in 0..255 {
+    for column in 0..255 {
+      named = Point { row: u8(row), column: u8(column) }
+      expect point(point_name(named)) == named
+    }
+  }
+}

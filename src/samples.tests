@@ -58,10 +58,70 @@ pub fn read_picture(picture: Str) -> Puzzle {
   Puzzle { lake, start, goal, pontoons, planks }
 }
 
-// Reads a name such as B2.
+// Reads a name such as B2 or AC12.
 pub fn point(name: Str) -> Point {
-  row = name[1..].to_int() else panic("a point is a letter and a number")
-  Point { row: u8(row - 1), column: name[0] - 'A' }
+  letters = name.bytes.count(byte => byte.is_letter())
+  row = name[letters..].to_int() else panic("a point is letters and a number")
+  Point { row: u8(row - 1), column: u8(column_named(name[..letters])) }
+}
+
+fn column_named(letters: Str) -> Int {
+  var number = 0
+  for letter in letters.bytes { number = 26 * number + Int(letter - 'A') + 1 }
+  number - 1
+}
+
+// Reads a picture, and checks that its margins name its points and that it has no stray marks.
+pub fn read_strictly(picture: Str) -> Puzzle {
+  drawn = read_picture(picture)
+  lines = picture.lines()
+  expect lines.size == 2 * Int(drawn.lake.height)
+  expect lines[0].size == 3 + 4 * Int(drawn.lake.width)
+  for column in 0..Int(drawn.lake.width) {
+    expect column_named(lines[0][3 + 4 * column..7 + 4 * column].trim_start()) == column
+  }
+
+  features = features_of(drawn)
+  for y, line in lines[1..] {
+    expect line[..5].trim() == if y % 2 == 0 { "{y / 2 + 1}" } else { "" }
+    expect line[5..].bytes == List.filled_by(4 * Int(drawn.lake.width) - 1, x => {
+      features.get((y, x - 1)) else background(drawn.lake, y, x - 1)
+    })
+  }
+
+  drawn
+}
+
+// A point is at twice its row, and four times its column.
+fn features_of(drawn: Puzzle) -> Map<(Int, Int), u8> {
+  var features = Map<(Int, Int), u8>()
+  for plank in drawn.planks {
+    (y, x) = (2 * Int(plank.from.row), 4 * Int(plank.from.column))
+    for across in x + 1..4 * Int(plank.to.column) { features[(y, across)] = '=' }
+    for down in y + 1..2 * Int(plank.to.row) { features[(down, x)] = '|' }
+  }
+
+  for pontoon in drawn.pontoons {
+    features[(2 * Int(pontoon.row), 4 * Int(pontoon.column))] = if pontoon == drawn.start {
+      '@'
+    } else if pontoon == drawn.goal {
+      'X'
+    } else {
+      'O'
+    }
+  }
+
+  features
+}
+
+fn background(lake: Lake, y: Int, x: Int) -> u8 {
+  if x <= 0 or x >= 4 * lake.bank_to_bank() { return '#' }
+  if y % 2 == 0 and x % 4 == 0 { '~' } else { ' ' }
+}
+
+// How many spans the puzzle's planks could lie on.
+pub fn span_count(given: Puzzle) -> Int {
+  gaps(given.pontoons).count(gap => given.planks.any(plank => plank.length() == gap.length()))
 }
 
 // Reads a name such as B2-D2.
