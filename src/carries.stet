@@ -1,7 +1,7 @@
 // The positions that a search has found, filed by the planks that stay put while one is carried.
 // One entry stands for all the places where the carried plank could be laid, so moving the same
 // plank again needs no lookup.
-import ./chart { Chart, SpanNumber, Spans, rest_of }
+import ./chart { Chart, SpanNumber, Spans, max_spans, rest_of, takes_first }
 
 const initial_slot_bits = 6
 const slots_per_carry = 3
@@ -66,6 +66,11 @@ pub inline fn Carries.find_or_add(
   others: Spans,
   lifted: SpanNumber,
 ) -> u32 {
+  claim @entries[result].others == others
+  claim @entries[..old @size] == (old @entries)[..old @size]
+  claim @size == old @size + Int(result == old @size)
+  claim if result == old @size { @entries[result].is_fresh(chart, lifted) }
+
   fresh = @size
   @entries[fresh] = Carry.new(chart, others, lifted)
 
@@ -87,9 +92,16 @@ inline fn Carries.index_in(self, slot: Int) -> u32 {
 }
 
 inline fn Carry.new(chart: Chart, others: Spans, lifted: SpanNumber) -> Carry {
+  claim result.others == others and result.is_fresh(chart, lifted)
+
   var near: Spans = 0, blocked = others, left = others
   loop {
+    invariant is_gathered(chart, others, left, near, blocked)
+
     for _ in 0..3 {
+      invariant is_gathered(chart, others, left, near, blocked)
+
+      proof if left != 0 { takes_first(left) }
       near |= chart.touching[left.trailing_zeros()]
       blocked |= chart.crossing[left.trailing_zeros()]
       left = rest_of(left)
@@ -99,6 +111,30 @@ inline fn Carry.new(chart: Chart, others: Spans, lifted: SpanNumber) -> Carry {
   }
 
   Carry { others, open: chart.same_length[lifted] & ~blocked, near }
+}
+
+// It's open wherever the plank fits, and near whatever touches one of the others.
+spec fn Carry.is_fresh(self, chart: Chart, lifted: SpanNumber) -> Bool {
+  every n in 0..max_spans {
+    is_blocked = has_bit(@others, n) or is_related(chart.crossing, @others, 0, n)
+    has_bit(@open, n) == (has_bit(chart.same_length[lifted], n) and not is_blocked)
+      and has_bit(@near, n) == is_related(chart.touching, @others, 0, n)
+  }
+}
+
+spec fn is_gathered(chart: Chart, others: Spans, left: Spans, near: Spans, blocked: Spans) -> Bool {
+  every n in 0..max_spans {
+    (has_bit(others, n) or not has_bit(left, n))
+      and has_bit(near, n) == is_related(chart.touching, others, left, n)
+      and has_bit(blocked, n) == (has_bit(others, n) or is_related(chart.crossing, others, left, n))
+  }
+}
+
+// Says whether span n is in the mask of any of those planks, apart from the ones that are left.
+spec fn is_related(masks: [Spans; max_spans + 1], planks: Spans, left: Spans, n: Int) -> Bool {
+  any plank in 0..max_spans {
+    has_bit(planks, plank) and not has_bit(left, plank) and has_bit(masks[plank], n)
+  }
 }
 
 inline fn home(others: Spans, slot_bits: SlotBits) -> Int {

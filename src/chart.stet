@@ -33,6 +33,7 @@ pub type Chart {
   pub readonly first_layout: Spans = 0,
   ends: [Ends; max_spans + 2] = [0; max_spans + 2],  // One pontoon can bring two spans too many.
 }
+  claim @touching[max_spans] == 0 and @crossing[max_spans] == 0
 
 type SpanCount = Int where 0 <= it <= max_spans
 
@@ -50,6 +51,15 @@ pub inline fn only(span: SpanNumber) -> Spans { u64(1) << span }
 // Both of these leave an empty set empty.
 pub inline fn first_of(spans: Spans) -> Spans { spans & (0 -% spans) }
 pub inline fn rest_of(spans: Spans) -> Spans { spans & (spans -% 1) }
+
+pub proof fn takes_first(spans: Spans) {
+  require spans != 0
+  claim spans.trailing_zeros() < max_spans and has_bit(spans, spans.trailing_zeros())
+  claim first_of(spans) == only(spans.trailing_zeros())
+  claim every n in 0..max_spans {
+    has_bit(rest_of(spans), n) == (has_bit(spans, n) and n != spans.trailing_zeros())
+  }
+}
 
 pub inline fn each_span(spans: Spans, visit: fn(SpanNumber)) {
   var left = spans

@@ -1,5 +1,5 @@
 // A position in two words, and the moves that lead on from it.
-import ./chart { Chart, SpanNumber, Spans, first_of, max_spans, only, rest_of }
+import ./chart { Chart, SpanNumber, Spans, first_of, max_spans, only, rest_of, takes_first }
 import ./visited { Visit, Visited }
 
 // The layout has the spans that planks lie on. Walking is free, so in place of the walker's pontoon
@@ -171,14 +171,5 @@ pub spec fn Position.leads_to(self, chart: Chart, parent: u32, was: [Visit], now
     now[i].parent == parent
       and now[i].position.is_flooded(chart)
       and now[i].position.follows(chart, self)
-  }
-}
-
-proof fn takes_first(spans: Spans) {
-  require spans != 0
-  claim spans.trailing_zeros() < max_spans and has_bit(spans, spans.trailing_zeros())
-  claim first_of(spans) == only(spans.trailing_zeros())
-  claim every n in 0..max_spans {
-    has_bit(rest_of(spans), n) == (has_bit(spans, n) and n != spans.trailing_zeros())
   }
 }
