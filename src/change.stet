@@ -1,8 +1,11 @@
 // Proposes small random changes to an arrangement. Most break a rule, and most of the rest are
 // turned down, so a change is only a description until it's wanted.
+part proofs/changing
+
 import random { Rng }
 import ./arrange { Heading, pick }
 import ./puzzle { Lake, Point, Puzzle, Span }
+import ./rules { is_well_made }
 
 // A change keeps the arrangement legal, but may leave it with no solution. A pontoon that's sunk
 // or added on a bank is the start or the goal.
@@ -21,6 +24,11 @@ pub data Shift { index: Size, to: Span }
 // arrangements of one lake are the same if their marks are.
 pub type Arrangement { pub readonly puzzle: Puzzle, marks: List<u64> }
 
+// The puzzle is well made, and the marks are its own.
+pub spec fn Arrangement.is_sound(self) -> Bool {
+  is_well_made(@puzzle) and are_marks_of(@marks, @puzzle)
+}
+
 pub fn words_of_marks(lake: Lake) -> Size { (3 * Int(lake.width) * lake.height).ceil_div(64) }
 
 pub fn Arrangement.of(take given: Puzzle) -> Arrangement {
@@ -33,6 +41,8 @@ pub fn Arrangement.of(take given: Puzzle) -> Arrangement {
 
 // Returns none if the change that it chose would break a rule.
 pub inline fn Arrangement.propose(self, edit rng: Rng) -> Change? {
+  claim if @is_sound() and result is some(change) { change.suits(@puzzle) }
+
   // A `match` would be a jump through a table, which is slower to recover from a wrong guess.
   kind = rng.below(20)
   if 3 <= kind <= 12 {
@@ -97,6 +107,10 @@ pub inline fn Arrangement.accept(edit self, change: Change, edit changed: Puzzle
 
 // Picks a pontoon, and returns its index if it isn't the start or the goal and holds up no plank.
 inline fn Arrangement.spare_pontoon(self, edit rng: Rng) -> Int? {
+  claim if result is some(at) {
+    0 <= at < @puzzle.pontoons.size and is_clear(@puzzle, @puzzle.pontoons[at])
+  }
+
   index = rng.below(@puzzle.pontoons.size)
   point = @puzzle.pontoons[index]
   if @is_water(Int(point.row), Int(point.column)) & (not @is_covered(point)) { index } else { none }
@@ -105,6 +119,11 @@ inline fn Arrangement.spare_pontoon(self, edit rng: Rng) -> Int? {
 // Picks a place for a pontoon that's a plank's length from another, since elsewhere it could only
 // be in the way. The pontoon at the index `sunk` is taken to be gone.
 inline fn Arrangement.new_neighbor(self, sunk: Int?, edit rng: Rng) -> Point? {
+  claim if @is_sound() and result is some(place) {
+    is_clear(@puzzle, place)
+      and (not @puzzle.pontoons.has(place) or (sunk is some(at) and @puzzle.pontoons[at] == place))
+  }
+
   gone = sunk else @puzzle.pontoons.size
   index = rng.below(@puzzle.pontoons.size - Int(sunk is not none))
   from = @puzzle.pontoons[index + Int(index >= gone)]
@@ -121,6 +140,8 @@ inline fn Arrangement.new_neighbor(self, sunk: Int?, edit rng: Rng) -> Point? {
 // Lays a plank somewhere else. She can't begin without the one at the start, so the start goes
 // along with that one.
 inline fn Arrangement.shift_plank(self, edit rng: Rng) -> Change? {
+  claim if @is_sound() and result is some(change) { change.suits(@puzzle) }
+
   index = rng.below(@puzzle.planks.size)
   if @puzzle.planks[index].from != @puzzle.start {
     from = pick(@puzzle.pontoons, edit rng)
@@ -132,6 +153,8 @@ inline fn Arrangement.shift_plank(self, edit rng: Rng) -> Change? {
 }
 
 inline fn Arrangement.shift_goal(self, edit rng: Rng) -> Change? {
+  claim if @is_sound() and result is some(change) { change.suits(@puzzle) }
+
   if @is_covered(@puzzle.goal) { return none }
   Change { sunk: @puzzle.goal, added: try @slide(@puzzle.goal, edit rng) }
 }
@@ -144,6 +167,15 @@ inline fn Arrangement.slide(self, from: Point, edit rng: Rng) -> Point? {
 
 // Moves the plank at that index so that it runs from a pontoon, if the rules allow it.
 inline fn Arrangement.lay(self, index: Size, from: Point, heading: Heading) -> Change? {
+  spec is_on_bank = from.column == 0 and from.row < @puzzle.lake.height and heading is :east
+  claim if @is_sound() and (@puzzle.pontoons.has(from) or is_on_bank) and result is some(change) {
+    change.sunk is none
+      and change.added is none
+      and change.shifted is some(shift)
+      and shift.index == index
+      and is_laid_from(@puzzle, from, shift, change.support)
+  }
+
   length = @puzzle.planks[index].length()
   (row, column) = (from.row + length * heading.down, from.column + length * heading.across)
   is_goal = (row == @puzzle.goal.row) & (column == @puzzle.goal.column)
@@ -159,12 +191,24 @@ inline fn Arrangement.lay(self, index: Size, from: Point, heading: Heading) -> C
   is_supported = @has_pontoon(to)
   var is_blocked = false
   for other_index, other in @puzzle.planks {
+    invariant is_blocked or every i in 0..other_index {
+      i == index or is_out_of_way(plank, @puzzle.planks[i], to, is_supported)
+    }
+
     is_in_the_way =
       crosses(plank, other) | (plank == other) | (covers(other, to) & (not is_supported))
     is_blocked |= is_in_the_way & (other_index != index)
   }
 
+  spec is_crossed = is_blocked
   for step in 1..length {
+    invariant is_blocked or not is_crossed
+    invariant if @is_sound() and (@puzzle.pontoons.has(from) or is_on_bank) and not is_blocked {
+      every point in @puzzle.pontoons {
+        if plank.passes_over(point) { distance_between(from, point) >= step }
+      }
+    }
+
     is_blocked |= @has_pontoon(Point {
       row: u8(from.row + step * heading.down),
       column: u8(from.column + step * heading.across),
@@ -181,6 +225,8 @@ inline fn Arrangement.is_water(self, row: Int, column: Int) -> Bool {
 }
 
 inline fn Arrangement.is_covered(self, point: Point) -> Bool {
+  claim result == any plank in @puzzle.planks { covers(plank, point) }
+
   var found = false
   for plank in @puzzle.planks { found |= covers(plank, point) }
   found
@@ -198,6 +244,8 @@ inline fn crosses(a: Span, b: Span) -> Bool {
 }
 
 inline fn Arrangement.has_pontoon(self, point: Point) -> Bool {
+  claim if @is_sound() and is_in(@puzzle.lake, point) { result == @puzzle.pontoons.has(point) }
+
   mark = pontoon_mark(@puzzle.lake, point)
   (@marks[mark / 64] >> (mark % 64)) & 1 != 0
 }
@@ -246,4 +294,40 @@ inline fn merge_pontoons(pontoons: [Point], change: Change, edit merged: List<Po
 // Numbers points in reading order, with none after them all.
 inline fn rank(point: Point?) -> Int {
   if point is some(given) { Int(given.row) * 256 + given.column } else { 256 * 256 }
+}
+
+// The change keeps the banks' pontoons on their banks, and every plank supported, clear of the
+// others and of its own length.
+pub spec fn Change.suits(self, puzzle: Puzzle) -> Bool {
+  east = puzzle.lake.bank_to_bank()
+  (if @sunk is some(point) { puzzle.pontoons.has(point) })
+    and (if @added is some(point) {
+      is_in(puzzle.lake, point) and (not puzzle.pontoons.has(point) or @sunk == point)
+    })
+    and (if @support is some(point) {
+      is_in_water(puzzle.lake, point) and not puzzle.pontoons.has(point) and @added != point
+    })
+    and (@sunk == puzzle.start) == (@added is some(point) and point.column == 0)
+    and (@sunk == puzzle.goal) == (@added is some(point) and point.column == east)
+    and (every i, plank in puzzle.planks {
+      (@shifted is some(shift) and shift.index == i) or @supports(puzzle, plank)
+    })
+    and if @shifted is some(shift) { @supports(puzzle, shift.to) and shift.is_clear_in(puzzle) }
+}
+
+spec fn Change.supports(self, puzzle: Puzzle, plank: Span) -> Bool {
+  @keeps(puzzle.pontoons, plank.from) and @keeps(puzzle.pontoons, plank.to) and every point: Point {
+    not (@keeps(puzzle.pontoons, point) and plank.passes_over(point))
+  }
+}
+
+// Says whether there's a pontoon at that point after the change.
+spec fn Change.keeps(self, pontoons: [Point], point: Point) -> Bool {
+  (pontoons.has(point) and @sunk != point) or @added == point or @support == point
+}
+
+spec fn Shift.is_clear_in(self, puzzle: Puzzle) -> Bool {
+  @index < puzzle.planks.size
+    and @to.length() == puzzle.planks[@index].length()
+    and every i, other in puzzle.planks { i == @index or not @to.collides_with(other) }
 }

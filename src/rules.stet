@@ -96,6 +96,11 @@ pub spec fn is_place(puzzle: Puzzle, span: Span) -> Bool {
     and any plank in puzzle.planks { plank.length() == span.length() }
 }
 
+// What every arrangement has to be, whether or not it can be solved.
+pub spec fn is_well_made(puzzle: Puzzle) -> Bool {
+  is_in_order(puzzle.pontoons) and has_banks(puzzle) and is_laid_out(puzzle.pontoons, puzzle.planks)
+}
+
 // The points are in reading order, and none is there twice.
 pub spec fn is_in_order(points: [Point]) -> Bool {
   every j in 0..points.size {
