@@ -5,7 +5,7 @@ part proofs/changing
 import random { Rng }
 import ./arrange { Heading, pick }
 import ./puzzle { Lake, Point, Puzzle, Span }
-import ./rules { is_well_made }
+import ./rules { is_in_order, is_well_made }
 
 // A change keeps the arrangement legal, but may leave it with no solution. A pontoon that's sunk
 // or added on a bank is the start or the goal.
@@ -76,6 +76,13 @@ pub inline fn Arrangement.is_unchanged_by(self, change: Change) -> Bool {
 
 // Writes the changed puzzle over another one of the same lake.
 pub inline fn Arrangement.preview(self, change: Change, edit changed: Puzzle) {
+  spec is_fit = is_well_made(@puzzle) and change.suits(@puzzle) and old changed.lake == @puzzle.lake
+  claim changed.lake == old changed.lake
+  claim if is_fit { change.turns(@puzzle, changed) and is_well_made(changed) }
+
+  // The stock of each length never changes.
+  claim if is_fit { is_permutation(lengths_in(changed), lengths_in(@puzzle)) }
+
   merge_pontoons(@puzzle.pontoons, change, edit changed.pontoons)
   (changed.start, changed.goal) = (@puzzle.start, @puzzle.goal)
   if change.added is some(point) {
@@ -90,6 +97,12 @@ pub inline fn Arrangement.preview(self, change: Change, edit changed: Puzzle) {
     last = changed.planks.size - 1
     changed.planks[shift.index] = changed.planks[last]
     changed.planks[last] = shift.to
+  }
+
+  proof if is_fit {
+    prove change.turns(@puzzle, changed)
+    stays_well_made(change, @puzzle, changed)
+    keeps_stock(change, @puzzle, changed)
   }
 }
 
@@ -273,11 +286,25 @@ inline fn flip_changed(edit marks: [u64], before: Puzzle, change: Change) {
 // Each pontoon's new index is its old one, give or take the changes that come before it. The sunk
 // one is written too, and is then overwritten or cut off.
 inline fn merge_pontoons(pontoons: [Point], change: Change, edit merged: List<Point>) {
+  spec is_fit = is_in_order(pontoons) and change.fits_among(pontoons)
+  claim if is_fit {
+    is_in_order(merged)
+      and every point: Point { merged.has(point) == change.keeps(pontoons, point) }
+  }
+
   (sunk, added, support) = (rank(change.sunk), rank(change.added), rank(change.support))
   merged.grow_to(pontoons.size + 2, Point { row: 0, column: 0 })
   var before_added = Int(support < added) - Int(sunk < added)
   var before_support = Int(added < support) - Int(sunk < support)
+  spec (added_base, support_base) = (before_added, before_support)
   for index, point in pontoons {
+    invariant merged.size >= pontoons.size + 2
+    invariant if is_fit {
+      counts_below(pontoons, index, added, before_added - added_base)
+        and counts_below(pontoons, index, support, before_support - support_base)
+        and has_moved(pontoons, index, change, merged)
+    }
+
     own = rank(point)
     merged[index + Int(added < own) + Int(support < own) - Int(sunk < own)] = point
     before_added += Int(own < added)
@@ -289,6 +316,9 @@ inline fn merge_pontoons(pontoons: [Point], change: Change, edit merged: List<Po
   gain =
     Int(change.added is not none) + Int(change.support is not none) - Int(change.sunk is not none)
   merged.truncate(pontoons.size + gain)
+  proof if is_fit {
+    is_merged(pontoons, change, before_added - added_base, before_support - support_base, merged)
+  }
 }
 
 // Numbers points in reading order, with none after them all.
@@ -300,19 +330,22 @@ inline fn rank(point: Point?) -> Int {
 // others and of its own length.
 pub spec fn Change.suits(self, puzzle: Puzzle) -> Bool {
   east = puzzle.lake.bank_to_bank()
-  (if @sunk is some(point) { puzzle.pontoons.has(point) })
-    and (if @added is some(point) {
-      is_in(puzzle.lake, point) and (not puzzle.pontoons.has(point) or @sunk == point)
-    })
-    and (if @support is some(point) {
-      is_in_water(puzzle.lake, point) and not puzzle.pontoons.has(point) and @added != point
-    })
+  @fits_among(puzzle.pontoons)
+    and (if @added is some(point) { is_in(puzzle.lake, point) })
+    and (if @support is some(point) { is_in_water(puzzle.lake, point) })
     and (@sunk == puzzle.start) == (@added is some(point) and point.column == 0)
     and (@sunk == puzzle.goal) == (@added is some(point) and point.column == east)
     and (every i, plank in puzzle.planks {
       (@shifted is some(shift) and shift.index == i) or @supports(puzzle, plank)
     })
     and if @shifted is some(shift) { @supports(puzzle, shift.to) and shift.is_clear_in(puzzle) }
+}
+
+// It sinks a pontoon that's there, and adds them only where there's none.
+spec fn Change.fits_among(self, pontoons: [Point]) -> Bool {
+  (if @sunk is some(point) { pontoons.has(point) })
+    and (if @added is some(point) { not pontoons.has(point) or @sunk == point })
+    and if @support is some(point) { not pontoons.has(point) and @added != point }
 }
 
 spec fn Change.supports(self, puzzle: Puzzle, plank: Span) -> Bool {
@@ -331,3 +364,22 @@ spec fn Shift.is_clear_in(self, puzzle: Puzzle) -> Bool {
     and @to.length() == puzzle.planks[@index].length()
     and every i, other in puzzle.planks { i == @index or not @to.collides_with(other) }
 }
+
+// The one puzzle is the other with just this change.
+pub spec fn Change.turns(self, before: Puzzle, after: Puzzle) -> Bool {
+  after.lake == before.lake
+    and is_in_order(after.pontoons)
+    and (every point: Point { after.pontoons.has(point) == @keeps(before.pontoons, point) })
+    and after.start == (if @sunk == before.start { @added else before.start } else { before.start })
+    and after.goal == (if @sunk == before.goal { @added else before.goal } else { before.goal })
+    and after.planks.size == before.planks.size
+    and every i, plank in after.planks {
+      plank == match @shifted {
+        some(shift) if i == before.planks.size - 1 => shift.to
+        some(shift) if i == shift.index => before.planks[before.planks.size - 1]
+        else => before.planks[i]
+      }
+    }
+}
+
+spec fn lengths_in(given: Puzzle) -> [Int] { given.planks.map(plank => Int(plank.length())) }

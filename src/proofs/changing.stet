@@ -48,3 +48,68 @@ spec fn is_laid_from(puzzle: Puzzle, from: Point, shift: Shift, support: Point?)
         and every i, other in puzzle.planks { i == shift.index or not covers(other, far) }
     }
 }
+
+// Of the first `end` pontoons, just the first `count` have a lower rank.
+spec fn counts_below(pontoons: [Point], end: Int, limit: Int, count: Int) -> Bool {
+  0 <= count <= end <= pontoons.size
+    and every i in 0..end { (rank(pontoons[i]) < limit) == (i < count) }
+}
+
+spec fn shift_of(change: Change, point: Point?) -> Int {
+  own = rank(point)
+  Int(rank(change.added) < own) + Int(rank(change.support) < own) - Int(rank(change.sunk) < own)
+}
+
+spec fn has_moved(pontoons: [Point], end: Int, change: Change, merged: [Point]) -> Bool {
+  end <= pontoons.size and every i in 0..end {
+    change.sunk == pontoons[i] or merged.get(i + shift_of(change, pontoons[i])) == pontoons[i]
+  }
+}
+
+// `added` and `support` are how many of the old pontoons come before each of those.
+proof fn is_merged(pontoons: [Point], change: Change, added: Int, support: Int, merged: [Point]) {
+  require is_in_order(pontoons), change.fits_among(pontoons)
+  require counts_below(pontoons, pontoons.size, rank(change.added), added)
+  require counts_below(pontoons, pontoons.size, rank(change.support), support)
+  require has_moved(pontoons, pontoons.size, change, merged)
+
+  spec added_at = added + shift_of(change, change.added)
+  spec support_at = support + shift_of(change, change.support)
+
+  require change.added is none or merged.get(added_at) == change.added
+  require change.support is none or merged.get(support_at) == change.support
+  require merged.size == pontoons.size + shift_of(change, none)
+
+  claim is_in_order(merged)
+  claim every point: Point { merged.has(point) == change.keeps(pontoons, point) }
+
+  spec sunk = pontoons.find_where(point => change.sunk == point) else pontoons.size
+  prove counts_below(pontoons, pontoons.size, rank(change.sunk), sunk)
+  prove every j in 0..merged.size {
+    is_new = (change.added is not none and j == added_at)
+      or (change.support is not none and j == support_at)
+    is_new or any i in 0..pontoons.size { i != sunk and j == i + shift_of(change, pontoons[i]) }
+  } by {
+    spec old_before = j - Int(added_at < j) - Int(support_at < j)
+    spec i = old_before + Int(sunk <= old_before)
+    prove 0 <= i < pontoons.size and i != sunk and j == i + shift_of(change, pontoons[i])
+  }
+}
+
+proof fn stays_well_made(change: Change, before: Puzzle, after: Puzzle) {
+  require is_well_made(before), change.suits(before), change.turns(before, after)
+  claim is_well_made(after)
+}
+
+proof fn keeps_stock(change: Change, before: Puzzle, after: Puzzle) {
+  require change.suits(before), change.turns(before, after)
+  claim is_permutation(lengths_in(after), lengths_in(before))
+
+  spec (lengths, last) = (lengths_in(before), before.planks.size - 1)
+  if change.shifted is some(shift) {
+    prove lengths_in(after)
+      == lengths.with_item_at(shift.index, lengths[last]).with_item_at(last, lengths[shift.index])
+  } else {
+    prove lengths_in(after) == lengths
+  }
+}
