@@ -1,6 +1,6 @@
 // Proposes small random changes to an arrangement. Most break a rule, and most of the rest are
 // turned down, so a change is only a description until it's wanted.
-part proofs/changing
+part proofs/changing, proofs/marking
 
 import random { Rng }
 import ./arrange { Heading, pick }
@@ -32,11 +32,41 @@ pub spec fn Arrangement.is_sound(self) -> Bool {
 pub fn words_of_marks(lake: Lake) -> Size { (3 * Int(lake.width) * lake.height).ceil_div(64) }
 
 pub fn Arrangement.of(take given: Puzzle) -> Arrangement {
+  claim result.puzzle == given
+  claim if is_well_made(given) { result.is_sound() }
+
   lake = given.lake
   var marks = List.filled(words_of_marks(lake), u64(0))
-  for point in given.pontoons { flip(edit marks, pontoon_mark(lake, point)) }
-  for plank in given.planks { flip(edit marks, plank_mark(lake, plank)) }
+  for at, point in given.pontoons {
+    invariant if is_well_made(given) { marks_just(marks, lake, given.pontoons[..at], []) }
+
+    spec unmarked = marks
+    flip(edit marks, pontoon_mark(lake, point))
+    proof if is_well_made(given) { marks_pontoon(unmarked, marks, given, at) }
+  }
+
+  for at, plank in given.planks {
+    invariant if is_well_made(given) { marks_just(marks, lake, given.pontoons, given.planks[..at]) }
+
+    spec unmarked = marks
+    flip(edit marks, plank_mark(lake, plank))
+    proof if is_well_made(given) { marks_plank(unmarked, marks, given, at) }
+  }
+
   Arrangement { puzzle: given, marks }
+}
+
+// So the memo can't take one arrangement for another. The planks may be in a different order.
+pub proof fn marks_tell_apart(marks: [u64], a: Puzzle, b: Puzzle) {
+  require is_well_made(a), is_well_made(b), a.lake == b.lake
+  require are_marks_of(marks, a), are_marks_of(marks, b)
+  claim a.start == b.start and a.goal == b.goal
+  claim every point: Point { a.pontoons.has(point) == b.pontoons.has(point) }
+  claim every span: Span { a.planks.has(span) == b.planks.has(span) }
+
+  prove every point: Point { a.pontoons.has(point) == b.pontoons.has(point) }
+  prove every plank in a.planks { b.planks.has(plank) } by { has_marked_plank(marks, a, b, plank) }
+  prove every plank in b.planks { a.planks.has(plank) } by { has_marked_plank(marks, b, a, plank) }
 }
 
 // Returns none if the change that it chose would break a rule.
@@ -108,12 +138,27 @@ pub inline fn Arrangement.preview(self, change: Change, edit changed: Puzzle) {
 
 // Writes the marks that the changed puzzle would have.
 pub inline fn Arrangement.preview_marks(self, change: Change, edit marks: [u64]) {
+  claim every after: Puzzle {
+    if @is_sound()
+        and marks.size == @marks.size
+        and change.suits(@puzzle)
+        and change.turns(@puzzle, after) {
+      are_marks_of(marks, after)
+    }
+  }
+
   for index, word in @marks { marks[index] = word }
+  prove if marks.size == @marks.size { marks == @marks }
   flip_changed(edit marks, @puzzle, change)
 }
 
 // Makes the change by trading puzzles with its preview.
 pub inline fn Arrangement.accept(edit self, change: Change, edit changed: Puzzle) {
+  spec is_preview = change.suits(old @puzzle) and change.turns(old @puzzle, old changed)
+  claim @puzzle == old changed and changed == old @puzzle
+  claim if (old self).is_sound() and is_preview { @is_sound() }
+
+  proof if @is_sound() and is_preview { stays_well_made(change, @puzzle, changed) }
   flip_changed(edit @marks, @puzzle, change)
   swap(edit @puzzle, edit changed)
 }
@@ -271,15 +316,34 @@ inline fn plank_mark(lake: Lake, plank: Span) -> Size {
   pontoon_mark(lake, plank.from) + 1 + Int(plank.runs_east())
 }
 
-inline fn flip(edit marks: [u64], mark: Size) { marks[mark / 64] ^= u64(1) << (mark % 64) }
+inline fn flip(edit marks: [u64], mark: Size) {
+  claim is_flipped(old marks, marks, mark)
+
+  marks[mark / 64] ^= u64(1) << (mark % 64)
+}
 
 inline fn flip_changed(edit marks: [u64], before: Puzzle, change: Change) {
+  spec is_fit = is_well_made(before) and are_marks_of(old marks, before) and change.suits(before)
+  claim every after: Puzzle {
+    if is_fit and change.turns(before, after) { are_marks_of(marks, after) }
+  }
+
   if change.sunk is some(point) { flip(edit marks, pontoon_mark(before.lake, point)) }
   if change.added is some(point) { flip(edit marks, pontoon_mark(before.lake, point)) }
   if change.support is some(point) { flip(edit marks, pontoon_mark(before.lake, point)) }
   if change.shifted is some(shift) {
     flip(edit marks, plank_mark(before.lake, before.planks[shift.index]))
     flip(edit marks, plank_mark(before.lake, shift.to))
+  }
+
+  prove every mark: Size {
+    has_mark(marks, mark) == (has_mark(old marks, mark) != is_changed(before, change, mark))
+  }
+
+  prove every after: Puzzle {
+    if is_fit and change.turns(before, after) { are_marks_of(marks, after) }
+  } by {
+    marks_change(old marks, marks, before, change, after)
   }
 }
 

@@ -1,4 +1,4 @@
-// Why a change keeps an arrangement well made, and its marks true.
+// Why a change keeps an arrangement well made.
 part of change
 
 spec fn is_in(lake: Lake, point: Point) -> Bool {
@@ -7,18 +7,6 @@ spec fn is_in(lake: Lake, point: Point) -> Bool {
 
 spec fn is_in_water(lake: Lake, point: Point) -> Bool {
   point.row < lake.height and 0 < point.column < lake.width - 1
-}
-
-spec fn has_mark(marks: [u64], mark: Int) -> Bool {
-  mark >= 0 and marks.get(mark / 64) is some(word) and has_bit(word, mark % 64)
-}
-
-spec fn are_marks_of(marks: [u64], puzzle: Puzzle) -> Bool {
-  every point: Point {
-    if is_in(puzzle.lake, point) {
-      has_mark(marks, pontoon_mark(puzzle.lake, point)) == puzzle.pontoons.has(point)
-    }
-  }
 }
 
 spec fn is_clear(puzzle: Puzzle, point: Point) -> Bool {
