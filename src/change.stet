@@ -156,9 +156,15 @@ pub inline fn Arrangement.preview_marks(self, change: Change, edit marks: [u64])
 pub inline fn Arrangement.accept(edit self, change: Change, edit changed: Puzzle) {
   spec is_preview = change.suits(old @puzzle) and change.turns(old @puzzle, old changed)
   claim @puzzle == old changed and changed == old @puzzle
-  claim if (old self).is_sound() and is_preview { @is_sound() }
+  claim if (old self).is_sound() and is_preview {
+    @is_sound() and is_permutation(lengths_in(@puzzle), lengths_in(old @puzzle))
+  }
 
-  proof if @is_sound() and is_preview { stays_well_made(change, @puzzle, changed) }
+  proof if @is_sound() and is_preview {
+    stays_well_made(change, @puzzle, changed)
+    keeps_stock(change, @puzzle, changed)
+  }
+
   flip_changed(edit @marks, @puzzle, change)
   swap(edit @puzzle, edit changed)
 }
@@ -446,4 +452,4 @@ pub spec fn Change.turns(self, before: Puzzle, after: Puzzle) -> Bool {
     }
 }
 
-spec fn lengths_in(given: Puzzle) -> [Int] { given.planks.map(plank => Int(plank.length())) }
+pub spec fn lengths_in(given: Puzzle) -> [Int] { given.planks.map(plank => Int(plank.length())) }

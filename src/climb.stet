@@ -2,9 +2,10 @@
 // leaves the par no lower, and a few that lower it, so as not to be stuck on the first peak.
 import random { Rng }
 import ./arrange { Brief }
-import ./change { Arrangement }
+import ./change { Arrangement, lengths_in }
 import ./judge { Judge }
-import ./puzzle { Move, Puzzle }
+import ./puzzle { Lake, Move, Puzzle }
+import ./rules { is_well_made }
 import ./solver { Verdict }
 
 // The moves are a shortest solution. `positions` is how many the search found on the way.
@@ -53,10 +54,20 @@ pub fn Climber.finish(self, edit searcher: Judge) -> Climb {
 }
 
 fn Climber.anneal(edit self, edit searcher: Judge, end: Int) {
+  // No run of changes breaks a rule of the layout, or alters the lake or the stock.
+  spec lake = (old searcher).lake()
+  claim if old @ascent is some(before) and before.keeps_to(lake, lengths_in(before.best.puzzle)) {
+    @ascent is some(after) and after.keeps_to(lake, lengths_in(before.best.puzzle))
+  }
+
   edit ascent = @ascent else return
+  spec stock = lengths_in(ascent.best.puzzle)
+  spec was_sound = ascent.keeps_to(lake, stock)
   searcher.forget_current()
   var rng = @rng  // A local one can stay in registers.
   for tried in @tried..end {
+    invariant if was_sound { ascent.keeps_to(lake, stock) and searcher.lake() == lake }
+
     proposed = ascent.current.propose(edit rng) else continue
     par = @tally.count(searcher.rate_change(ascent.current, proposed)) else continue
     if par < ascent.par {
@@ -71,6 +82,16 @@ fn Climber.anneal(edit self, edit searcher: Judge, end: Int) {
   }
 
   (@rng, @tried) = (rng, end)
+}
+
+spec fn Ascent.keeps_to(self, lake: Lake, stock: [Int]) -> Bool {
+  @current.is_sound()
+    and is_made_of(@current.puzzle, lake, stock)
+    and is_made_of(@best.puzzle, lake, stock)
+}
+
+spec fn is_made_of(made: Puzzle, lake: Lake, stock: [Int]) -> Bool {
+  is_well_made(made) and made.lake == lake and is_permutation(lengths_in(made), stock)
 }
 
 // The loss of par that's accepted about one time in three. It grows with the par, since one change

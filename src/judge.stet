@@ -1,7 +1,7 @@
 // Gives the solver's verdict on each arrangement of a climb, by the cheapest means that's exact.
 import ./arrange { Brief }
 import ./chart
-import ./change { Arrangement, Change }
+import ./change { Arrangement, Change, lengths_in }
 import ./memo { Memo }
 import ./puzzle { Puzzle }
 import ./scout { Scout }
@@ -24,6 +24,17 @@ pub type Judge {
   key: List<u64>,
   changed: Puzzle,
   is_tried: Bool = false,  // Whether `changed` and `trial` both have the latest change.
+}
+
+pub spec fn Judge.lake(self) -> puzzle.Lake { @changed.lake }
+
+// The change is a fair one, and if there's a preview on hand, it's of that change.
+pub spec fn Judge.can_accept(self, current: Arrangement, proposed: Change) -> Bool {
+  @can_rate(current, proposed) and (not @is_tried or proposed.turns(current.puzzle, @changed))
+}
+
+pub spec fn Judge.can_rate(self, current: Arrangement, proposed: Change) -> Bool {
+  current.is_sound() and proposed.suits(current.puzzle) and @lake() == current.puzzle.lake
 }
 
 // `tries` only saves making a larger memo than a short run could fill.
@@ -49,6 +60,9 @@ pub fn Judge.rate(edit self, arrangement: Puzzle) -> Verdict {
 pub fn Judge.forget_current(edit self) { @is_kept_current = false }
 
 pub inline fn Judge.rate_change(edit self, current: Arrangement, proposed: Change) -> Verdict {
+  claim @lake() == (old self).lake()
+  claim if (old self).can_rate(current, proposed) { @can_accept(current, proposed) }
+
   @is_tried = false
   var place: memo.Place = 0
   if @memo is some(recent) {
@@ -85,6 +99,13 @@ inline fn Judge.keep_trial(edit self) {
 
 // Makes the change that was last rated.
 pub inline fn Judge.accept(edit self, edit current: Arrangement, proposed: Change) {
+  claim if (old self).can_accept(old current, proposed) {
+    proposed.turns(old current.puzzle, current.puzzle)
+      and current.is_sound()
+      and is_permutation(lengths_in(current.puzzle), lengths_in(old current.puzzle))
+      and @lake() == (old self).lake()
+  }
+
   if @is_tried {
     @keep_trial()
   } else {
