@@ -50,7 +50,7 @@ pub fn Climber.advance(edit self, brief: Brief, edit searcher: Judge, more: Int)
 }
 
 pub fn Climber.finish(self, edit searcher: Judge) -> Climb {
-  Climb { best: @ascent.map(ascent => tidy(ascent.best.puzzle, edit searcher)), tally: @tally }
+  Climb { best: @ascent.map(ascent => confirm(ascent.best, edit searcher)), tally: @tally }
 }
 
 fn Climber.anneal(edit self, edit searcher: Judge, end: Int) {
@@ -105,6 +105,13 @@ inline fn Tally.count(edit self, verdict: Verdict) -> Int? {
   @tested += 1
   @too_big += Int(verdict is :too_big)
   if verdict is :par(par) { par } else { none }
+}
+
+// The scout's verdicts aren't proved, and a wrong one would otherwise only make for worse puzzles.
+fn confirm(best: Rated, edit searcher: Judge) -> Solved {
+  solved = tidy(best.puzzle, edit searcher)
+  if solved.moves.size != best.par { panic("the judge gives the solver's par") }
+  solved
 }
 
 // Sinks the pontoons that make no difference to the search of a solvable puzzle. False trails add

@@ -1,3 +1,4 @@
+import ./approval
 import ./model
 import ./plain
 import ./referee
@@ -69,4 +70,25 @@ test "tidying sinks a useless pontoon, and keeps a false trail" {
   taller = puzzle.Lake { width: 5, height: 7 }
   expect tidy(Puzzle { ..cluttered, lake: taller }, edit searcher).puzzle.pontoons
     == with_trail.pontoons
+}
+
+type Width = u8 where 3 <= it <= 30
+type Height = u8 where 1 <= it <= 12
+type Lengths = List<ShortLength> where 1 <= it.size <= 9
+type ShortLength = Int where 1 <= it <= 5
+
+test "for any brief, a climb gives what the plain one does, and that's approved" (
+  width: Width,
+  height: Height,
+  lengths: Lengths,
+  limit: u8,
+  seed: u64,
+) {
+  brief = brief_of(width, height, lengths.map(length => puzzle.Length(length)))
+  positions = 1 + 8 * Int(limit)
+  climbed = run(brief, 300, positions, random.new(seed))
+  expect climbed == plain.climb(brief, 300, positions, random.new(seed))
+  best = climbed.best else return
+  var exact = solver.Solver.new(positions)
+  expect approval.approve(brief, best.puzzle, best.moves, edit exact) succeeds
 }

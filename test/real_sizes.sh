@@ -12,7 +12,13 @@ reaches() {
 
 reaches 18 7x5 1 2 3
 reaches 60 11x7 1 2 2 3
+reaches 100 14x10 1 2 3 4
+reaches 50 12x8 1 1 2 2 3 3 --tries 50000
 reaches 40 255x255 5 8 13
+
+# Approval must never refuse a fair puzzle, however many planks or positions it has.
+reaches 5 10x6 1 1 1 1 2 2 2 2 3 3 4 4 --tries 5000
+reaches 20 12x8 1 1 2 2 3 3 --tries 4000 --max-positions 1000000
 
 # One row of 64 spans uses every bit of a layout, and has just one puzzle.
 "$PROGRAM" 65x1 1 --seed 1 > out
