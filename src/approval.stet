@@ -20,8 +20,7 @@ pub type Approved {
   // The moves get her across by the rules, and no fewer would.
   claim is_solution(@puzzle, @moves) and takes_at_least(@puzzle, @moves.size)
 
-// Fails with a flaw, or with the referee's foul. The solver needs a limit that the puzzle is
-// within.
+// Fails with a flaw, or with the referee's foul. The solver's limit has to fit the puzzle.
 pub fn approve(brief: Brief, made: Puzzle, moves: [Move], edit exact: Solver) -> Approved {
   claim if succeeds {
     result.brief == brief and result.puzzle == made and result.moves == moves

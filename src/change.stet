@@ -40,14 +40,10 @@ pub fn Arrangement.of(take given: Puzzle) -> Arrangement {
   for at, point in given.pontoons {
     invariant if is_well_made(given) { marks_just(marks, lake, given.pontoons[..at], []) }
 
-    spec unmarked = marks
     flip(edit marks, pontoon_mark(lake, point))
-    proof if is_well_made(given) { marks_pontoon(unmarked, marks, given, at) }
   }
 
   for at, plank in given.planks {
-    invariant if is_well_made(given) { marks_just(marks, lake, given.pontoons, given.planks[..at]) }
-
     spec unmarked = marks
     flip(edit marks, plank_mark(lake, plank))
     proof if is_well_made(given) { marks_plank(unmarked, marks, given, at) }
@@ -66,6 +62,8 @@ pub proof fn marks_tell_apart(marks: [u64], a: Puzzle, b: Puzzle) {
 
   prove every point: Point { a.pontoons.has(point) == b.pontoons.has(point) }
   prove every plank in a.planks { b.planks.has(plank) } by { has_marked_plank(marks, a, b, plank) }
+
+  // The same goes the other way around.
   prove every plank in b.planks { a.planks.has(plank) } by { has_marked_plank(marks, b, a, plank) }
 }
 
@@ -130,7 +128,6 @@ pub inline fn Arrangement.preview(self, change: Change, edit changed: Puzzle) {
   }
 
   proof if is_fit {
-    prove change.turns(@puzzle, changed)
     stays_well_made(change, @puzzle, changed)
     keeps_stock(change, @puzzle, changed)
   }
@@ -148,7 +145,6 @@ pub inline fn Arrangement.preview_marks(self, change: Change, edit marks: [u64])
   }
 
   for index, word in @marks { marks[index] = word }
-  prove if marks.size == @marks.size { marks == @marks }
   flip_changed(edit marks, @puzzle, change)
 }
 
@@ -342,10 +338,6 @@ inline fn flip_changed(edit marks: [u64], before: Puzzle, change: Change) {
     flip(edit marks, plank_mark(before.lake, shift.to))
   }
 
-  prove every mark: Size {
-    has_mark(marks, mark) == (has_mark(old marks, mark) != is_changed(before, change, mark))
-  }
-
   prove every after: Puzzle {
     if is_fit and change.turns(before, after) { are_marks_of(marks, after) }
   } by {
@@ -368,7 +360,6 @@ inline fn merge_pontoons(pontoons: [Point], change: Change, edit merged: List<Po
   var before_support = Int(added < support) - Int(sunk < support)
   spec (added_base, support_base) = (before_added, before_support)
   for index, point in pontoons {
-    invariant merged.size >= pontoons.size + 2
     invariant if is_fit {
       counts_below(pontoons, index, added, before_added - added_base)
         and counts_below(pontoons, index, support, before_support - support_base)

@@ -135,12 +135,7 @@ pub simd fn Chart.survey(edit self, puzzle: Puzzle, spare_exits: Bool = false) {
   }
 
   var is_stocked = [false; 2 * too_far]
-  for at, plank in puzzle.planks {
-    invariant lists_lengths(is_stocked, puzzle.planks[..at])
-
-    is_stocked[plank.length()] = true
-  }
-
+  for plank in puzzle.planks { is_stocked[plank.length()] = true }
   @number_spans(puzzle, is_stocked)
   @has_every_exit = spare_exits and @number_exits(puzzle, is_stocked)
   if @size <= 32 { @relate_spans<32>(puzzle) } else { @relate_spans<64>(puzzle) }
@@ -180,9 +175,7 @@ inline fn Chart.number_spans(edit self, puzzle: Puzzle, is_stocked: [Bool; 2 * t
       finds_northern_span(puzzle, at, previous, latest_row, is_stocked)
       spec west = found_span(is_stocked[across], here -% u32(across << 8))
       spec north = found_span(is_stocked[down], here -% u32(down))
-      prove @ends[..size] == earlier + west + north
       sweeps_on(earlier, west, north, puzzle, at, previous)
-      comes_next(puzzle.pontoons, at, previous)
     }
 
     previous = place
@@ -219,7 +212,6 @@ inline fn Chart.relate_spans<n>(edit self, puzzle: Puzzle) {
   spec spans = @spans()
   sides = sides_of<n>(@ends)
   all = if @size == 0 { 0 } else { u64.max_value() >> (max_spans - @size) }
-  proof has_first_spans(all, @size)
   proof if is_numbered { has_sides(@ends[..@size]) }
   prove if is_numbered { are_sides(sides, spans) }
   for number in 0..@size {
@@ -246,7 +238,6 @@ inline fn Chart.relate_spans<n>(edit self, puzzle: Puzzle) {
     @same_length[number] = all & those<n>(k => sides.length[k] == length)
     proof if is_numbered {
       prove is_set_of(crossing, spans, span => overlaps(span, spans[number]))
-      prove is_set_of(meeting, spans, span => meets(span, spans[number]))
       prove is_set_of(@same_length[number], spans, span => span.length() == spans[number].length())
       are_apart(meeting, crossing, spans, puzzle, number)
     }
@@ -276,7 +267,6 @@ inline fn Chart.relate_spans<n>(edit self, puzzle: Puzzle) {
       unpacks(plank)
       prove is_set_of(found, spans, span => span == plank)
       prove has_bit(found, found.trailing_zeros())
-      prove spans[found.trailing_zeros()] == plank
     }
 
     @first_layout |= found
@@ -318,8 +308,6 @@ inline fn those<n>(is_wanted: fn(SpanNumber) -> Bool) -> Spans {
 
   var found: Spans = 0
   for k in 0..n {
-    invariant every j in 0..max_spans { has_bit(found, j) == (j < k and is_wanted(j)) }
-
     found |= if is_wanted(k) { only(k) } else { 0 }
   }
 

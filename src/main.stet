@@ -90,8 +90,7 @@ fn main() -> u8 {
 }
 
 fn page(number: Int, approved: Approved, shows_solution: Bool) -> Text {
-  // The par, the picture and the moves are the approved ones, and the moves are all there, in
-  // order.
+  // The par, the picture and the moves are the approved ones, with every move in its turn.
   spec top = "Puzzle {number}: par {approved.moves.size}\n\n{picture.draw(approved.puzzle)}"
   claim result.bytes
     == top.bytes + if shows_solution { "\n".bytes + listing(approved.moves) } else { [] }

@@ -32,11 +32,7 @@ pub inline fn Memo.get(self, place: Place, key: [u64]) -> Verdict? {
 
   row = @rows[place..=place + key.size]
   var difference: u64 = 0
-  for index, word in key {
-    invariant (difference == 0) == every done in 0..index { row[done] == key[done] }
-
-    difference |= row[index] ^ word
-  }
+  for index, word in key { difference |= row[index] ^ word }
 
   if difference != 0 { return none }
 

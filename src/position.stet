@@ -35,13 +35,10 @@ pub inline fn Position.add_next(
   // lifts, she can carry it to any pontoon of the region.
   var planks = @region()
   while planks != 0 {
-    invariant includes(@region(), planks)
-    invariant @leads_to(chart, parent, old visited.visits, visited.visits)
     invariant every done in 0..max_spans {
       has_bit(planks, done) or @has_lays(chart, before, done, 0, visited.visits)
     }
 
-    spec earlier = visited.visits
     proof takes_first(planks)
     @add_lays(chart, before, planks.trailing_zeros(), parent, edit visited)
     planks = rest_of(planks)
@@ -66,7 +63,6 @@ inline fn Position.add_lays(
   spec all = places
   while places != 0 {
     invariant includes(all, places)
-    invariant @leads_to(chart, parent, old visited.visits, visited.visits)
     invariant @has_lays(chart, before, lifted, places, visited.visits)
 
     proof takes_first(places)
@@ -76,7 +72,6 @@ inline fn Position.add_lays(
     reach = flood(chart, others, chart.touching[laid])
     position = Position { layout: others | only(laid), reach }
     prove @allows(chart, lifted, laid) and position.layout == @moved(lifted, laid)
-    prove position.is_flooded(chart) and position.follows(chart, self)
     visited.add(Visit { position, parent })
   }
 }

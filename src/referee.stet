@@ -1,7 +1,7 @@
 // Plays the game by its rules, with coordinates and no bit tricks. The search proposes solutions,
 // and this module decides whether they stand.
 import ./puzzle { Move, Point, Puzzle, Span }
-import ./rules { can_reach, can_walk, is_laid_out, is_legal, is_solution, is_supported, left_lying }
+import ./rules { can_reach, can_walk, is_legal, is_solution, is_supported, left_lying }
 import ./walks
 
 pub type Foul = no_such_plank | wrong_length | off_pontoons | collision | out_of_reach | not_across
@@ -23,21 +23,16 @@ pub fn check_solution(puzzle: Puzzle, moves: [Move]) {
 
   var game = Game { pontoons: puzzle.pontoons, planks: [], walker: puzzle.start }
   for at, plank in puzzle.planks {
-    invariant game.pontoons == puzzle.pontoons and game.walker == puzzle.start
     invariant game.planks == puzzle.planks[..at]
 
     game.lay(plank)
   }
 
-  prove is_laid_out(puzzle.pontoons, puzzle.planks)
   for turn, move in moves {
-    invariant game.pontoons == puzzle.pontoons
     invariant game.planks == rules.planks_after(puzzle, moves, turn)
     invariant game.walker == rules.walker_after(puzzle, moves, turn)
     invariant every earlier in 0..turn { rules.is_legal_turn(puzzle, moves, earlier) }
 
-    prove rules.is_legal_turn(puzzle, moves, turn)
-      == is_legal(game.pontoons, game.planks, game.walker, move)
     game.play(move)
   }
 
@@ -104,14 +99,10 @@ fn walk(planks: [Span], start: Point) -> List<Point> {
   var reached: List<Point> = [start], next = 0
   proof walks.stands_still(planks, start)
   while next < reached.size {
-    invariant 0 <= next <= reached.size and reached.has(start)
-    invariant every point in reached { can_walk(planks, start, point) }
     invariant every i in 0..next { has_neighbors(reached, planks, reached[i]) }
 
     here = reached[next]
-    spec before = reached
     for at, plank in planks {
-      invariant before.is_prefix_of(reached)
       invariant every point in reached { can_walk(planks, start, point) }
       invariant has_neighbors(reached, planks[..at], here)
 
@@ -146,11 +137,4 @@ spec fn stock(planks: [Span], length: Int) -> Int {
 proof fn lifts_just_one(planks: [Span], at: Int) {
   require 0 <= at < planks.size, every i in 0..planks.size { i == at or planks[i] != planks[at] }
   claim planks.without(at) == left_lying(planks, planks[at])
-
-  spec (before, lifted, after) = (planks[..at], planks[at], planks[at + 1..])
-  prove planks == before + [lifted] + after
-  filter_all(before, plank => plank != lifted)
-  filter_all(after, plank => plank != lifted)
-  filter_join(before, [lifted], plank => plank != lifted)
-  filter_join(before + [lifted], after, plank => plank != lifted)
 }

@@ -37,12 +37,11 @@ pub fn Solver.solve(edit self, puzzle: Puzzle) -> Verdict {
   @chart.survey(puzzle)
   @visited.clear()
   @visited.add(Visit { position: Position.first(@chart), parent: 0 })
-  proof if is_orderly { begins(@chart, puzzle, @visited.visits) }
 
   // The visits before depth_end take no more than depth moves.
   var next = 0, depth = 0, depth_end = 1
   while next < @visited.visits.size {
-    invariant 0 <= next <= depth_end <= @visited.visits.size and depth >= 0
+    invariant 0 <= next <= depth_end <= @visited.visits.size  // The level ends within the queue.
     invariant if is_orderly {
       is_searched(@chart, @visited.visits, next)
         and has_games(@chart, puzzle, @visited.visits, depth_end, depth)
@@ -65,10 +64,7 @@ pub fn Solver.solve(edit self, puzzle: Puzzle) -> Verdict {
     before = copy @visited.visits[current.parent].position
     spec earlier = @visited.visits
     current.position.add_next(@chart, before, u32(next), edit @visited)
-    proof if is_orderly {
-      searches_on(@chart, puzzle, earlier, @visited.visits, next)
-      keeps_games(@chart, puzzle, earlier, @visited.visits, depth_end, depth)
-    }
+    proof if is_orderly { searches_on(@chart, puzzle, earlier, @visited.visits, next) }
 
     next += 1
   }

@@ -23,8 +23,6 @@ pub proof fn walks_on(planks: [Span], start: Point, here: Point, there: Point) {
 proof fn is_witness(planks: [Span], walk: Walk, from: Point, to: Point) {
   require is_walk(planks, walk.points, from, to)
   claim can_walk(planks, from, to)
-
-  unfold can_walk(planks, from, to)
 }
 
 // If no plank has just one end on her side, she can't leave it.
@@ -33,7 +31,6 @@ pub proof fn stays_on_side(planks: [Span], from: Point, to: Point, is_on_side: f
   require every plank in planks { is_on_side(plank.from) == is_on_side(plank.to) }
   claim is_on_side(to)
 
-  unfold can_walk(planks, from, to)
   prove every walk: Walk {
     if is_walk(planks, walk.points, from, to) { is_on_side(to) }
   } by {

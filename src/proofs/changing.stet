@@ -97,7 +97,5 @@ proof fn keeps_stock(change: Change, before: Puzzle, after: Puzzle) {
   if change.shifted is some(shift) {
     prove lengths_in(after)
       == lengths.with_item_at(shift.index, lengths[last]).with_item_at(last, lengths[shift.index])
-  } else {
-    prove lengths_in(after) == lengths
   }
 }

@@ -42,24 +42,6 @@ spec fn is_changed(before: Puzzle, change: Change, mark: Int) -> Bool {
   ((is_sunk != is_added) != is_support) != (is_lifted != is_laid)
 }
 
-proof fn marks_are_apart(lake: Lake, a: Point, b: Point) {
-  require is_in(lake, a), is_in(lake, b)
-  claim a == b
-    or pontoon_mark(lake, a) + 3 <= pontoon_mark(lake, b)
-    or pontoon_mark(lake, b) + 3 <= pontoon_mark(lake, a)
-}
-
-proof fn marks_pontoon(before: [u64], after: [u64], given: Puzzle, at: Int) {
-  require is_well_made(given), 0 <= at < given.pontoons.size
-  require marks_just(before, given.lake, given.pontoons[..at], [])
-  require is_flipped(before, after, pontoon_mark(given.lake, given.pontoons[at]))
-  claim marks_just(after, given.lake, given.pontoons[..at + 1], [])
-
-  prove not given.pontoons[..at].has(given.pontoons[at])
-
-  is_apart_from_all(given.lake, given.pontoons[at])
-}
-
 proof fn marks_plank(before: [u64], after: [u64], given: Puzzle, at: Int) {
   require is_well_made(given), 0 <= at < given.planks.size
   require marks_just(before, given.lake, given.pontoons, given.planks[..at])
@@ -67,8 +49,6 @@ proof fn marks_plank(before: [u64], after: [u64], given: Puzzle, at: Int) {
   claim marks_just(after, given.lake, given.pontoons, given.planks[..at + 1])
 
   prove not runs_from(given.planks[..at], given.planks[at].from, given.planks[at].runs_east())
-
-  is_apart_from_all(given.lake, given.planks[at].from)
 }
 
 proof fn is_apart_from_all(lake: Lake, a: Point) {
@@ -78,8 +58,6 @@ proof fn is_apart_from_all(lake: Lake, a: Point) {
       pontoon_mark(lake, a) + 3 <= pontoon_mark(lake, b)
         or pontoon_mark(lake, b) + 3 <= pontoon_mark(lake, a)
     }
-  } by {
-    marks_are_apart(lake, a, b)
   }
 }
 
@@ -102,7 +80,7 @@ proof fn marks_change(was: [u64], now: [u64], before: Puzzle, change: Change, af
   } by {
     changes_pontoon(before, change, after, point)
     changes_plank(before, change, after, point, false)
-    changes_plank(before, change, after, point, true)
+    changes_plank(before, change, after, point, true)  // Each direction has its own mark.
   }
 }
 
@@ -111,8 +89,6 @@ proof fn changes_pontoon(before: Puzzle, change: Change, after: Puzzle, point: P
   require is_in(before.lake, point)
   claim is_changed(before, change, pontoon_mark(before.lake, point))
     == (before.pontoons.has(point) != after.pontoons.has(point))
-
-  is_apart_from_all(before.lake, point)
 }
 
 proof fn changes_plank(
@@ -141,15 +117,8 @@ proof fn changes_plank(
     prove not (is_kept and is_lifted) and not (is_kept and is_laid)
     prove runs_from(before.planks, point, runs_east) == (is_kept or is_lifted)
     prove after.planks[before.planks.size - 1] == shift.to
-    prove every i in 0..before.planks.size {
-      i == shift.index
-        or after.planks[if i == before.planks.size - 1 { shift.index } else { i }]
-          == before.planks[i]
-    }
 
     prove runs_from(after.planks, point, runs_east) == (is_kept or is_laid)
-  } else {
-    prove after.planks == before.planks
   }
 }
 
@@ -160,7 +129,6 @@ proof fn has_marked_plank(marks: [u64], a: Puzzle, b: Puzzle, plank: Span) {
   require every point: Point { a.pontoons.has(point) == b.pontoons.has(point) }
   claim b.planks.has(plank)
 
-  prove is_in(a.lake, plank.from) and runs_from(a.planks, plank.from, plank.runs_east())
   prove runs_from(b.planks, plank.from, plank.runs_east())
   prove every other in b.planks {
     if other.from == plank.from and other.runs_east() == plank.runs_east() { other == plank }

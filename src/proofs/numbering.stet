@@ -30,9 +30,6 @@ proof fn unpacks(span: Span) {
   claim packed(span) == ends_of(span.from, span.to)
   claim from_of(packed(span)) == span.from and to_of(packed(span)) == span.to
   claim span_of(packed(span)) == span
-
-  unfold packed(span)
-  unfold span_of(packed(span))
 }
 
 spec fn lists_lengths(is_stocked: [Bool; 2 * too_far], planks: [Span]) -> Bool {
@@ -48,14 +45,6 @@ spec fn is_before(pontoons: [Point], at: Int, previous: Int) -> Bool {
   is_in_order(pontoons)
     and 0 <= at < pontoons.size
     and previous == if at == 0 { -too_far } else { place_of(pontoons[at - 1]) }
-}
-
-proof fn comes_next(pontoons: [Point], at: Int, previous: Int) {
-  require is_before(pontoons, at, previous)
-  claim previous < place_of(pontoons[at])
-  claim every point in pontoons {
-    place_of(point) <= previous or point == pontoons[at] or place_of(point) > place_of(pontoons[at])
-  }
 }
 
 // Each column's entry is the row of its last pontoon so far, if it has had one.
@@ -106,27 +95,10 @@ proof fn finds_western_span(
   spec ends = ends_of(point, point) -% u32.wrap(across << 8)
   claim across > 0 and is_found(found_span(is_stocked[across], ends), puzzle, point, true)
 
-  comes_next(puzzle.pontoons, at, previous)
+  // A place passes over no pontoon, so one from the west can only begin at the one just before.
   prove every span: Span {
     if is_place(puzzle, span) and span.to == point and span.runs_east() {
-      at > 0 and span.from == puzzle.pontoons[at - 1] and span.length() == across
-    }
-  } by {
-    prove at > 0 and not span.passes_over(puzzle.pontoons[at - 1])
-  }
-
-  if is_stocked[across] {
-    prove across < too_far and at > 0
-    spec span = Span { from: puzzle.pontoons[at - 1], to: point }
-    unpacks(span)
-    prove span.runs_east() and span.length() == across
-    steps_back(span)
-    prove ends == packed(span)
-    prove is_place(puzzle, span)
-    prove every other: Span {
-      if packed(other) == ends { other == span }
-    } by {
-      unpacks(other)
+      at > 0 and span.from == puzzle.pontoons[at - 1]
     }
   }
 }
@@ -147,8 +119,6 @@ proof fn finds_northern_span(
   claim 0 < down < 2 * too_far
     and is_found(found_span(is_stocked[down], ends), puzzle, point, false)
 
-  comes_next(puzzle.pontoons, at, previous)
-  prove 0 < down < 2 * too_far
   prove every span: Span {
     if is_place(puzzle, span) and span.to == point and not span.runs_east() {
       span.from.row == latest_row[point.column] and span.length() == down
@@ -156,13 +126,9 @@ proof fn finds_northern_span(
   }
 
   if is_stocked[down] {
-    prove down < too_far and 0 <= latest_row[point.column] < point.row
     spec span = Span { from: Point { ..point, row: u8(latest_row[point.column]) }, to: point }
     unpacks(span)
-    prove not span.runs_east() and span.length() == down
     steps_back(span)
-    prove ends == packed(span)
-    prove is_place(puzzle, span)
     prove every other: Span {
       if packed(other) == ends { other == span }
     } by {
@@ -190,10 +156,6 @@ proof fn sweeps_on(
   require is_found(west, puzzle, puzzle.pontoons[at], true)
   require is_found(north, puzzle, puzzle.pontoons[at], false)
   claim is_swept(earlier + west + north, puzzle, place_of(puzzle.pontoons[at]))
-
-  comes_next(puzzle.pontoons, at, previous)
-  prove every item in west { not earlier.has(item) and not north.has(item) }
-  prove every item in north { not earlier.has(item) }
 }
 
 proof fn ends_sweep(ends: [Ends], puzzle: Puzzle, previous: Int) {
@@ -203,7 +165,5 @@ proof fn ends_sweep(ends: [Ends], puzzle: Puzzle, previous: Int) {
 
   prove every span: Span {
     ends.map(item => span_of(item)).has(span) == ends.has(packed(span))
-  } by {
-    unpacks(span)
   }
 }

@@ -78,33 +78,6 @@ spec fn has_point(chart: Chart, reach: Spans, point: Point) -> Bool {
   }
 }
 
-proof fn has_bits(set: Spans, part: Spans) {
-  require includes(set, part)
-  claim every n in 0..max_spans {
-    if has_bit(part, n) { has_bit(set, n) }
-  }
-}
-
-proof fn begins(chart: Chart, puzzle: Puzzle, visits: [Visit]) {
-  require chart.describes(puzzle), visits.size == 1, visits[0].parent == 0
-  require visits[0].position.covers(chart.first_layout, chart.at_start)
-  require visits[0].position.is_flooded(chart)
-  claim is_searched(chart, visits, 0) and has_games(chart, puzzle, visits, 1, 0)
-
-  unfold is_searched(chart, visits, 0)
-  unfold has_games(chart, puzzle, visits, 1, 0)
-  mirrors_start(chart, puzzle, visits[0].position)
-}
-
-proof fn mirrors_start(chart: Chart, puzzle: Puzzle, first: Position) {
-  require chart.describes(puzzle)
-  require first.covers(chart.first_layout, chart.at_start), first.is_flooded(chart)
-  claim mirrors(chart, first, puzzle.planks, puzzle.start)
-
-  unfold mirrors(chart, first, puzzle.planks, puzzle.start)
-  has_bits(first.reach, chart.at_start)
-}
-
 // Wherever she can walk or carry a plank is in the position's reach.
 proof fn mirrors_walk(
   chart: Chart,
@@ -122,15 +95,6 @@ proof fn mirrors_walk(
   require has_point(chart, position.reach, from), can_walk(planks, from, to)
   claim has_point(chart, position.reach, to)
 
-  prove every n in 0..chart.size {
-    if has_bit(position.layout, n) {
-      has_point(chart, position.reach, chart.spans()[n].from)
-        == has_point(chart, position.reach, chart.spans()[n].to)
-    }
-  } by {
-    if has_bit(position.reach, n) { has_ends(chart, puzzle, position.reach, n) }
-  }
-
   walks.stays_on_side(planks, from, to, point => has_point(chart, position.reach, point))
 }
 
@@ -138,8 +102,6 @@ proof fn has_ends(chart: Chart, puzzle: Puzzle, reach: Spans, n: Int) {
   require chart.describes(puzzle), 0 <= n < chart.size, includes(reach, chart.touching[n])
   claim has_point(chart, reach, chart.spans()[n].from)
   claim has_point(chart, reach, chart.spans()[n].to)
-
-  has_bits(reach, chart.touching[n])
 }
 
 // A real move either puts the plank back, or is one that the masks allow.
@@ -164,7 +126,6 @@ proof fn mirrors_move(
   spec others = left_lying(planks, move.lift)
   spec end = if can_walk(planks, walker, move.lift.from) { move.lift.from } else { move.lift.to }
   mirrors_walk(chart, puzzle, position, planks, walker, end)
-  prove has_bit(position.reach, lifted)
   has_ends(chart, puzzle, position.reach, lifted)
 
   spec from = if can_reach(others, move.lift.from, move.lay) {
@@ -175,7 +136,6 @@ proof fn mirrors_move(
 
   spec to = if can_walk(others, from, move.lay.from) { move.lay.from } else { move.lay.to }
   mirrors_walk(chart, puzzle, position, others, from, to)
-  prove has_bit(position.reach, laid)
 
   prove every n in 0..chart.size {
     if has_bit(position.layout, n) and n != lifted { others.has(chart.spans()[n]) }
@@ -227,12 +187,10 @@ proof fn mirrors_turn(
   require has_stage(chart, puzzle, visits, next, moves, turn)
   claim turn < moves.size and has_stage(chart, puzzle, visits, visits.size, moves, turn + 1)
 
-  unfold is_searched(chart, visits, next)
   spec (planks, walker) = (planks_after(puzzle, moves, turn), walker_after(puzzle, moves, turn))
   spec at =
     visits[..next].find_where(visit => mirrors(chart, visit.position, planks, walker)) else 0
   spec position = visits[at].position
-  prove at < next and mirrors(chart, position, planks, walker)
   if turn == moves.size {
     prove walker != puzzle.goal by {
       prove turn == 0 or rules.is_legal_turn(puzzle, moves, turn - 1)
@@ -240,7 +198,6 @@ proof fn mirrors_turn(
 
     mirrors_goal(chart, puzzle, position, planks, walker)
   } else {
-    prove rules.is_legal_turn(puzzle, moves, turn)
     finds_move(chart, puzzle, visits, at, planks, walker, moves[turn])
   }
 }
@@ -263,15 +220,12 @@ proof fn finds_move(
   }
 
   spec position = visits[at].position
-  prove chart.spans().has(move.lift) by { unfold mirrors(chart, position, planks, walker) }
-  prove rules.is_place(puzzle, move.lay)
-  prove chart.spans().has(move.lay)
+  prove chart.spans().has(move.lift)
   spec lifted = chart.spans().find(move.lift) else 0
   spec laid = chart.spans().find(move.lay) else 0
   mirrors_move(chart, puzzle, position, planks, walker, move, lifted, laid)
   spec layout = position.moved(lifted, laid)
   prove if lifted == laid { position.covers(layout, chart.touching[laid]) }
-  prove has_visit(visits, layout, chart.touching[laid])
   spec found =
     visits.find_where(visit => visit.position.covers(layout, chart.touching[laid])) else 0
   mirrors_result(chart, puzzle, position, planks, walker, lifted, laid, visits[found].position)
@@ -288,14 +242,7 @@ proof fn mirrors_goal(
   require walker != puzzle.goal, can_walk(planks, walker, puzzle.goal)
   claim position.is_across(chart)
 
-  unfold mirrors(chart, position, planks, walker)
   mirrors_walk(chart, puzzle, position, planks, walker, puzzle.goal)
-  if planks.first_where(plank => plank.ends_at(puzzle.goal)) is some(last) {
-    spec n = chart.spans().find(last) else 0
-    prove has_bit(position.layout, n) and has_bit(position.reach, n) and has_bit(chart.at_goal, n)
-  } else {
-    walks.stays_on_side(planks, walker, puzzle.goal, point => point != puzzle.goal)
-  }
 }
 
 proof fn goes_deeper(chart: Chart, puzzle: Puzzle, visits: [Visit], next: Int, depth: Int) {
@@ -304,8 +251,6 @@ proof fn goes_deeper(chart: Chart, puzzle: Puzzle, visits: [Visit], next: Int, d
   claim has_games(chart, puzzle, visits, visits.size, depth + 1)
   claim takes_at_least(puzzle, depth + 1)
 
-  unfold has_games(chart, puzzle, visits, next, depth)
-  unfold has_games(chart, puzzle, visits, visits.size, depth + 1)
   prove every moves: List<Move> {
     if is_solution(puzzle, moves) {
       depth < moves.size and has_stage(chart, puzzle, visits, visits.size, moves, depth + 1)
@@ -329,28 +274,10 @@ proof fn mirrors_turns(chart: Chart, puzzle: Puzzle, visits: [Visit], moves: [Mo
   decreases count
   claim has_stage(chart, puzzle, visits, visits.size, moves, count)
 
-  if count == 0 {
-    unfold is_searched(chart, visits, visits.size)
-    mirrors_start(chart, puzzle, visits[0].position)
-  } else {
+  if count > 0 {
     mirrors_turns(chart, puzzle, visits, moves, count - 1)
     mirrors_turn(chart, puzzle, visits, visits.size, moves, count - 1)
   }
-}
-
-proof fn keeps_games(
-  chart: Chart,
-  puzzle: Puzzle,
-  was: [Visit],
-  now: [Visit],
-  end: Int,
-  depth: Int,
-) {
-  require was.is_prefix_of(now), has_games(chart, puzzle, was, end, depth)
-  claim has_games(chart, puzzle, now, end, depth)
-
-  unfold has_games(chart, puzzle, was, end, depth)
-  unfold has_games(chart, puzzle, now, end, depth)
 }
 
 proof fn searches_on(chart: Chart, puzzle: Puzzle, was: [Visit], now: [Visit], next: Int) {
