@@ -11,6 +11,7 @@
 4. The walker lifts only planks that she can reach, and lays them only where she can carry them.
 5. Every printed puzzle can be solved in its par.
 6. No printed puzzle can be solved in fewer moves than its par.
+7. Every printed puzzle has the lake and the stock that were asked for, and one pontoon on each bank.
 
 ## Other rules
 - Planks lie along rows and columns, never diagonally. Several may rest on one pontoon.
@@ -21,4 +22,5 @@
 - A plank that would fit only from bank to bank is refused, since it would leave nothing to solve.
 - A seed gives the same puzzles, solutions and counts on any number of cores.
 - An arrangement is too big if a search that tries spans in reading order has listed more than `--max-positions` positions by the time it gets across or runs out of moves.
+- If a puzzle fails the checks before it's printed, which takes a bug, the run stops there with a panic. The puzzles before it stand.
 - The tries are shared among 16 separate searches, or `--count` of them if that's more. A try that breaks a rule isn't counted as an arrangement tested.

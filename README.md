@@ -52,21 +52,33 @@ On four cores, `7x5 1 2 3` takes 0.01 s for a par in the 20s, and `14x10 1 2 3 4
 | memo, judge | Rate each change from memory, by resuming a search, by the scout, or else by the solver |
 | arrange, change, climb | Draft an easy puzzle, propose changes to it, and anneal it into a long one |
 | maker | Has many climbs take turns on all cores, and chooses their best puzzles |
-| referee | Replays a solution with plain coordinates, before its puzzle is printed |
+| referee | Replays a solution with plain coordinates |
+| approval | Checks a puzzle against the brief, the referee and the solver, before it's printed |
+| rules | The rules of the game, in the words that claims use. None of it runs |
+| walks, proofs/ | Lemmas |
 
 ## What's proved, checked and tested
 
-**Proved,** of every game that the referee accepts:
-- Planks never cross or overlap, rest on a pontoon at each end, and pass over none.
-- No move changes the stock of any length.
-- The walker lifts only a plank that she can walk to from where she stands.
+The proofs are about the rules as src/rules.stet words them, for any lake and stock. They don't show that a run ends, finds a puzzle or never panics.
 
-It's also proved that no puzzle is drawn until the referee has accepted a solution to it.
+**Checked on every run.** Each puzzle has to be approved before it's printed, or the program panics. It's proved that no puzzle is printed without that, and that approval means all of these:
+- It has the lake and the stock on the command line, with one pontoon on each bank and none outside.
+- Its moves are legal and get her across, and the printed par is their number.
+- No solution has fewer moves.
 
-**Checked on every run.** The bitmask searches themselves aren't proved. The referee replays each printed puzzle's solution, and the program panics if that breaks a rule or doesn't get her across.
+So nothing that drafts, rates or anneals a puzzle has to be right for those to hold. The program also panics if a climb's best par, which the scout or the memo may have given, isn't the solver's.
+
+**Proved:**
+- **The referee** accepts every solution and nothing else. So the walker lifts only a plank that she can walk to, lays it only where she can carry it, goes on from the plank that she laid, and ends up across. Planks never cross or overlap, rest on a pontoon at each end, and pass over none. No move changes the stock of any length.
+- **The solver** overlooks no solution: none is shorter than its par, and a puzzle that it calls unsolvable has none. That covers its chart, its masks, the moves that it skips and its hash table, for any puzzle with its pontoons in order and one on each bank. That its own moves are a solution is left to the referee.
+- **Annealing** keeps a legal arrangement legal, with the same lake and stock. The memo's key stays true through every change, and is different for different arrangements of a lake. The proof begins at a legal draft, and stops before tidying.
+- **The memo** answers only from a row that has the whole key, and writing one row leaves the others alone. **A lookup of a carry** gives an entry for the planks that were asked for, and a new entry has the right masks.
+- **Choosing** among the climbs' puzzles gives at most `--count`, longest first, and none below `--min-par`. The first is as long as any that was found.
+- **A page** is the approved par, the drawing of the approved puzzle and, if they're asked for, a line for each approved move in order. How a drawing or a line is spelled is only tested.
 
 **Only tested:**
-- That there's no solution shorter than the par. A plain solver, which has no masks or regions, agrees on 2,000 random arrangements, on annealed puzzles, and on pictures read back from the output.
-- That the shortcuts change no answer. The scout is compared with the solver, at limits on each side of its count. Whole climbs are compared with plain ones (src/plain.tests), and test/same_puzzles.sh pins what ten seeds print.
-- That the referee keeps track of where she stands, accepts legal solutions, and refuses one that lays a plank where she can't carry it or that stops short of the goal.
-- That a puzzle has the lake and the stock that were asked for, and that its picture and moves are printed correctly.
+- That src/rules.stet says what SPEC.md means. A plain model (src/model.tests) shares no code with the program, and walks, lifts and lays a step at a time. It agrees with the referee move by move in random games, and with the solver on 2,000 random arrangements. It also confirms printed pages with up to eight planks, 64 spans and a par over 100.
+- That pictures and moves are spelled correctly. They're read back, with their margins, on lakes up to 255x255.
+- That drafts are legal, and that approval never refuses what a climb finds.
+- That the shortcuts change no answer. The scout's search, its spare exits, its table's having no repeats and the judge's choice of shortcut aren't proved. On long runs of changes, with up to seven planks and 64 spans, each of the judge's verdicts is compared with the solver's, and the scout is tried at limits on each side of the solver's count. Whole climbs are compared with plain ones (src/plain.tests), and test/same_puzzles.sh pins what ten seeds print. A slip here could change a seed's puzzles or counts, or cause a panic.
+- The counts of arrangements and positions, that repeats are left out, and that a seed gives the same output on any number of cores.
