@@ -71,7 +71,7 @@ So nothing that drafts, rates or anneals a puzzle has to be right for those to h
 **Proved:**
 - **The referee** accepts every solution and nothing else. So the walker lifts only a plank that she can walk to, lays it only where she can carry it, goes on from the plank that she laid, and ends up across. Planks never cross or overlap, rest on a pontoon at each end, and pass over none. No move changes the stock of any length.
 - **The solver** overlooks no solution: none is shorter than its par, and a puzzle that it calls unsolvable has none. That covers its chart, its masks, the moves that it skips and its hash table, for any puzzle with its pontoons in order and one on each bank. That its own moves are a solution is left to the referee.
-- **Annealing** keeps a legal arrangement legal, with the same lake and stock. The memo's key stays true through every change, and is different for different arrangements of a lake. The proof begins at a legal draft, and stops before tidying.
+- **Annealing** keeps a legal arrangement legal, with the same lake and stock. Its marks, which are the memo's key, stay true through every change, and no other arrangement of the lake has the same ones. The proof covers the loop of changes, and not the drafting before it or the tidying after.
 - **The memo** answers only from a row that has the whole key, and writing one row leaves the others alone. **A lookup of a carry** gives an entry for the planks that were asked for, and a new entry has the right masks.
 - **Choosing** among the climbs' puzzles gives at most `--count`, longest first, and none below `--min-par`. The first is as long as any that was found.
 - **A page** is the approved par, the drawing of the approved puzzle and, if they're asked for, a line for each approved move in order. How a drawing or a line is spelled is only tested.
