@@ -80,6 +80,16 @@ test "the smallest lake has one puzzle" with scenarios {
   })
 }
 
+// This lake's best puzzle has two shortest solutions, and the solver gives the other one when the
+// puzzle is upside down.
+test "a puzzle isn't printed again upside down" with scenarios {
+  with_tool(() => {
+    parts = run_command("5x3 1 2 --seed 4").stdout.split_text("\n\n").list()
+    (first, second) = (samples.read_picture(parts[1]), samples.read_picture(parts[3]))
+    expect second.pontoons != samples.upside_down(first).pontoons
+  })
+}
+
 test "the printed seed repeats the run" with scenarios {
   with_tool(() => {
     first = run_command("7x5 1 2 3 -t 1000")

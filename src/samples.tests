@@ -192,6 +192,23 @@ pub fn with_goal_in(given: Puzzle, row: u8) -> Puzzle {
   Puzzle { ..given, goal, pontoons: pontoons.sorted() }
 }
 
+pub fn upside_down(given: Puzzle) -> Puzzle {
+  lake = given.lake
+  Puzzle {
+    lake,
+    start: reflect(given.start, lake),
+    goal: reflect(given.goal, lake),
+    pontoons: given.pontoons.map(pontoon => reflect(pontoon, lake)).sorted(),
+    planks: given.planks.map(plank => {
+      Span.between(reflect(plank.from, lake), reflect(plank.to, lake))
+    }),
+  }
+}
+
+fn reflect(given: Point, lake: Lake) -> Point {
+  Point { ..given, row: lake.height - 1 - given.row }
+}
+
 pub fn brief_of(width: u8, height: u8, take stock: arrange.Stock) -> Brief {
   Brief { lake: Lake { width, height }, stock }
 }
