@@ -1,3 +1,4 @@
+import ./model
 import ./plain
 import ./samples { move, read_picture }
 
@@ -46,4 +47,24 @@ test "a repeat or a mirror image is left out" {
   mirrored = solved_by([move("A3-B3", "B2-B3")])
   different = solved_by([move("A2-B2", "B2-B3")])
   expect choose([original, mirrored, original, different], 9, 1) == [original, different]
+}
+
+// The lakes are small, so that climbs often end on the same puzzle, or on one much like it.
+test "no two chosen puzzles have the same solutions, and only a repeat is left out" (seed: u64) {
+  var rng = random.new(seed)
+  stocks: List<arrange.Stock> = [[1], [1, 1], [1, 2], [1, 1, 2]]
+  (width, height) = (u8(rng.between(4, 5)), u8(rng.between(2, 3)))
+  brief = samples.brief_of(width, height, arrange.pick(stocks, edit rng))
+  climbs = List.filled_by(12, index => plain.climb(brief, 500, 1000, random.stream(seed, index)))
+  found = climbs.filter_map(climbed => climbed.best).filter(solved => not solved.moves.is_empty())
+
+  // This has each chosen puzzle's shortest solutions, and those that it would have upside down.
+  var taken = List<Set<List<Move>>>()
+  for solved in choose(found, climbs.size, 1) {
+    solutions = model.shortest_solutions(solved.puzzle)
+    expect solutions.has(solved.moves) and not taken.has(solutions)
+    taken.extend([solutions, model.shortest_solutions(samples.upside_down(solved.puzzle))])
+  }
+
+  for solved in found { expect taken.any(solutions => solutions.has(solved.moves)) }
 }

@@ -28,6 +28,36 @@ pub fn fewest_moves(given: Puzzle) -> Int? {
   none
 }
 
+// Returns all of them, or none if she can't get across. There can be very many on a large lake.
+pub fn shortest_solutions(given: Puzzle) -> Set<List<Move>> {
+  pontoons = Set.of(given.pontoons.map(spot))
+  var solutions = Set<List<Move>>(), seen = Set<State>()
+  var ways_to = Map<State, Set<List<Move>>>()  // For the states that take the same number of moves.
+  ways_to.get_or_insert(first_state(given), Set()).add([])
+  while solutions.is_empty() and not ways_to.is_empty() {
+    seen.extend(ways_to.keys())
+    for state, ways in replace(edit ways_to, Map()) {
+      for step in before_next_lay([state]) {
+        if step.walker == spot(given.goal) { solutions.add_all(ways) }
+        for next in lays(step, pontoons).filter(laid => not seen.has(laid)) {
+          move = Move { lift: extra_plank(state, step), lay: extra_plank(next, step) }
+          for way in ways { ways_to.get_or_insert(next, Set()).add(way + [move]) }
+        }
+      }
+    }
+  }
+
+  solutions
+}
+
+fn extra_plank(state: State, carrying: State) -> Span {
+  [plank] = state.planks.filter(other => not carrying.planks.has(other)) else {
+    panic("she carries one plank")
+  }
+
+  Span { from: point_at(plank[0]), to: point_at(plank[plank.size - 1]) }
+}
+
 // Follows every way in which she could make those moves.
 pub fn outcome(given: Puzzle, moves: [Move]) -> Outcome {
   pontoons = Set.of(given.pontoons.map(spot))
@@ -105,3 +135,4 @@ fn spots_under(a: Spot, b: Spot) -> Plank {
 }
 
 fn spot(point: Point) -> Spot { (Int(point.row), Int(point.column)) }
+fn point_at(place: Spot) -> Point { Point { row: u8(place.0), column: u8(place.1) } }
