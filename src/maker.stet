@@ -5,8 +5,8 @@ import random
 import ./arrange { Brief }
 import ./climb { Climb, Climber, Solved, Tally }
 import ./judge { Judge }
-import ./puzzle { Lake, Move, Point, Span }
-import ./solver { PositionLimit }
+import ./puzzle { Lake, Move, Point, Puzzle, Span }
+import ./solver { PositionLimit, Solver }
 
 // This doesn't depend on the number of cores, so that the puzzles don't either.
 const min_climbs = 16
@@ -102,6 +102,8 @@ fn choose(found: [Solved], count: Count, min_par: Count) -> List<Solved> {
     }
   }
 
+  // Upside down, a search goes in another order, so it may pass the limit that the puzzle kept to.
+  var exact = Solver.new(solver.highest_limit)
   var chosen = List<Solved>(), solutions = Set<List<Move>>()
   ranked = found.sorted_by(solved => (-solved.moves.size, -solved.positions))
   for at, solved in ranked {
@@ -113,23 +115,38 @@ fn choose(found: [Solved], count: Count, min_par: Count) -> List<Solved> {
 
     if chosen.size == count or solved.moves.size < min_par { break }
     if solutions.has(solved.moves) { continue }
-    lake = solved.puzzle.lake
     solutions.add(solved.moves)
-    solutions.add(solved.moves.map(move => Move {
-      lift: flip(move.lift, lake),
-      lay: flip(move.lay, lake),
-    }))
-
+    solutions.add(solved.moves.map(move => flip_move(move, solved.puzzle.lake)))
+    solutions.add(solve_upside_down(solved.puzzle, edit exact))
     chosen.push(solved)
   }
 
   chosen
 }
 
-fn flip(span: Span, lake: Lake) -> Span {
-  last_row = lake.height - 1
-  Span.between(
-    Point { ..span.from, row: last_row - span.from.row },
-    Point { ..span.to, row: last_row - span.to.row },
-  )
+// If a puzzle has several shortest solutions, the solver may give another when it's upside down.
+fn solve_upside_down(upright: Puzzle, edit exact: Solver) -> List<Move> {
+  lake = upright.lake
+  flipped = Puzzle {
+    lake,
+    start: flip_point(upright.start, lake),
+    goal: flip_point(upright.goal, lake),
+    pontoons: upright.pontoons.map(point => flip_point(point, lake)).sorted(),
+    planks: upright.planks.map(plank => flip_span(plank, lake)),
+  }
+
+  _ = exact.solve(flipped) catch _ { panic("a puzzle has the same spans either way up") }
+  exact.solution() else panic("a puzzle has the same par either way up")
+}
+
+fn flip_move(move: Move, lake: Lake) -> Move {
+  Move { lift: flip_span(move.lift, lake), lay: flip_span(move.lay, lake) }
+}
+
+fn flip_span(span: Span, lake: Lake) -> Span {
+  Span.between(flip_point(span.from, lake), flip_point(span.to, lake))
+}
+
+fn flip_point(point: Point, lake: Lake) -> Point {
+  Point { ..point, row: lake.height - 1 - point.row }
 }

@@ -7,8 +7,10 @@ import ./puzzle { Move, Puzzle, Span }
 import ./rules { has_banks, is_in_order, is_solution, takes_at_least }
 import ./visited { Visit, Visited }
 
-// The upper limit lets a u32 number the positions.
-pub type PositionLimit = Int where 1 <= it <= 4_000_000_000
+// This lets a u32 number the positions.
+pub const highest_limit = 4_000_000_000
+
+pub type PositionLimit = Int where 1 <= it <= highest_limit
 
 // How many positions to set room aside for. A list that grows a step at a time leaves its old
 // blocks behind, which doubles the memory. A search can still go past this, and grow its lists.
@@ -76,7 +78,8 @@ pub fn Solver.solve(edit self, puzzle: Puzzle) -> Verdict {
 // How many positions the latest search found before it stopped.
 pub fn Solver.positions(self) -> Int { @visited.visits.size }
 
-// Returns a shortest solution to the latest puzzle, or none unless its par was found.
+// Returns a shortest solution to the latest puzzle, or none unless its par was found. Of several,
+// it's the one whose spans come first in reading order.
 pub fn Solver.solution(self) -> List<Move>? {
   var moves = List<Move>(), index = try @winner
   while index > 0 {
