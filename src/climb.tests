@@ -72,6 +72,20 @@ test "tidying sinks a useless pontoon, and keeps a false trail" {
     == with_trail.pontoons
 }
 
+// C2 keeps the plank from going to C1, and that's all that either of them does.
+test "tidying sinks a pontoon that only stood in the way of a useless one" {
+  cluttered = read_picture("""
+          A   B   C   D   E
+      1  ##   ~   O   ~   ##
+         ##               ##
+      2  ##   ~   O   ~   ##
+         ##               ##
+      3  #@=======O   ~   X#
+    """)
+  var searcher = Judge.new(brief_of(5, 3, [2]), 1000, 1)
+  expect tidy(cluttered, edit searcher).puzzle.pontoons == ["A3", "C3", "E3"].map(point)
+}
+
 type Width = u8 where 3 <= it <= 30
 type Height = u8 where 1 <= it <= 12
 type Lengths = List<ShortLength> where 1 <= it.size <= 9
