@@ -86,6 +86,29 @@ test "tidying sinks a pontoon that only stood in the way of a useless one" {
   expect tidy(cluttered, edit searcher).puzzle.pontoons == ["A3", "C3", "E3"].map(point)
 }
 
+// The verdict and the count of positions, or none if there are too many spans.
+fn search_of(given: Puzzle, edit exact: solver.Solver) -> (Verdict, Int)? {
+  verdict = exact.solve(given) catch :too_many_spans { return none }
+  (verdict, exact.positions())
+}
+
+// With no plank of length 1, a pontoon can be out of reach and still be in the way.
+test "tidying keeps the search as it was, and leaves no pontoon that could go" (seed: u64) {
+  var rng = random.new(seed)
+  brief = arrange.pick([classic(), brief_of(9, 7, [2, 3]), brief_of(7, 9, [3, 3, 4])], edit rng)
+  var searcher = Judge.new(brief, 2000, 1), exact = solver.Solver.new(2000)
+  for sample in samples.wandering(brief, rng.below(1_000_000)).last_items(20) {
+    before = search_of(sample, edit exact)
+    if before is not some((:par(_), _)) { continue }
+    kept = tidy(sample, edit searcher).puzzle
+    expect search_of(kept, edit exact) == before
+    for spare in kept.pontoons.filter(pontoon => not kept.depends_on(pontoon)) {
+      fewer = Puzzle { ..kept, pontoons: kept.pontoons.filter(pontoon => pontoon != spare) }
+      expect search_of(fewer, edit exact) != before
+    }
+  }
+}
+
 type Width = u8 where 3 <= it <= 30
 type Height = u8 where 1 <= it <= 12
 type Lengths = List<ShortLength> where 1 <= it.size <= 9
