@@ -117,7 +117,7 @@ fn confirm(best: Rated, edit searcher: Judge) -> Solved {
 // Sinks the pontoons that make no difference to the search of a solvable puzzle. False trails add
 // positions, so they stay.
 fn tidy(take peak: Puzzle, edit searcher: Judge) -> Solved {
-  var kept = peak
+  var kept = peak, sank_any = false
   verdict = searcher.solve(kept)
   positions = searcher.solver.positions()
   for at in reverse 0..kept.pontoons.size {
@@ -126,8 +126,11 @@ fn tidy(take peak: Puzzle, edit searcher: Judge) -> Solved {
     _ = fewer.pontoons.remove(at)
     if searcher.rate(fewer) != verdict { continue }
     _ = searcher.solve(fewer)
-    if searcher.solver.positions() == positions { kept = fewer }
+    if searcher.solver.positions() == positions { (kept, sank_any) = (fewer, true) }
   }
+
+  // One that was kept may only have been in the way of one that has gone since.
+  if sank_any { return tidy(kept, edit searcher) }
 
   _ = searcher.solve(kept)
   moves = searcher.solver.solution() else panic("tidying keeps the par")

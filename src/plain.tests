@@ -38,12 +38,17 @@ fn judge(arrangement: Puzzle, edit searcher: Solver, edit tally: Tally) -> Verdi
 fn tidy(take kept: Puzzle, edit searcher: Solver) -> Solved {
   verdict = searcher.solve(kept)
   positions = searcher.positions()
-  for at in reverse 0..kept.pontoons.size {
-    if kept.depends_on(kept.pontoons[at]) { continue }
-    var fewer = copy kept
-    _ = fewer.pontoons.remove(at)
-    fewer_verdict = searcher.solve(fewer) catch :too_many_spans { :too_big }
-    if fewer_verdict == verdict and searcher.positions() == positions { kept = fewer }
+  loop {
+    before = copy kept
+    for at in reverse 0..kept.pontoons.size {
+      if kept.depends_on(kept.pontoons[at]) { continue }
+      var fewer = copy kept
+      _ = fewer.pontoons.remove(at)
+      fewer_verdict = searcher.solve(fewer) catch :too_many_spans { :too_big }
+      if fewer_verdict == verdict and searcher.positions() == positions { kept = fewer }
+    }
+
+    if kept == before { break }
   }
 
   _ = searcher.solve(kept)
