@@ -3,6 +3,9 @@
 ## Open questions
 - **What is "across"?** SPEC.md doesn't say. Here the first and last columns of the lake's size are its banks. The walker starts at the one pontoon on the west bank, and has to reach the one on the east bank.
 - **Is one 64-bit word enough for a layout?** SPEC.md asks for bitmasks and gives no sizes. Here a puzzle has at most 64 spans that its planks could lie on, which is about 50 pontoons, and a lake's side is at most 255, so that a coordinate is a byte.
+- **How alike may two printed puzzles be?** Here a puzzle is left out only for having an earlier one's solution, either way up. The same puzzle in other rows counts as new, so `9x7 4 --seed 1` prints one shape three times. So can a puzzle that has only some of its shortest solutions in common with another, as the first and third of `5x3 1 2 --seed 1` do. Both could be left out, and a run would then print fewer.
+- **Should a larger `--count` bring more tries?** Here it shares out the same `--tries`, so the puzzles get shorter. `7x5 1 2 3 --min-par 20 --seed 1` finds two, and with `-n 1000` it finds none. `--tries` could be for each puzzle instead, and such a run would take longer.
+- **Should a run stop early if every draft is too big?** Here it uses all its tries. Twenty planks of length 1 on `40x5` take about 40 s to find nothing, although there are puzzles with most of those planks out of her way.
 
 ## Rules that must always hold
 1. Planks never cross each other.
@@ -23,4 +26,4 @@
 - A seed gives the same puzzles, solutions and counts on any number of cores.
 - An arrangement is too big if a search that tries spans in reading order has listed more than `--max-positions` positions by the time it gets across or runs out of moves.
 - If a puzzle fails the checks before it's printed, which takes a bug, the run stops there with a panic. The puzzles before it stand.
-- The tries are shared among 16 separate searches, or `--count` of them if that's more. A try that breaks a rule isn't counted as an arrangement tested.
+- The tries are shared among 16 separate searches, or `--count` of them if that's more. A try that breaks a rule isn't counted as an arrangement tested. An arrangement that comes up again is counted again.

@@ -38,7 +38,7 @@ It exits with 1 if it finds no puzzle, and with 2 for a bad command line or a pl
 
 A lake's side is at most 255, and a puzzle has at most 64 spans that its planks could lie on. An arrangement with more spans or too many positions is counted as "too big to search", and is never printed. So a very wide lake spends its spans on a fairly straight route, and the best puzzles come from lakes up to about 20 wide with three to six planks.
 
-On four cores, `7x5 1 2 3` takes 0.01 s for a par in the 20s, and `14x10 1 2 3 4` about 0.3 s for a par over 100. A dozen planks can take 10 s. Fifty million tries on the small lake take about 1.3 s and 2.4 MB.
+On four cores, `7x5 1 2 3` takes 0.01 s for a par in the 20s, and `14x10 1 2 3 4` about 0.3 s for a par over 100. A dozen planks can take 10 s. Fifty million tries on the small lake take about 1.3 s and 2.5 MB.
 
 ## How it works
 
@@ -59,7 +59,7 @@ On four cores, `7x5 1 2 3` takes 0.01 s for a par in the 20s, and `14x10 1 2 3 4
 
 ## What's proved, checked and tested
 
-The proofs are about the rules as src/rules.stet words them, for any lake and stock. They don't show that a run ends, finds a puzzle or never panics.
+The proofs are about the rules as src/rules.stet words them, for any lake and stock. They don't show that a run ends, finds a puzzle or never panics. Reading the command line, and handing on options such as `--count`, `--min-par` and `--solutions`, are only tested.
 
 **Checked on every run.** Each puzzle has to be approved before it's printed, or the program panics. It's proved that no puzzle is printed without that, and that approval means all of these:
 - It has the lake and the stock on the command line, with one pontoon on each bank and none outside.
@@ -70,10 +70,10 @@ So nothing that drafts, rates or anneals a puzzle has to be right for those to h
 
 **Proved:**
 - **The referee** accepts every solution and nothing else. So the walker lifts only a plank that she can walk to, lays it only where she can carry it, goes on from the plank that she laid, and ends up across. Planks never cross or overlap, rest on a pontoon at each end, and pass over none. No move changes the stock of any length.
-- **The solver** overlooks no solution: none is shorter than its par, and a puzzle that it calls unsolvable has none. That covers its chart, its masks, the moves that it skips and its hash table, for any puzzle with its pontoons in order and one on each bank. That its own moves are a solution is left to the referee.
+- **The solver** overlooks no solution: none is shorter than its par, and a puzzle that it calls unsolvable has none. That covers its chart, its masks, the moves that it skips and its hash table, for any puzzle with its pontoons in order and one on each bank. That its own moves are a solution is left to the referee. When it gives up on a puzzle as too big is only tested.
 - **Annealing** keeps a legal arrangement legal, with the same lake and stock. Its marks, which are the memo's key, stay true through every change, and no other arrangement of the lake has the same ones. The proof covers the loop of changes, and not the drafting before it or the tidying after.
 - **The memo** answers only from a row that has the whole key, and writing one row leaves the others alone. **A lookup of a carry** gives an entry for the planks that were asked for, and a new entry has the right masks.
-- **Choosing** among the climbs' puzzles gives at most `--count`, longest first, and none below `--min-par`. The first is as long as any that was found.
+- **Choosing** among the climbs' puzzles gives at most `--count`, longest first, and none below `--min-par`. The first is as long as any that was found. Which of the others it leaves out is only tested.
 - **A page** is the approved par, the drawing of the approved puzzle and, if they're asked for, a line for each approved move in order. How a drawing or a line is spelled is only tested.
 
 **Only tested:**
@@ -81,4 +81,6 @@ So nothing that drafts, rates or anneals a puzzle has to be right for those to h
 - That pictures and moves are spelled correctly. They're read back, with their margins, on lakes up to 255x255.
 - That drafts are legal, and that approval never refuses what a climb finds.
 - That the shortcuts change no answer. The scout's search, its spare exits, its table's having no repeats and the judge's choice of shortcut aren't proved. On long runs of changes, with up to seven planks and 64 spans, each of the judge's verdicts is compared with the solver's, and the scout is tried at limits on each side of the solver's count. Whole climbs are compared with plain ones (src/plain.tests), and test/same_puzzles.sh pins what ten seeds print. A slip here could change a seed's puzzles or counts, or cause a panic.
-- The counts of arrangements and positions, that repeats are left out, and that a seed gives the same output on any number of cores.
+- That repeats are left out, and nothing else is. On small lakes, the choice is checked against all of each puzzle's shortest solutions, either way up.
+- That a printed puzzle has no pontoon that makes no difference to the search.
+- The counts of arrangements and positions, and that a seed gives the same output on any number of cores.
