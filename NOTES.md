@@ -1,11 +1,8 @@
 # Notes
 
 ## Open questions
-- **What is "across"?** SPEC.md doesn't say. Here the first and last columns of the lake's size are its banks. The walker starts at the one pontoon on the west bank, and has to reach the one on the east bank.
-- **Is one 64-bit word enough for a layout?** SPEC.md asks for bitmasks and gives no sizes. Here a puzzle has at most 64 spans that its planks could lie on, which is about 50 pontoons, and a lake's side is at most 255, so that a coordinate is a byte.
-- **How alike may two printed puzzles be?** Here a puzzle is left out only for having an earlier one's solution, either way up. The same puzzle in other rows counts as new, so `9x7 4 --seed 1` prints one shape three times. So can a puzzle that has only some of its shortest solutions in common with another, as the first and third of `5x3 1 2 --seed 1` do. Both could be left out, and a run would then print fewer.
+- **How alike may two printed puzzles be?** Here a puzzle is left out only for having an earlier one's solution, either way up. The same puzzle in other rows counts as new, so `9x7 4 --seed 1` prints one shape three times.
 - **Should a larger `--count` bring more tries?** Here it shares out the same `--tries`, so the puzzles get shorter. `7x5 1 2 3 --min-par 20 --seed 1` finds two, and with `-n 1000` it finds none. `--tries` could be for each puzzle instead, and such a run would take longer.
-- **Should a run stop early if every draft is too big?** Here it uses all its tries. Twenty planks of length 1 on `40x5` take about 40 s to find nothing, although there are puzzles with most of those planks out of her way.
 
 ## Rules that must always hold
 1. Planks never cross each other.
@@ -17,13 +14,18 @@
 7. Every printed puzzle has the lake and the stock that were asked for, and one pontoon on each bank.
 
 ## Other rules
+- The first and last columns of the lake's size are its banks. The walker starts at the one pontoon on the west bank, and has to reach the one on the east bank.
+- A puzzle has at most 64 spans that its planks could lie on, and a lake's side is at most 255.
 - Planks lie along rows and columns, never diagonally. Several may rest on one pontoon.
 - She may lift a plank from either end, and may walk while she carries it. Lifting and laying it is one move.
 - Puzzles whose solutions are the same, or the same upside down, are printed once. So a run may print fewer than `--count`, and still exits with 0.
+- Puzzles that have only some of their shortest solutions in common may both be printed, as the first and third of `5x3 1 2 --seed 1` are.
 - Of two puzzles with the same par, the one with more positions to explore comes first.
 - A pontoon that makes no difference to the search is left out. False trails are kept.
 - A plank that would fit only from bank to bank is refused, since it would leave nothing to solve.
 - A seed gives the same puzzles, solutions and counts on any number of cores.
 - An arrangement is too big if a search that tries spans in reading order has listed more than `--max-positions` positions by the time it gets across or runs out of moves.
+- A run uses all its tries, even when every draft is too big.
+- A lake and stock whose only puzzles keep planks away from the route, such as `5x2 2 2`, may find nothing.
 - If a puzzle fails the checks before it's printed, which takes a bug, the run stops there with a panic. The puzzles before it stand.
 - The tries are shared among 16 separate searches, or `--count` of them if that's more. A try that breaks a rule isn't counted as an arrangement tested. An arrangement that comes up again is counted again.

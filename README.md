@@ -34,7 +34,7 @@ Seed: 1. Arrangements tested: 66,696.
 | `--max-positions N` | Gives up on an arrangement after N positions | 20,000 |
 | `--seed N` | Repeats an earlier run with the same options | random |
 
-It exits with 1 if it finds no puzzle, and with 2 for a bad command line or a plainly hopeless lake and stock.
+It exits with 1 if it finds no puzzle, and with 2 for a bad command line or a plainly hopeless lake and stock. Finding no puzzle doesn't show that there is none.
 
 A lake's side is at most 255, and a puzzle has at most 64 spans that its planks could lie on. An arrangement with more spans or too many positions is counted as "too big to search", and is never printed. So a very wide lake spends its spans on a fairly straight route, and the best puzzles come from lakes up to about 20 wide with three to six planks.
 

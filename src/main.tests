@@ -105,6 +105,14 @@ test "finding nothing is a failure" with scenarios {
   })
 }
 
+test "a run uses all its tries, even if every draft is too big" with scenarios {
+  with_tool(() => {
+    printed = run_command("3x1 1 -t 1000 --max-positions 1 --seed 1")
+    expect printed.exit_code == 1
+    expect printed.stderr.ends_with("tested: 1,000. Too big to search: 1,000.\n")
+  })
+}
+
 test "a bad command line is refused" with scenarios {
   bad_lakes = ["7 1", "2x5 1", "7x0 1", "256x5 1", "7x5x1 1", "x 1"]
   bad_numbers = ["7x5", "7x5 0", "7x5 256", "7x5 1 -n 0", "7x5 1 -t 0", "7x5 1 --max-positions 0"]

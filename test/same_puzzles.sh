@@ -20,3 +20,6 @@ prints 2315019112 10x6 1 1 1 1 2 2 2 2 3 3 -t 2000 --seed 7
 prints 2930282135 40x3 1 2 -t 50000 --seed 8
 prints 986774794 255x255 5 8 13 -t 50000 --seed 9
 prints 2168997257 3x3 2 1 -t 1000 --seed 10
+
+# The first and third puzzles have only some of their shortest solutions in common.
+prints 2237623835 5x3 1 2 --seed 1
