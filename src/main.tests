@@ -90,6 +90,32 @@ test "a puzzle isn't printed again upside down" with scenarios {
   })
 }
 
+fn pars_in(pages: Str) -> List<Int> {
+  pages.lines().filter_map(line => (try line.cut_text(": par ").1).to_int())
+}
+
+test "asking for more puzzles doesn't spoil them" with scenarios {
+  set_time_limit(120s)
+  with_tool(() => {
+    printed = run_command("7x5 1 2 3 --min-par 20 --seed 1 -n 100").stdout
+    expect pars_in(printed) == [29, 28, 26, 24, 24, 24, 24, 24, 23, 22, 21, 21, 20, 20, 20, 20, 20]
+    expect printed.ends_with("Arrangements tested: 418,284.\n")
+  })
+}
+
+test "a count above 16 adds searches, whose arrangements are counted" with scenarios {
+  with_tool(() => {
+    printed = run_command("9x7 1 2 2 3 --min-par 28 --seed 2 -n 32 -t 16000").stdout
+    expect pars_in(printed) == [48, 30, 28, 28]
+    expect printed.ends_with("Arrangements tested: 12,689.\n")
+
+    // A sixteenth of these tries has to be rounded up.
+    stderr = "planks: found no puzzle of par 99 or more. Seed: 1. Arrangements tested: 703.\n"
+    expect run_command("7x5 1 2 3 --min-par 99 --seed 1 -n 40 -t 1000")
+      == CommandResult { exit_code: 1, stderr }
+  })
+}
+
 test "the printed seed repeats the run" with scenarios {
   with_tool(() => {
     first = run_command("7x5 1 2 3 -t 1000")
