@@ -25,6 +25,30 @@ test "taking turns gives what the plain climbs give one after another" {
   expect batch.tally.too_big == climbs.sum(climbed => climbed.tally.too_big)
 }
 
+type FewTries = Int where 1 <= it <= 3000
+type SmallCount = Int where 1 <= it <= 40
+
+// A run that finds nothing has a first par of 0.
+fn first_par(batch: Batch) -> Int {
+  batch.puzzles.first().map(solved => solved.moves.size) else 0
+}
+
+test "a larger count never gives a shorter first puzzle, or none in place of one" (
+  count: SmallCount,
+  more: SmallCount,
+  tries: FewTries,
+  seed: u64,
+) {
+  var rng = random.new(seed)
+  stocks: List<arrange.Stock> = [[1, 2], [2, 3], [1, 2, 3]]  // Their pars depend on the effort.
+  (width, height) = (u8(rng.between(6, 9)), u8(rng.between(4, 7)))
+  brief = samples.brief_of(width, height, arrange.pick(stocks, edit rng))
+  plan = Plan { count, min_par: rng.between(1, 12), tries, limit: 200, seed }
+  (smaller, larger) = (make(brief, plan), make(brief, Plan { ..plan, count: count + more }))
+  expect first_par(larger) >= first_par(smaller)
+  expect larger.tally.tested >= smaller.tally.tested
+}
+
 test "no more arrangements are tested than were asked for" {
   tries = each(1, 15, 17, 100)
   expect batch_for(1, tries).tally.tested <= tries
