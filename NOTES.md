@@ -2,7 +2,6 @@
 
 ## Open questions
 - **How alike may two printed puzzles be?** Here a puzzle is left out only for having an earlier one's solution, either way up. The same puzzle in other rows counts as new, so `9x7 4 --seed 1` prints one shape three times.
-- **Should a larger `--count` bring more tries?** Here it shares out the same `--tries`, so the puzzles get shorter. `7x5 1 2 3 --min-par 20 --seed 1` finds two, and with `-n 1000` it finds none. `--tries` could be for each puzzle instead, and such a run would take longer.
 
 ## Rules that must always hold
 1. Planks never cross each other.
@@ -12,6 +11,8 @@
 5. Every printed puzzle can be solved in its par.
 6. No printed puzzle can be solved in fewer moves than its par.
 7. Every printed puzzle has the lake and the stock that were asked for, and one pontoon on each bank.
+8. With the seed and the other options the same, a larger `--count` never gives a shorter first puzzle, and never finds nothing where a smaller one found a puzzle.
+9. A seed gives the same puzzles, solutions and counts on any number of cores.
 
 ## Other rules
 - The first and last columns of the lake's size are its banks. The walker starts at the one pontoon on the west bank, and has to reach the one on the east bank.
@@ -23,9 +24,8 @@
 - Of two puzzles with the same par, the one with more positions to explore comes first.
 - A pontoon that makes no difference to the search is left out. False trails are kept.
 - A plank that would fit only from bank to bank is refused, since it would leave nothing to solve.
-- A seed gives the same puzzles, solutions and counts on any number of cores.
 - An arrangement is too big if a search that tries spans in reading order has listed more than `--max-positions` positions by the time it gets across or runs out of moves.
 - A run uses all its tries, even when every draft is too big.
 - A lake and stock whose only puzzles keep planks away from the route, such as `5x2 2 2`, may find nothing.
 - If a puzzle fails the checks before it's printed, which takes a bug, the run stops there with a panic. The puzzles before it stand.
-- The tries are shared among 16 separate searches, or `--count` of them if that's more. A try that breaks a rule isn't counted as an arrangement tested. An arrangement that comes up again is counted again.
+- A search's random choices depend only on the seed and its number. The counts of arrangements cover all the searches. A try that breaks a rule isn't counted as an arrangement tested. An arrangement that comes up again is counted again.

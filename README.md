@@ -27,12 +27,14 @@ Seed: 1. Arrangements tested: 66,696.
 
 | Option | What it does | Default |
 |-|-|-|
-| `-n`, `--count N` | Prints up to N puzzles, longest first | 3 |
+| `-n`, `--count N` | Prints up to N puzzles, longest first. Above 16, a run takes longer in proportion | 3 |
 | `--min-par N` | Leaves out shorter puzzles | 1 |
 | `-s`, `--solutions` | Prints the moves, as in `lift A5-B5, lay B4-B5` | |
-| `-t`, `--tries N` | Makes N attempts to draft or change an arrangement. More tries tend to find longer puzzles | 200,000 |
+| `-t`, `--tries N` | Shares N attempts to draft or change an arrangement among 16 searches. More tries tend to find longer puzzles | 200,000 |
 | `--max-positions N` | Gives up on an arrangement after N positions | 20,000 |
 | `--seed N` | Repeats an earlier run with the same options | random |
+
+Each search offers one puzzle, so a count above 16 adds one search for each further puzzle. Each of those gets a sixteenth of `--tries`, rounded up, and takes nothing from the others. So `-n 160` takes about ten times as long as `-n 16`.
 
 It exits with 1 if it finds no puzzle, and with 2 for a bad command line or a plainly hopeless lake and stock. Finding no puzzle doesn't show that there is none.
 
@@ -80,7 +82,8 @@ So nothing that drafts, rates or anneals a puzzle has to be right for those to h
 - That src/rules.stet says what SPEC.md means. A plain model (src/model.tests) shares no code with the program, and walks, lifts and lays a step at a time. It agrees with the referee move by move in random games, and with the solver on 2,000 random arrangements. It also confirms printed pages with up to eight planks, 64 spans and a par over 100.
 - That pictures and moves are spelled correctly. They're read back, with their margins, on lakes up to 255x255.
 - That drafts are legal, and that approval never refuses what a climb finds.
-- That the shortcuts change no answer. The scout's search, its spare exits, its table's having no repeats and the judge's choice of shortcut aren't proved. On long runs of changes, with up to seven planks and 64 spans, each of the judge's verdicts is compared with the solver's, and the scout is tried at limits on each side of the solver's count. Whole climbs are compared with plain ones (src/plain.tests), and test/same_puzzles.sh pins what ten seeds print. A slip here could change a seed's puzzles or counts, or cause a panic.
+- That the shortcuts change no answer. The scout's search, its spare exits, its table's having no repeats and the judge's choice of shortcut aren't proved. On long runs of changes, with up to seven planks and 64 spans, each of the judge's verdicts is compared with the solver's, and the scout is tried at limits on each side of the solver's count. Whole climbs are compared with plain ones (src/plain.tests), and test/same_puzzles.sh pins what a number of seeds print. A slip here could change a seed's puzzles or counts, or cause a panic.
 - That repeats are left out, and nothing else is. On small lakes, the choice is checked against all of each puzzle's shortest solutions, either way up.
 - That a printed puzzle has no pontoon that makes no difference to the search.
+- That a larger `--count` never gives a shorter first puzzle, or none in place of one, and how many tries each search gets. Pairs of runs are compared on drawn lakes and options.
 - The counts of arrangements and positions, and that a seed gives the same output on any number of cores.

@@ -33,14 +33,16 @@ claim never uses Stdout except [Console.print, cli.read, cli.report]  // cli pri
 
 // Makes puzzles in which a walker crosses a lake by carrying planks between pontoons.
 data Options {
-  lake: Lake,  // columns by rows, including a bank on each side, as in 7x5
-  stock: Stock,  // the length of each plank, as in 1 2 2 3
-  count: Count = 3,  // print up to N puzzles
+  lake: Lake,          // columns by rows, including a bank on each side, as in 7x5
+  stock: Stock,        // the length of each plank, as in 1 2 2 3
+  count: Count = 3,    // print up to N puzzles; a count above 16 takes longer in proportion
   min_par: Count = 1,  // print only puzzles that take at least N moves
-  solutions: Bool,  // print a shortest solution under each puzzle
-  tries: Count = 200_000,  // make N attempts to draft or change an arrangement
+  solutions: Bool,     // print a shortest solution under each puzzle
+  // share N attempts to draft or change an arrangement among 16 searches; each puzzle above 16
+  // adds a search with a sixteenth of N, rounded up
+  tries: Count = 200_000,
   max_positions: PositionLimit = 20_000,  // give up on an arrangement after N positions
-  seed: u64?,  // repeat an earlier run
+  seed: u64?,                             // repeat an earlier run
 }
 
 Options is cli.Cli {

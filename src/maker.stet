@@ -8,7 +8,8 @@ import ./judge { Judge }
 import ./puzzle { Lake, Move, Point, Puzzle, Span }
 import ./solver { PositionLimit, Solver }
 
-// This doesn't depend on the number of cores, so that the puzzles don't either.
+// This many climbs share the tries. It doesn't depend on the number of cores, so that the puzzles
+// don't either.
 const min_climbs = 16
 
 // These affect only the time and the memory. A short climb is done in one turn, and a run of very
@@ -38,8 +39,8 @@ type Turn { index: Int, climber: Climber, judge: Box<Judge>, finished: Climb? = 
 
 pub fn make(brief: Brief, plan: Plan) -> Batch {
   // A climb offers only its best puzzle, since its runners-up would be near copies of that one.
-  climb_count = min(plan.tries, max(plan.count, min_climbs))
-  tries_per_turn = max(plan.tries / climb_count / turns_per_climb, min_tries_per_turn)
+  climb_count = max(plan.count, min_climbs)
+  tries_per_turn = max(plan.tries / min_climbs / turns_per_climb, min_tries_per_turn)
   done = parallel.work_through(
     Agenda { climb_count },
     at_once: cores.count(),
@@ -67,8 +68,13 @@ fn Agenda.next_turn(edit self, brief: Brief, plan: Plan) -> Turn? {
 fn Agenda.begin_climb(edit self, plan: Plan) -> (Int, Climber) {
   index = @bests.size
   @bests.push(none)
-  tries = plan.tries / @climb_count + Int(index < plan.tries % @climb_count)
-  (index, Climber.new(tries, random.stream(plan.seed, index)))
+  (index, Climber.new(tries_for(index, plan.tries), random.stream(plan.seed, index)))
+}
+
+// The count has no say in this, so a larger one only adds climbs to those of a smaller one.
+fn tries_for(index: Int, tries: Count) -> Int {
+  if index >= min_climbs { return tries.ceil_div(min_climbs) }
+  tries / min_climbs + Int(index < tries % min_climbs)
 }
 
 fn play(take turn: Turn, brief: Brief, tries: Int) -> Turn {

@@ -14,12 +14,16 @@ test "the seed decides the puzzles" {
 
 test "taking turns gives what the plain climbs give one after another" {
   brief = samples.brief_of(7, 5, [1, 2, 3])
-  (count, climb_count) = each((4, 16), (50, 50))  // That's more than can wait at once.
+
+  // 50 is more than can wait at once.
+  (count, climb_count) = each((4, 16), (16, 16), (17, 17), (50, 50))
+  (share, spare) = each((600, 7), (600, 0), (0, 7))
   climbs = List.filled_by(climb_count, index => {
-    plain.climb(brief, 600 + Int(index < 7), 50, random.stream(9, index))
+    extra = if index < 16 { index < spare } else { spare > 0 }
+    plain.climb(brief, share + Int(extra), 50, random.stream(9, index))
   })
 
-  batch = make(brief, Plan { count, min_par: 1, tries: 600 * climb_count + 7, limit: 50, seed: 9 })
+  batch = make(brief, Plan { count, min_par: 1, tries: 16 * share + spare, limit: 50, seed: 9 })
   expect batch.puzzles == choose(climbs.filter_map(climbed => climbed.best), count, 1)
   expect batch.tally.tested == climbs.sum(climbed => climbed.tally.tested)
   expect batch.tally.too_big == climbs.sum(climbed => climbed.tally.too_big)

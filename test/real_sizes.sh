@@ -30,3 +30,8 @@ test "$(grep '^Puzzle' out)" = "Puzzle 1: par 63"
 cmp first second
 STET_CORES=1 "$PROGRAM" 8x6 1 2 3 --solutions --seed 5 > alone
 cmp first alone
+
+# Nor does it with more searches than can wait at once.
+"$PROGRAM" 8x6 1 2 3 --solutions --count 100 --seed 5 > first
+STET_CORES=1 "$PROGRAM" 8x6 1 2 3 --solutions --count 100 --seed 5 > alone
+cmp first alone

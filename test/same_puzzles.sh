@@ -1,6 +1,6 @@
 #!/bin/sh
-# A seed has to keep giving the same puzzles, solutions and counts, however they're found. These
-# checksums are of what the program printed before it was tuned.
+# A seed has to keep giving the same puzzles, solutions and counts, however they're found. A
+# checksum may change only with a rule in NOTES.md or README.md.
 set -e
 
 prints() {
@@ -11,7 +11,7 @@ prints() {
 }
 
 prints 994753601 7x5 1 2 3 -n 10 -t 400000 --seed 1
-prints 3070088299 9x7 1 2 2 3 -n 20 -t 100000 --seed 2
+prints 2297704134 9x7 1 2 2 3 -n 20 -t 100000 --seed 2
 prints 1305950607 14x10 1 2 3 4 -t 60000 --seed 3
 prints 3040497040 12x8 1 1 2 2 3 3 -t 20000 --seed 4
 prints 2123105076 8x6 1 2 3 -t 100000 --max-positions 60 --seed 5
@@ -23,3 +23,7 @@ prints 2168997257 3x3 2 1 -t 1000 --seed 10
 
 # The first and third puzzles have only some of their shortest solutions in common.
 prints 2237623835 5x3 1 2 --seed 1
+
+# A count above 16 adds searches.
+prints 1327683084 7x5 1 2 3 --min-par 20 -n 100 --seed 1
+prints 1286586281 9x7 1 2 2 3 --min-par 28 -n 32 -t 16000 --seed 2
