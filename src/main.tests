@@ -90,6 +90,22 @@ test "a puzzle isn't printed again upside down" with scenarios {
   })
 }
 
+test "a puzzle isn't printed again in other rows" with scenarios {
+  with_tool(() => {
+    // The next in order takes the repeat's place, and each stays in the rows where it was found.
+    lines = run_command("6x7 2 3 --seed 3 -s").stdout.lines()
+    expect lines.filter(line => line.starts_with("  1. "))
+      == ["  1. lift A1-D1, lay D1-D4", "  1. lift A2-C2, lay C2-C4", "  1. lift A6-D6, lay D1-D4"]
+  })
+}
+
+test "a run that has only repeats left prints fewer puzzles" with scenarios {
+  with_tool(() => {
+    printed = run_command("9x7 4 --seed 1")
+    expect printed.exit_code == 0 and pars_in(printed.stdout) == [2, 1]
+  })
+}
+
 fn pars_in(pages: Str) -> List<Int> {
   pages.lines().filter_map(line => (try line.cut_text(": par ").1).to_int())
 }
