@@ -81,18 +81,51 @@ test "a repeat or a mirror image is left out" {
 test "no two chosen puzzles have the same solutions, and only a repeat is left out" (seed: u64) {
   var rng = random.new(seed)
   stocks: List<arrange.Stock> = [[1], [1, 1], [1, 2], [1, 1, 2]]
-  (width, height) = (u8(rng.between(4, 5)), u8(rng.between(2, 3)))
+  (width, height) = (u8(rng.between(4, 5)), u8(rng.between(2, 4)))
   brief = samples.brief_of(width, height, arrange.pick(stocks, edit rng))
   climbs = List.filled_by(12, index => plain.climb(brief, 500, 1000, random.stream(seed, index)))
   found = climbs.filter_map(climbed => climbed.best).filter(solved => not solved.moves.is_empty())
 
-  // This has each chosen puzzle's shortest solutions, and those that it would have upside down.
+  // This has each chosen puzzle's shortest solutions, either way up and in any rows. They're
+  // compared a lake's height further down, where there's room to move them up as well.
   var taken = List<Set<List<Move>>>()
   for solved in choose(found, climbs.size, 1) {
-    solutions = model.shortest_solutions(solved.puzzle)
-    expect solutions.has(solved.moves) and not taken.has(solutions)
-    taken.extend([solutions, model.shortest_solutions(samples.upside_down(solved.puzzle))])
+    upright = model.shortest_solutions(solved.puzzle)
+    flipped = model.shortest_solutions(samples.upside_down(solved.puzzle))
+    expect upright.has(solved.moves) and not taken.has(all_lowered(upright, height))
+    for rows in 0..2 * height {
+      taken.extend([all_lowered(upright, rows), all_lowered(flipped, rows)])
+    }
   }
 
-  for solved in found { expect taken.any(solutions => solutions.has(solved.moves)) }
+  for solved in found {
+    expect taken.any(solutions => solutions.has(samples.lowered_moves(solved.moves, height)))
+  }
+}
+
+fn all_lowered(solutions: Set<List<Move>>, rows: u8) -> Set<List<Move>> {
+  Set.of(solutions.map(moves => samples.lowered_moves(moves, rows)))
+}
+
+test "of a puzzle's copies, in any rows and either way up, only the first is chosen" (seed: u64) {
+  var rng = random.new(seed), exact = Solver.new(solver.highest_limit)
+  stocks: List<arrange.Stock> = [[1], [1, 1], [1, 2], [2, 3], [1, 1, 2], [1, 2, 3]]
+  (width, height) = (u8(rng.between(5, 7)), u8(rng.between(1, 5)))
+  brief = samples.brief_of(width, height, arrange.pick(stocks, edit rng))
+  best = plain.climb(brief, 500, 1000, random.stream(seed, 0)).best else return
+  if best.moves.is_empty() { return }
+
+  lake = Lake { width, height: arrange.pick([height + 1, height + 4, 255], edit rng) }
+  var copies = List<Solved>()
+  for rows in [0, 1, lake.height - height] {
+    placed = samples.lowered(Puzzle { ..best.puzzle, lake }, rows)
+    for turned in [placed, samples.upside_down(placed)] {
+      _ = exact.solve(turned)
+      moves = exact.solution() else panic("a copy has a solution too")
+      copies.push(Solved { puzzle: turned, moves, positions: 1 })
+    }
+  }
+
+  rng.shuffle(edit copies)
+  expect choose(copies, copies.size, 1) == [copies[0]]
 }

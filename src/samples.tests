@@ -209,6 +209,27 @@ fn reflect(given: Point, lake: Lake) -> Point {
   Point { ..given, row: lake.height - 1 - given.row }
 }
 
+// The lake stays as it is, so it has to have room.
+pub fn lowered(given: Puzzle, rows: u8) -> Puzzle {
+  Puzzle {
+    lake: given.lake,
+    start: point_below(given.start, rows),
+    goal: point_below(given.goal, rows),
+    pontoons: given.pontoons.map(pontoon => point_below(pontoon, rows)),
+    planks: given.planks.map(plank => span_below(plank, rows)),
+  }
+}
+
+pub fn lowered_moves(moves: [Move], rows: u8) -> List<Move> {
+  moves.map(made => Move { lift: span_below(made.lift, rows), lay: span_below(made.lay, rows) })
+}
+
+fn span_below(given: Span, rows: u8) -> Span {
+  Span { from: point_below(given.from, rows), to: point_below(given.to, rows) }
+}
+
+fn point_below(given: Point, rows: u8) -> Point { Point { ..given, row: given.row + rows } }
+
 pub fn brief_of(width: u8, height: u8, take stock: arrange.Stock) -> Brief {
   Brief { lake: Lake { width, height }, stock }
 }
