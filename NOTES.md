@@ -1,7 +1,7 @@
 # Notes
 
 ## Open questions
-- **How alike may two printed puzzles be?** Here a puzzle is left out only for having an earlier one's solution, either way up. The same puzzle in other rows counts as new, so `9x7 4 --seed 1` prints one shape three times.
+None.
 
 ## Rules that must always hold
 1. Planks never cross each other.
@@ -12,14 +12,15 @@
 6. No printed puzzle can be solved in fewer moves than its par.
 7. Every printed puzzle has the lake and the stock that were asked for, and one pontoon on each bank.
 8. With the seed and the other options the same, a larger `--count` never gives a shorter first puzzle, and never finds nothing where a smaller one found a puzzle.
-9. A seed gives the same puzzles, solutions and counts on any number of cores.
+9. No run prints the same puzzle twice, whatever rows it's in and whichever way up it is.
+10. A seed gives the same puzzles, solutions and counts on any number of cores.
 
 ## Other rules
 - The first and last columns of the lake's size are its banks. The walker starts at the one pontoon on the west bank, and has to reach the one on the east bank.
 - A puzzle has at most 64 spans that its planks could lie on, and a lake's side is at most 255.
 - Planks lie along rows and columns, never diagonally. Several may rest on one pontoon.
 - She may lift a plank from either end, and may walk while she carries it. Lifting and laying it is one move.
-- Puzzles whose solutions are the same, or the same upside down, are printed once. So a run may print fewer than `--count`, and still exits with 0.
+- Puzzles whose solutions are the same, or differ only by being moved up or down by whole rows, are printed once. That holds either way up. The earlier one stays, in the rows where it was found, and the next in order takes the other's place. If none remains, a run prints fewer than `--count`, and still exits with 0.
 - Puzzles that have only some of their shortest solutions in common may both be printed, as the first and third of `5x3 1 2 --seed 1` are.
 - Of two puzzles with the same par, the one with more positions to explore comes first.
 - A pontoon that makes no difference to the search is left out. False trails are kept.

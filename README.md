@@ -34,7 +34,7 @@ Seed: 1. Arrangements tested: 66,696.
 | `--max-positions N` | Gives up on an arrangement after N positions | 20,000 |
 | `--seed N` | Repeats an earlier run with the same options | random |
 
-Each search offers one puzzle, so a count above 16 adds one search for each further puzzle. Each of those gets a sixteenth of `--tries`, rounded up, and takes nothing from the others. So `-n 160` takes about ten times as long as `-n 16`.
+Each search offers one puzzle, so a count above 16 adds one search for each further puzzle. Each of those gets a sixteenth of `--tries`, rounded up, and takes nothing from the others. So `-n 160` takes about ten times as long as `-n 16`. A puzzle that has an earlier one's solution, in any rows and either way up, is left out.
 
 It exits with 1 if it finds no puzzle, and with 2 for a bad command line or a plainly hopeless lake and stock. Finding no puzzle doesn't show that there is none.
 
@@ -83,7 +83,7 @@ So nothing that drafts, rates or anneals a puzzle has to be right for those to h
 - That pictures and moves are spelled correctly. They're read back, with their margins, on lakes up to 255x255.
 - That drafts are legal, and that approval never refuses what a climb finds.
 - That the shortcuts change no answer. The scout's search, its spare exits, its table's having no repeats and the judge's choice of shortcut aren't proved. On long runs of changes, with up to seven planks and 64 spans, each of the judge's verdicts is compared with the solver's, and the scout is tried at limits on each side of the solver's count. Whole climbs are compared with plain ones (src/plain.tests), and test/same_puzzles.sh pins what a number of seeds print. A slip here could change a seed's puzzles or counts, or cause a panic.
-- That repeats are left out, and nothing else is. On small lakes, the choice is checked against all of each puzzle's shortest solutions, either way up.
+- That repeats are left out, and nothing else is. On small lakes, the choice is checked against all of each puzzle's shortest solutions, in any rows and either way up. Of a puzzle's copies in other rows or upside down, just one is chosen.
 - That a printed puzzle has no pontoon that makes no difference to the search.
 - That a larger `--count` never gives a shorter first puzzle, or none in place of one, and how many tries each search gets. Pairs of runs are compared on drawn lakes and options.
 - The counts of arrangements and positions, and that a seed gives the same output on any number of cores.

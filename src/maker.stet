@@ -95,7 +95,7 @@ fn Agenda.end_turn(edit self, take turn: Turn) {
   }
 }
 
-// Puzzles whose solutions are the same, or the same upside down, count as one.
+// Puzzles whose solutions are the same, in any rows and either way up, count as one.
 fn choose(found: [Solved], count: Count, min_par: Count) -> List<Solved> {
   claim result.size <= count
   claim every solved in result { found.has(solved) and solved.moves.size >= min_par }
@@ -120,14 +120,28 @@ fn choose(found: [Solved], count: Count, min_par: Count) -> List<Solved> {
     }
 
     if chosen.size == count or solved.moves.size < min_par { break }
-    if solutions.has(solved.moves) { continue }
-    solutions.add(solved.moves)
-    solutions.add(solved.moves.map(move => flip_move(move, solved.puzzle.lake)))
-    solutions.add(solve_upside_down(solved.puzzle, edit exact))
+    upright = raise_to_top(solved.moves)
+    if solutions.has(upright) { continue }
+    solutions.add(upright)
+    solutions.add(raise_to_top(solved.moves.map(move => flip_move(move, solved.puzzle.lake))))
+    solutions.add(raise_to_top(solve_upside_down(solved.puzzle, edit exact)))
     chosen.push(solved)
   }
 
   chosen
+}
+
+// Solutions that differ only by whole rows are equal once each touches the first row.
+fn raise_to_top(moves: [Move]) -> List<Move> {
+  rows = moves.map(move => min(move.lift.from.row, move.lay.from.row)).min() else return []
+  moves.map(move => Move { lift: raise_span(move.lift, rows), lay: raise_span(move.lay, rows) })
+}
+
+fn raise_span(span: Span, rows: u8) -> Span {
+  Span {
+    from: Point { ..span.from, row: span.from.row - rows },
+    to: Point { ..span.to, row: span.to.row - rows },
+  }
 }
 
 // If a puzzle has several shortest solutions, the solver may give another when it's upside down.

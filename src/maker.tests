@@ -70,11 +70,27 @@ test "the longest come first, down to the lowest par that's wanted" {
   expect choose(found, 1, 1).map(solved => solved.moves.size) == [3]
 }
 
-test "a repeat or a mirror image is left out" {
+test "a repeat is left out, in any rows and either way up" {
   original = solved_by([move("A1-B1", "B1-B2")])
   mirrored = solved_by([move("A3-B3", "B2-B3")])
-  different = solved_by([move("A2-B2", "B2-B3")])
-  expect choose([original, mirrored, original, different], 9, 1) == [original, different]
+  lower = solved_by([move("A2-B2", "B2-B3")])
+  both = solved_by([move("A2-B2", "B1-B2")])
+  different = solved_by([move("A2-B2", "B2-C2")])
+  expect choose([original, mirrored, original, lower, both, different], 9, 1)
+    == [original, different]
+}
+
+test "a solution is no repeat if only some of it is in other rows, or it's in other columns" {
+  first = move("A1-B1", "B1-C1")
+  original = solved_by([first, move("C1-D1", "D1-E1")])
+  other = solved_by(
+    each(
+      [first, move("C2-D2", "D2-E2")],
+      [first, move("C1-D1", "D2-E2")],
+      [move("B1-C1", "C1-D1"), move("D1-E1", "E1-F1")],
+    )
+  )
+  expect choose([original, other], 9, 1) == [original, other]
 }
 
 // The lakes are small, so that climbs often end on the same puzzle, or on one much like it.

@@ -27,3 +27,7 @@ prints 2237623835 5x3 1 2 --seed 1
 # A count above 16 adds searches.
 prints 1327683084 7x5 1 2 3 --min-par 20 -n 100 --seed 1
 prints 1286586281 9x7 1 2 2 3 --min-par 28 -n 32 -t 16000 --seed 2
+
+# Repeats in other rows are left out.
+prints 1297927274 9x7 4 --seed 1
+prints 345505703 6x7 2 3 --seed 3
