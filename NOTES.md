@@ -21,6 +21,7 @@ None.
 - Planks lie along rows and columns, never diagonally. Several may rest on one pontoon.
 - She may lift a plank from either end, and may walk while she carries it. Lifting and laying it is one move.
 - Puzzles whose solutions are the same, or differ only by being moved up or down by whole rows, are printed once. That holds either way up. The earlier one stays, in the rows where it was found, and the next in order takes the other's place. If none remains, a run prints fewer than `--count`, and still exits with 0.
+- A puzzle is compared only with those that are printed, and not with one that was left out.
 - Puzzles that have only some of their shortest solutions in common may both be printed, as the first and third of `5x3 1 2 --seed 1` are.
 - Of two puzzles with the same par, the one with more positions to explore comes first.
 - A pontoon that makes no difference to the search is left out. False trails are kept.

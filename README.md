@@ -40,7 +40,7 @@ It exits with 1 if it finds no puzzle, and with 2 for a bad command line or a pl
 
 A lake's side is at most 255, and a puzzle has at most 64 spans that its planks could lie on. An arrangement with more spans or too many positions is counted as "too big to search", and is never printed. So a very wide lake spends its spans on a fairly straight route, and the best puzzles come from lakes up to about 20 wide with three to six planks.
 
-On four cores, `7x5 1 2 3` takes 0.01 s for a par in the 20s, and `14x10 1 2 3 4` about 0.3 s for a par over 100. A dozen planks can take 10 s. Fifty million tries on the small lake take about 1.3 s and 2.5 MB.
+On four cores, `7x5 1 2 3` takes 0.01 s for a par in the 20s, and `14x10 1 2 3 4` about 0.3 s for a par over 100. A dozen planks can take 10 s. Fifty million tries on the small lake take about 1.3 s and 2.5 MB. Memory grows with the count: `-n 100000` on that lake takes about 90 s and 95 MB.
 
 ## How it works
 

@@ -20,6 +20,12 @@ reaches 40 255x255 5 8 13
 reaches 5 10x6 1 1 1 1 2 2 2 2 3 3 4 4 --tries 5000
 reaches 20 12x8 1 1 2 2 3 3 --tries 4000 --max-positions 1000000
 
+# A whole booklet has long puzzles throughout, and a huge count still ends.
+"$PROGRAM" 9x7 1 2 2 3 --count 100 --min-par 40 --seed 1 > out
+test "$(grep -c '^Puzzle' out)" -ge 50
+"$PROGRAM" 7x5 1 2 3 --count 200000 --tries 16 --seed 1 > out
+test "$(grep -c '^Puzzle' out)" -ge 1000
+
 # One row of 64 spans uses every bit of a layout, and has just one puzzle.
 "$PROGRAM" 65x1 1 --seed 1 > out
 test "$(grep '^Puzzle' out)" = "Puzzle 1: par 63"

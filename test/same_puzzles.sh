@@ -21,6 +21,9 @@ prints 2930282135 40x3 1 2 -t 50000 --seed 8
 prints 986774794 255x255 5 8 13 -t 50000 --seed 9
 prints 2168997257 3x3 2 1 -t 1000 --seed 10
 
+# This is README.md's example.
+prints 3161069738 7x5 1 2 3 --count 1 --seed 1
+
 # The first and third puzzles have only some of their shortest solutions in common.
 prints 2237623835 5x3 1 2 --seed 1
 
