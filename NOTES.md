@@ -1,7 +1,7 @@
 # Notes
 
 ## Open questions
-None.
+1. What should `check` say of a puzzle that has over 64 spans, but that she can already walk across? The ticket says both that its par is 0 and that it's too big. It says `par 0`, which takes no search.
 
 ## Rules that must always hold
 1. Planks never cross each other.
@@ -14,10 +14,13 @@ None.
 8. With the seed and the other options the same, a larger `--count` never gives a shorter first puzzle, and never finds nothing where a smaller one found a puzzle.
 9. No run prints the same puzzle twice, whatever rows it's in and whichever way up it is.
 10. A seed gives the same puzzles, solutions and counts on any number of cores.
+11. Whatever puzzles the program prints, `check` confirms their pars and solutions, given as many positions.
+12. A par or a number to go is always the fewest, and playing the hint leaves exactly one fewer.
+13. `check` accepts only legal moves, and its `no solution` is never wrong.
 
 ## Other rules
 - The first and last columns of the lake's size are its banks. The walker starts at the one pontoon on the west bank, and has to reach the one on the east bank.
-- A puzzle has at most 64 spans that its planks could lie on, and a lake's side is at most 255.
+- A puzzle that's made or searched has at most 64 spans that its planks could lie on. `check` reads a picture, and plays moves on it, however many it has. A lake's side is at most 255.
 - Planks lie along rows and columns, never diagonally. Several may rest on one pontoon.
 - She may lift a plank from either end, and may walk while she carries it. Lifting and laying it is one move.
 - Puzzles whose solutions are the same, or differ only by being moved up or down by whole rows, are printed once. That holds either way up. The earlier one stays, in the rows where it was found, and the next in order takes the other's place. If none remains, a run prints fewer than `--count`, and still exits with 0.
@@ -25,9 +28,15 @@ None.
 - Puzzles that have only some of their shortest solutions in common may both be printed, as the first and third of `5x3 1 2 --seed 1` are.
 - Of two puzzles with the same par, the one with more positions to explore comes first.
 - A pontoon that makes no difference to the search is left out. False trails are kept.
-- A plank that would fit only from bank to bank is refused, since it would leave nothing to solve.
+- A plank that would fit only from bank to bank is refused for making puzzles, since it would leave nothing to solve.
 - An arrangement is too big if a search that tries spans in reading order has listed more than `--max-positions` positions by the time it gets across or runs out of moves.
 - A run uses all its tries, even when every draft is too big.
 - A lake and stock whose only puzzles keep planks away from the route, such as `5x2 2 2`, may find nothing.
 - If a puzzle fails the checks before it's printed, which takes a bug, the run stops there with a panic. The puzzles before it stand.
 - A search's random choices depend only on the seed and its number. The counts of arrangements cover all the searches. A try that breaks a rule isn't counted as an arrangement tested. An arrangement that comes up again is counted again.
+- `check` counts positions afresh for each search: one from the start, and one from where the moves leave her. So either may be too big when the other isn't.
+- `check` takes `~` for water anywhere between the banks, and not just where a pontoon could be.
+- The lines that `check` ignores may come anywhere, even inside a picture, and still count toward line numbers. Any line that begins with `Seed:` is one. It also ignores trailing tabs and a byte order mark.
+- A heading is spelled just as it's printed, and its puzzle's number is ignored. A move between a heading and its picture is unreadable.
+- A move's number ends with a period. From `lift` on, its spaces and its comma are as printed. A move that's unreadable makes the file so, even after an illegal one.
+- Standard error gives one fault of an unreadable file. If that's between two lines, as with a broken upright plank or a second `@`, it names both. For a picture with no `@` or no `X`, it names the line of column letters.
