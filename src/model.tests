@@ -75,6 +75,24 @@ pub fn outcome(given: Puzzle, moves: [Move]) -> Outcome {
   if states.any(state => state.walker == spot(given.goal)) { :across } else { :not_across }
 }
 
+// Says what's wrong with an opening move, in the words and the order that `check` has to use.
+pub fn objection(given: Puzzle, move: Move) -> Text? {
+  pontoons = Set.of(given.pontoons.map(spot))
+  (first, lifted, laid) = (first_state(given), plank_on(move.lift), plank_on(move.lay))
+  if not first.planks.has(lifted) { return "no plank there" }
+  carrying = before_next_lay([first]).filter(state => not state.planks.has(lifted))
+  if carrying.is_empty() { return "out of reach" }
+  if laid.size != lifted.size { return "wrong length" }
+  (ends, middle) = ([laid[0], laid[laid.size - 1]], laid[1..laid.size - 1])
+  if not ends.all(end => pontoons.has(end)) { return "no pontoon at an end" }
+  if middle.any(under => pontoons.has(under)) { return "passes over a pontoon" }
+  if carrying[0].planks.any(other => other == laid or middle.any(under => other.has(under))) {
+    return "another plank is in the way"
+  }
+
+  if carrying.any(state => ends.has(state.walker)) { none } else { "can't be carried there" }
+}
+
 // Returns those states, and then all that she can get to without laying a plank.
 fn before_next_lay(first: [State]) -> List<State> {
   var states = copy first, next = 0

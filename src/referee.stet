@@ -1,10 +1,34 @@
 // Plays the game by its rules, with coordinates and no bit tricks. The search proposes solutions,
 // and this module decides whether they stand.
 import ./puzzle { Move, Point, Puzzle, Span }
-import ./rules { can_reach, can_walk, is_legal, is_solution, is_supported, left_lying }
+import ./rules { can_reach, can_walk, is_legal, is_solution, left_lying }
 import ./walks
 
-pub type Foul = no_such_plank | wrong_length | off_pontoons | collision | out_of_reach | not_across
+pub table Foul  | reason: Str {
+  no_such_plank | "no plank there"
+  out_of_reach  | "out of reach"
+  wrong_length  | "wrong length"
+  off_pontoons  | "no pontoon at an end"
+  over_pontoon  | "passes over a pontoon"
+  collision     | "another plank is in the way"
+  not_carried   | "can't be carried there"
+  not_across    | "not across"
+}
+
+// What a reader is told of a move that's illegal: the first of these that applies.
+pub spec fn first_foul(pontoons: [Point], planks: [Span], walker: Point, move: Move) -> Foul? {
+  claim (result is none) == is_legal(pontoons, planks, walker, move)
+
+  others = left_lying(planks, move.lift)
+  if not planks.has(move.lift) { return :no_such_plank }
+  if not can_reach(planks, walker, move.lift) { return :out_of_reach }
+  if move.lay.length() != move.lift.length() { return :wrong_length }
+  if not pontoons.has(move.lay.from) or not pontoons.has(move.lay.to) { return :off_pontoons }
+  if any point in pontoons { move.lay.passes_over(point) } { return :over_pontoon }
+  if any other in others { move.lay.collides_with(other) } { return :collision }
+  if can_reach(others, move.lift.from, move.lay) { return none }
+  if can_reach(others, move.lift.to, move.lay) { none } else { :not_carried }
+}
 
 type Game { pontoons: List<Point>, planks: List<Span>, walker: Point }
   // Every plank rests on two pontoons, and passes over none.
@@ -25,7 +49,8 @@ pub fn check_solution(puzzle: Puzzle, moves: [Move]) {
   for at, plank in puzzle.planks {
     invariant game.planks == puzzle.planks[..at]
 
-    game.lay(plank)
+    if misfit(game.pontoons, game.planks, plank) is some(foul) { fail foul }
+    game.planks.push(plank)
   }
 
   for turn, move in moves {
@@ -39,7 +64,6 @@ pub fn check_solution(puzzle: Puzzle, moves: [Move]) {
   if not walk(game.planks, game.walker).has(puzzle.goal) { fail Foul.not_across }
 }
 
-// After a foul the game is over, and the lifted plank may be missing.
 fn Game.play(edit self, move: Move) {
   claim @pontoons == old @pontoons
   claim succeeds == is_legal(@pontoons, old @planks, old @walker, move)
@@ -57,32 +81,33 @@ fn Game.play(edit self, move: Move) {
     (old @planks).has(move.lift) and can_reach(old @planks, old @walker, move.lift)
   }
 
-  lifted = @planks.find(move.lift) else fail Foul.no_such_plank
-  if move.lay.length() != move.lift.length() { fail Foul.wrong_length }
-  if not reaches(@planks, @walker, move.lift) { fail Foul.out_of_reach }
+  if @foul_in(move) is some(foul) { fail foul }
+  lifted = @planks.find(move.lift) else panic("a legal move lifts a plank that's there")
   proof lifts_just_one(@planks, lifted)
   _ = @planks.remove(lifted)
-
-  // She chooses which end to lift it from, and then carries it over the other planks.
-  if not (reaches(@planks, move.lift.from, move.lay) or reaches(@planks, move.lift.to, move.lay)) {
-    fail Foul.out_of_reach
-  }
-
-  @lay(move.lay)
+  @planks.push(move.lay)
   @walker = move.lay.from
 }
 
-fn Game.lay(edit self, plank: Span) {
-  claim @pontoons == old @pontoons and @walker == old @walker
-  claim succeeds
-    == (is_supported(@pontoons, plank)
-      and every other in old @planks { not plank.collides_with(other) })
-  claim if succeeds { @planks == old @planks + [plank] }
+fn Game.foul_in(self, move: Move) -> Foul? {
+  claim result == first_foul(@pontoons, @planks, @walker, move)
 
-  rests = @pontoons.has(plank.from) and @pontoons.has(plank.to)
-  if not rests or @pontoons.any(point => plank.passes_over(point)) { fail Foul.off_pontoons }
-  if @planks.any(other => plank.collides_with(other)) { fail Foul.collision }
-  @planks.push(plank)
+  if not @planks.has(move.lift) { return :no_such_plank }
+  if not reaches(@planks, @walker, move.lift) { return :out_of_reach }
+  if move.lay.length() != move.lift.length() { return :wrong_length }
+  others = @planks.filter(plank => plank != move.lift)
+  if misfit(@pontoons, others, move.lay) is some(foul) { return foul }
+
+  // She chooses which end to lift it from, and then carries it over the other planks.
+  is_carried = reaches(others, move.lift.from, move.lay) or reaches(others, move.lift.to, move.lay)
+  if is_carried { none } else { :not_carried }
+}
+
+// Says why a plank can't lie there among the others, if it can't.
+fn misfit(pontoons: [Point], others: [Span], plank: Span) -> Foul? {
+  if not (pontoons.has(plank.from) and pontoons.has(plank.to)) { return :off_pontoons }
+  if pontoons.any(point => plank.passes_over(point)) { return :over_pontoon }
+  if others.any(other => plank.collides_with(other)) { :collision } else { none }
 }
 
 fn reaches(planks: [Span], walker: Point, span: Span) -> Bool {

@@ -16,10 +16,11 @@ test "each kind of foul is called" {
   expect open_with("A2-B2", "B2-C2") fails :off_pontoons
   expect open_with("B2-B5", "B2-E2") fails :collision
   expect open_with("B1-C1", "B1-B2") fails :out_of_reach
+  expect check_solution(read_picture(leapfrog), [move("B1-B3", "B1-D1")]) fails :over_pontoon
 }
 
 test "she can't lay a plank where she can't carry it, or on another" {
-  expect check_solution(read_picture(leapfrog), [move("A3-B3", "D3-E3")]) fails :out_of_reach
+  expect check_solution(read_picture(leapfrog), [move("A3-B3", "D3-E3")]) fails :not_carried
   expect check_solution(read_picture(leapfrog), [move("A3-B3", "B1-C1")]) fails :collision
 }
 
@@ -30,7 +31,8 @@ test "a plank that she has left behind is out of reach" {
 
 test "a puzzle that's laid out illegally is refused" {
   legal = read_picture(crossroads)
-  expect check_solution(Puzzle { ..legal, planks: [span("A2-E2")] }, []) fails :off_pontoons
+  expect check_solution(Puzzle { ..legal, planks: [span("A2-E2")] }, []) fails :over_pontoon
+  expect check_solution(Puzzle { ..legal, planks: [span("B2-C2")] }, []) fails :off_pontoons
   crossed = Puzzle { ..legal, planks: ["A2-B2", "B2-E2", "C1-C3"].map(span) }
   expect check_solution(crossed, []) fails :collision
 }
@@ -71,4 +73,22 @@ test "at each turn of a random game, it allows just the moves that the plain mod
   }
 
   expect seen.size == 3 and longest == 5
+}
+
+test "of several fouls in a move, it calls the one that the plain model does" {
+  var seen = Set<Text>()
+  for seed in 0..200 {
+    sample = samples.scattered(seed)
+    spans = samples.all_spans(sample.lake)
+    for lift in sample.planks + [spans[0]] {
+      for lay in spans {
+        game = Game { pontoons: sample.pontoons, planks: sample.planks, walker: sample.start }
+        expected = model.objection(sample, Move { lift, lay }) else "legal"
+        expect (game.foul_in(Move { lift, lay })?.reason else "legal") == expected
+        seen.add(expected)
+      }
+    }
+  }
+
+  expect seen.size == 8
 }

@@ -146,6 +146,25 @@ pub fn gaps(pontoons: [Point]) -> List<Span> {
   found.filter(gap => not pontoons.any(pontoon => gap.passes_over(pontoon)))
 }
 
+// Every stretch of a row or a column, whatever is at its ends or in between.
+pub fn all_spans(lake: Lake) -> List<Span> {
+  var found = List<Span>()
+  for row in 0..lake.height {
+    for column in 0..lake.width {
+      from = Point { row: u8(row), column: u8(column) }
+      for east in column + 1..lake.width {
+        found.push(Span { from, to: Point { ..from, column: u8(east) } })
+      }
+
+      for south in row + 1..lake.height {
+        found.push(Span { from, to: Point { ..from, row: u8(south) } })
+      }
+    }
+  }
+
+  found
+}
+
 // Scatters pontoons and up to four planks over a small lake. The result may have no solution.
 pub fn scattered(seed: Int) -> Puzzle {
   var rng = random.new(seed)
