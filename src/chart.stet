@@ -3,7 +3,7 @@
 part proofs/numbering, proofs/relating
 
 import ./puzzle { Point, Puzzle, Span }
-import ./rules { has_banks, is_in_order, is_place }
+import ./rules { has_goal_ahead, is_in_order, is_place }
 
 pub const max_spans = 64
 
@@ -130,7 +130,10 @@ pub fn Chart.exit_in(self, row: u8) -> Spans {
 // With `spare_exits`, it also numbers the span that the goal would have in each other row, if
 // there's room for them all.
 pub simd fn Chart.survey(edit self, puzzle: Puzzle, spare_exits: Bool = false) {
-  claim if succeeds and is_in_order(puzzle.pontoons) and has_banks(puzzle) and not spare_exits {
+  claim if succeeds
+      and is_in_order(puzzle.pontoons)
+      and has_goal_ahead(puzzle)
+      and not spare_exits {
     @describes(puzzle)
   }
 
@@ -207,7 +210,7 @@ inline fn Chart.relate_spans<n>(edit self, puzzle: Puzzle) {
   proved require @size <= n
   spec is_numbered =
     are_spans(old @ends[..@size]) and numbers_every_place((old self).spans(), puzzle)
-  claim if succeeds and is_numbered and has_banks(puzzle) { @describes(puzzle) }
+  claim if succeeds and is_numbered and has_goal_ahead(puzzle) { @describes(puzzle) }
 
   spec spans = @spans()
   sides = sides_of<n>(@ends)
@@ -243,11 +246,15 @@ inline fn Chart.relate_spans<n>(edit self, puzzle: Puzzle) {
     }
   }
 
-  // The start and the goal are the only pontoons on their banks.
-  @at_start = all & those<n>(k => sides.west[k] == puzzle.start.column)
+  // She may start from any pontoon, but the goal is the only one on its bank.
+  @at_start = all & those<n>(k => {
+    begins_there = (sides.north[k] == puzzle.start.row) & (sides.west[k] == puzzle.start.column)
+    begins_there | ((sides.south[k] == puzzle.start.row) & (sides.east[k] == puzzle.start.column))
+  })
+
   @exits = all & those<n>(k => sides.east[k] == puzzle.goal.column)
   @at_goal = @exits & those<n>(k => sides.south[k] == puzzle.goal.row)
-  proof if is_numbered and has_banks(puzzle) {
+  proof if is_numbered and has_goal_ahead(puzzle) {
     prove every k in 0..spans.size { is_place(puzzle, spans[k]) }
     prove is_set_of(@at_start, spans, span => span.ends_at(puzzle.start))
     prove is_set_of(@at_goal, spans, span => span.ends_at(puzzle.goal))

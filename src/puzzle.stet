@@ -30,7 +30,8 @@ pub data Span { from: Point, to: Point }
   where (from.row == to.row and from.column < to.column)
     or (from.column == to.column and from.row < to.row)
 
-// The pontoons are in order, and include the start and the goal.
+// The pontoons are in order, and include the start and the goal. What's left of a game is a puzzle
+// too, whose start is wherever she now stands.
 pub data Puzzle { lake: Lake, start: Point, goal: Point, pontoons: List<Point>, planks: List<Span> }
 
 pub data Move { lift: Span, lay: Span }

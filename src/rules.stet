@@ -119,3 +119,10 @@ pub spec fn has_banks(puzzle: Puzzle) -> Bool {
         and (point.column == puzzle.lake.width - 1) == (point == puzzle.goal)
     }
 }
+
+// This much of that still holds in the middle of a game, when she starts from where she now is.
+pub spec fn has_goal_ahead(puzzle: Puzzle) -> Bool {
+  puzzle.pontoons.has(puzzle.goal)
+    and puzzle.start != puzzle.goal
+    and every point in puzzle.pontoons { point == puzzle.goal or point.column < puzzle.goal.column }
+}

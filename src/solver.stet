@@ -4,7 +4,7 @@ part proofs/shortest
 import ./chart { Chart, Spans }
 import ./position { Position }
 import ./puzzle { Move, Puzzle, Span }
-import ./rules { has_banks, is_in_order, is_solution, takes_at_least }
+import ./rules { has_goal_ahead, is_in_order, is_solution, takes_at_least }
 import ./visited { Visit, Visited }
 
 // This lets a u32 number the positions.
@@ -27,7 +27,7 @@ pub fn Solver.new(limit: PositionLimit) -> Solver {
 }
 
 pub fn Solver.solve(edit self, puzzle: Puzzle) -> Verdict {
-  spec is_orderly = is_in_order(puzzle.pontoons) and has_banks(puzzle)
+  spec is_orderly = is_in_order(puzzle.pontoons) and has_goal_ahead(puzzle)
 
   // No solution is shorter than the par. That one is as short is for the referee to say.
   claim if succeeds and is_orderly and result is :par(par) { takes_at_least(puzzle, par) }

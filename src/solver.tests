@@ -38,3 +38,20 @@ test "the par is the plain model's, and the referee accepts the solution" {
 
   expect pars.has(0) and pars.size > 10
 }
+
+test "she can start from any pontoon, as in the middle of a game" {
+  var solver = Solver.new(1_000_000), pars = Set<Int>()
+  for seed in 0..2000 {
+    sample = samples.scattered(seed)
+    for start in sample.pontoons.filter(pontoon => pontoon != sample.goal) {
+      rest = Puzzle { ..sample, start }
+      verdict = solver.solve(rest)
+      expect verdict == if model.fewest_moves(rest) is some(par) { :par(par) } else { :unsolvable }
+      moves = solver.solution() else continue
+      referee.check_solution(rest, moves)
+      pars.add(moves.size)
+    }
+  }
+
+  expect pars.has(0) and pars.size > 10
+}

@@ -182,7 +182,7 @@ proof fn mirrors_turn(
   moves: [Move],
   turn: Int,
 ) {
-  require chart.describes(puzzle), has_banks(puzzle), is_searched(chart, visits, next)
+  require chart.describes(puzzle), has_goal_ahead(puzzle), is_searched(chart, visits, next)
   require is_solution(puzzle, moves), 0 <= turn <= moves.size
   require has_stage(chart, puzzle, visits, next, moves, turn)
   claim turn < moves.size and has_stage(chart, puzzle, visits, visits.size, moves, turn + 1)
@@ -246,7 +246,10 @@ proof fn mirrors_goal(
 }
 
 proof fn goes_deeper(chart: Chart, puzzle: Puzzle, visits: [Visit], next: Int, depth: Int) {
-  require chart.describes(puzzle), has_banks(puzzle), is_searched(chart, visits, next), depth >= 0
+  require chart.describes(puzzle),
+    has_goal_ahead(puzzle),
+    is_searched(chart, visits, next),
+    depth >= 0
   require has_games(chart, puzzle, visits, next, depth), takes_at_least(puzzle, depth)
   claim has_games(chart, puzzle, visits, visits.size, depth + 1)
   claim takes_at_least(puzzle, depth + 1)
@@ -261,7 +264,7 @@ proof fn goes_deeper(chart: Chart, puzzle: Puzzle, visits: [Visit], next: Int, d
 }
 
 proof fn runs_out(chart: Chart, puzzle: Puzzle, visits: [Visit]) {
-  require chart.describes(puzzle), has_banks(puzzle), is_searched(chart, visits, visits.size)
+  require chart.describes(puzzle), has_goal_ahead(puzzle), is_searched(chart, visits, visits.size)
   claim every moves: List<Move> { not is_solution(puzzle, moves) } by {
     mirrors_turns(chart, puzzle, visits, moves, moves.size)
     mirrors_turn(chart, puzzle, visits, visits.size, moves, moves.size)
@@ -269,7 +272,7 @@ proof fn runs_out(chart: Chart, puzzle: Puzzle, visits: [Visit]) {
 }
 
 proof fn mirrors_turns(chart: Chart, puzzle: Puzzle, visits: [Visit], moves: [Move], count: Int) {
-  require chart.describes(puzzle), has_banks(puzzle), is_searched(chart, visits, visits.size)
+  require chart.describes(puzzle), has_goal_ahead(puzzle), is_searched(chart, visits, visits.size)
   require is_solution(puzzle, moves), 0 <= count <= moves.size
   decreases count
   claim has_stage(chart, puzzle, visits, visits.size, moves, count)
