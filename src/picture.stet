@@ -2,8 +2,10 @@
 import ./puzzle { Point, Puzzle, Span }
 
 // A character is about twice as tall as it's wide, so these make the grid look square.
-const column_pitch = 4
-const row_pitch = 2
+pub const column_pitch = 4
+pub const row_pitch = 2
+
+pub const margin_width = 5
 
 pub const legend = "@ walker   X goal   O pontoon   === and | planks   ~ water   # bank"
 
@@ -22,15 +24,21 @@ pub fn draw(puzzle: Puzzle) -> Text {
     canvas[y_of(point)][x_of(point)] = symbol
   }
 
-  var text = "   "
-  for column in 0..Int(puzzle.lake.width) { text.add(column_name(column).pad_start(column_pitch)) }
-  text.add("\n")
-  for y, line in canvas {
-    label = if y % row_pitch == 0 { "{y / row_pitch + 1}" } else { "" }
-    text.add("{label.pad_start(3)}  {line.utf8_lossy()}\n")
-  }
-
+  var text = "{top_margin(puzzle.lake.width)}\n"
+  for y, line in canvas { text.add("{side_margin(y)}{line.utf8_lossy()}\n") }
   text
+}
+
+pub fn top_margin(width: Int) -> Text {
+  var text = "   "
+  for column in 0..width { text.add(column_name(column).pad_start(column_pitch)) }
+  text
+}
+
+// What comes before a line of the canvas.
+pub fn side_margin(y: Int) -> Text {
+  label = if y % row_pitch == 0 { "{y / row_pitch + 1}" } else { "" }
+  "{label}  ".pad_start(margin_width)
 }
 
 // As in B2-D2.
@@ -53,5 +61,5 @@ fn empty_lake(width: Int, height: Int) -> List<List<u8>> {
   })
 }
 
-fn x_of(point: Point) -> Int { column_pitch * Int(point.column) + 1 }
-fn y_of(point: Point) -> Int { row_pitch * Int(point.row) }
+pub fn x_of(point: Point) -> Int { column_pitch * Int(point.column) + 1 }
+pub fn y_of(point: Point) -> Int { row_pitch * Int(point.row) }
