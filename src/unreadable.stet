@@ -5,6 +5,11 @@ pub data Line { number: Int, text: Str }
 
 pub table Problem | message: LogLine {
   unknown_line    | "this isn't a heading, a move or a line that a picture could have here"
+  bad_heading     | "a heading has to be like \"Puzzle 1: par 24\""
+  lone_heading    | "this heading has no picture after it"
+  bad_move        | "a move has to be like \"lift A5-B5, lay B4-B5\""
+  lone_move       | "this move has no picture before it"
+  bad_span        | "a move's spans have to be along rows or columns of the lake"
   wrong_margin    | "the picture's margin is wrong"
   wrong_width     | "this line doesn't end below the last of the column letters"
   wrong_size      | "a lake's size has to be from 3x1 to 255x255"
@@ -25,6 +30,12 @@ pub Unreadable is Shown {
     other = @other_line else return "line {@line}: {@problem.message}"
     "line {@line}: {@problem.message} (see also line {other})"
   }
+}
+
+pub data NoPicture {}
+
+pub NoPicture is Shown {
+  fn text(self) -> LogLine { "there's no picture to check" }
 }
 
 pub fn Line.fault(self, problem: Problem) -> Unreadable { Unreadable { problem, line: @number } }

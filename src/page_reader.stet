@@ -1,0 +1,114 @@
+// Reads pages as the program prints them, along with any moves that a reader has added.
+import ./picture
+import ./picture_reader
+import ./puzzle { Lake, Move, Point, Puzzle, Span }
+import ./unreadable { Line, NoPicture }
+
+// The heading's par is kept as digits without leading zeros, since it may be too large for an Int.
+pub data Page { heading_par: Text?, puzzle: Puzzle, moves: List<Move> }
+
+// What a line seems to be meant as. It may still be mistyped.
+type Kind = heading | top_margin | move | other
+
+pub fn read(text: Str) -> List<Page> {
+  cleaned = text.replace("\r", "")
+  lines = lines_that_count(cleaned)
+  if lines.is_empty() { fail NoPicture {} }
+
+  var pages = List<Page>(), at = 0
+  while at < lines.size { pages.push(read_page(lines, edit at)) }
+  pages
+}
+
+fn lines_that_count(text: Str) -> List<Line> {
+  var lines = List<Line>()
+  for index, whole in text.lines() {
+    line = whole.trim_end()
+    if line.is_empty() or line == picture.legend or line.starts_with("Seed:") { continue }
+    lines.push(Line { number: index + 1, text: line })
+  }
+
+  lines
+}
+
+// Reads the page that begins at that line, and moves on to the next.
+fn read_page(lines: [Line], edit at: Int) -> Page {
+  var heading_par: Text? = none
+  if kind_of(lines[at]) is :heading {
+    heading = lines[at]
+    heading_par = par_in(heading.text) else fail heading.fault(:bad_heading)
+    at += 1
+    if at == lines.size or kind_of(lines[at]) is :heading | :move {
+      fail heading.fault(:lone_heading)
+    }
+  }
+
+  top = lines[at]
+  if kind_of(top) is :move { fail top.fault(:lone_move) }
+  if kind_of(top) is :other { fail top.fault(:unknown_line) }
+  at += 1
+  drawn = picture_reader.read(top, run_of(:other, lines, edit at))
+  moves = run_of(:move, lines, edit at).map(line => read_move(line, drawn.lake))
+  Page { heading_par, puzzle: drawn, moves }
+}
+
+// Returns the lines of that kind from there on, and moves past them.
+fn run_of(kind: Kind, lines: [Line], edit at: Int) -> [Line] {
+  first = at
+  while at < lines.size and kind_of(lines[at]) == kind { at += 1 }
+  lines[first..at]
+}
+
+fn kind_of(line: Line) -> Kind {
+  if line.text.starts_with("Puzzle") { return :heading }
+  if line.text.trim_start().starts_with("A ") { return :top_margin }
+  if line.text.lower_ascii().contains("lift") { :move } else { :other }
+}
+
+fn par_in(heading: Str) -> Text? {
+  (number, some(par)) = (try heading.strip_prefix("Puzzle ")).cut_text(": par ") else return none
+  if not is_number(number) or not is_number(par) { return none }
+  par[min(par.skip(0, "0"), par.size - 1)..]
+}
+
+fn read_move(line: Line, lake: Lake) -> Move {
+  text = without_number(line.text).lower_ascii()
+  spans = text.strip_prefix("lift ") else fail line.fault(:bad_move)
+  (lift, some(lay)) = spans.cut_text(", lay ") else fail line.fault(:bad_move)
+  Move { lift: read_span(lift, lake, line), lay: read_span(lay, lake, line) }
+}
+
+fn without_number(move: Str) -> Str {
+  (number, rest) = move.trim_start().cut('.')
+  if is_number(number) and rest is some(words) { words.trim_start() } else { move.trim_start() }
+}
+
+fn read_span(name: Str, lake: Lake, line: Line) -> Span {
+  (first, some(second)) = name.cut('-') else fail line.fault(:bad_move)
+  (a, b) = (read_point(first, lake, line), read_point(second, lake, line))
+  if (a.row == b.row) == (a.column == b.column) { fail line.fault(:bad_span) }
+  Span.between(a, b)
+}
+
+const letters = ascii_set_where(c => c is 'a'..='z')
+
+// The name is in lower case, as in b2 or ac12.
+fn read_point(name: Str, lake: Lake, line: Line) -> Point {
+  split = name.skip(0, letters)
+  if split == 0 or not is_number(name[split..]) { fail line.fault(:bad_move) }
+
+  // Both of these count from 1.
+  row = name[split..].to_int() else fail line.fault(:bad_span)
+  if not 1 <= row <= lake.height { fail line.fault(:bad_span) }
+  var column = 0
+  for letter in name[..split].bytes {
+    column = 26 * column + Int(letter - 'a') + 1
+    if column > lake.width { fail line.fault(:bad_span) }
+  }
+
+  Point { row: u8(row - 1), column: u8(column - 1) }
+}
+
+fn is_number(text: Str) -> Bool {
+  not text.is_empty() and text.bytes.all(byte => byte.is_digit())
+}
