@@ -1,15 +1,19 @@
 // planks LAKE PLANK... [OPTIONS]
+// planks check FILE [OPTIONS]
 import cli
 import io
 import system
 import ./approval { Approved }
 import ./arrange { Brief, Obstacle, Stock }
 import ./chart { max_spans }
+import ./checker
 import ./climb { Tally }
 import ./maker { Count, Plan }
+import ./page_reader
 import ./picture
 import ./puzzle { Lake, Move }
 import ./referee
+import ./report
 import ./solver { PositionLimit, Solver }
 
 // No puzzle is drawn until the referee has seen it solved.
@@ -17,21 +21,23 @@ claim before picture.draw(drawn) { referee.check_solution(drawn, _) returned _ }
 
 // Each page is for the lake and the stock on the command line.
 claim before page(_, approved, _) {
-  any cli.read<Options>(_, _, _, _, _) returned options {
+  any cli.parse<Options>(_, _) returned options {
     approved.brief.lake == options.lake and approved.brief.stock == options.stock
   }
 }
 
-// Nothing is printed but those pages, the legend and the counts.
+// Nothing is printed but those pages, the legend, the counts and the reports of `check`.
 claim before Console.print(text) {
   (last page returned latest and text == latest)
     or text == picture.legend
     or (last describe_effort returned effort and text == effort)
+    or (last report.describe returned described and text == described)
 }
 
 claim never uses Stdout except [Console.print, cli.read, cli.report]  // cli prints the help.
 
 // Makes puzzles in which a walker crosses a lake by carrying planks between pontoons.
+// `planks check FILE` checks saved or edited puzzles, and a reader's moves. See `planks check -h`.
 data Options {
   lake: Lake,          // columns by rows, including a bank on each side, as in 7x5
   stock: Stock,        // the length of each plank, as in 1 2 2 3
@@ -53,8 +59,50 @@ Options is cli.Cli {
   tries as "-t --tries"
 }
 
+// Checks saved or edited puzzles, and a reader's moves.
+data CheckOptions {
+  solutions: Bool,                           // print a shortest solution to each puzzle
+  max_positions: PositionLimit = 1_000_000,  // give up on a search after N positions
+  command: Command,
+}
+
+type Command =
+  // Prints the par of each puzzle in FILE, or in standard input if that's -. A puzzle is a picture
+  // as it's printed, and may have a heading before it. Exits with 0 if each has a par that agrees
+  // with any heading, with 1 if not, and with 2 if the file is unreadable.
+  | check(file: cli.FileOrDash)
+
+CheckOptions is cli.Cli { solutions as "-s --solutions", command as "COMMAND" }
+
+// The two commands share few options, so each has a type of its own. The limits allow just one
+// type for `cli.read`, so the command that names no file is read by `cli.parse`.
 fn main() -> u8 {
-  options = cli.read<Options>("planks") catch e { return cli.report(e) }
+  arguments = Env.args()
+  words = arguments.map(argument => argument[..])
+  if words.has("check") { check_pages() } else { make_puzzles(words) }
+}
+
+fn check_pages() -> u8 {
+  options = cli.read<CheckOptions>("planks") catch e { return cli.report(e) }
+  :check(file) = options.command
+
+  // The whole file is read first, since nothing may be printed if any of it is unreadable.
+  pages = page_reader.read(io.reader_or_stdin(file.path()).read_all().utf8_lossy()) catch e {
+    return io.report(2, "planks: {e}")
+  }
+
+  var exact = Solver.new(options.max_positions), all_pass = true
+  for index, given in pages {
+    findings = checker.examine(given, edit exact)
+    Console.print(report.describe(index + 1, findings, options.solutions))
+    if not findings.passes() { all_pass = false }
+  }
+
+  if all_pass { 0 } else { 1 }
+}
+
+fn make_puzzles(words: [Str]) -> u8 {
+  options = cli.parse<Options>("planks", words) catch e { return cli.report(e) }
   brief = Brief { lake: options.lake, stock: options.stock }
   if brief.obstacle() is some(obstacle) {
     return io.report(2, "planks: {explain(obstacle, brief.lake)}")
@@ -103,7 +151,7 @@ fn page(number: Int, approved: Approved, shows_solution: Bool) -> Text {
     for index, move in approved.moves {
       invariant text.bytes == top.bytes + "\n".bytes + listing(approved.moves[..index])
 
-      text.add(move_line(index + 1, move))
+      text.add(picture.move_line(index + 1, move))
     }
   }
 
@@ -112,12 +160,7 @@ fn page(number: Int, approved: Approved, shows_solution: Bool) -> Text {
 
 spec fn listing(moves: [Move]) -> [u8] {
   last = moves.last() else return []
-  listing(moves[..moves.size - 1]) + move_line(moves.size, last).bytes
-}
-
-fn move_line(number: Int, move: Move) -> Text {
-  step = "{number}.".pad_start(4)
-  "{step} lift {picture.span_name(move.lift)}, lay {picture.span_name(move.lay)}\n"
+  listing(moves[..moves.size - 1]) + picture.move_line(moves.size, last).bytes
 }
 
 fn describe_effort(tally: Tally, seed: u64) -> Text {

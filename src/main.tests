@@ -1,7 +1,7 @@
 // These run the real main, and believe only what it prints.
-import server/scenarios { CommandResult, run_command }
+import server/scenarios { CommandResult, run_command, write_file }
 import ./model
-import ./samples
+import ./samples { horseshoe, horseshoe_moves, winding, winding_moves }
 
 fn with_tool(scene: fn()) { scenarios.run(main, autostart: false, scene) }
 
@@ -172,5 +172,106 @@ test "a hopeless brief is refused, with the reason" with scenarios {
   )
   with_tool(() => {
     expect run_command(arguments) == CommandResult { exit_code: 2, stderr: "planks: {reason}\n" }
+  })
+}
+
+// Expects `check` to print those lines of the input, and nothing on standard error.
+fn expect_checked(input: Str, exit_code: u8, lines: [Str], options: Str = "") {
+  stdout = lines.map(line => "{line}\n").join("")
+  expect run_command("check - {options}", input: input) == CommandResult { exit_code, stdout }
+}
+
+test "check gives each picture's par, and with -s its solution" with scenarios {
+  bridged = "      A   B   C\n  1  #@=======X#"
+  input = "{horseshoe.replace("~", " ")}\n\n{bridged}\n\n{winding}\n"
+  with_tool(() => {
+    expect_checked(input, 0, ["Puzzle 1: par 5", "Puzzle 2: par 0", "Puzzle 3: par 24"])
+    expect_checked(
+      input,
+      0,
+      ["Puzzle 1: par 5", horseshoe_moves, "Puzzle 2: par 0", "Puzzle 3: par 24", winding_moves],
+      each("-s", "--solutions"),
+    )
+  })
+}
+
+test "a heading's par is quoted unless it's confirmed" with scenarios {
+  (drawn, exit_code, verdict) = each<(Text, u8, Str)>(
+    (winding, 0, "par 24"),
+    (winding.replace("1  ##   ~", "1  ##   O"), 0, "par 24"),
+    (winding.replace("|   O   ~", "|   ~   ~"), 1, "par 13 (heading says 24)"),
+    (winding.replace("|   O   ~", "|   O   O"), 1, "no solution (heading says 24)"),
+    (winding.replace("~   O   ~", "~   O   O"), 1, "no solution (heading says 24)"),
+  )
+  with_tool(() => expect_checked("Puzzle 4: par 24\n\n{drawn}", exit_code, ["Puzzle 1: {verdict}"]))
+}
+
+// A single row of pontoons, with one plank at the start.
+fn causeway(spans: Int) -> Text {
+  "{picture.top_margin(spans + 1)}\n  1  #@===O{"   O".repeat(spans - 2)}   X#\n"
+}
+
+test "a puzzle with over 64 spans or too many positions is too big" with scenarios {
+  with_tool(() => {
+    expect_checked(causeway(64), 0, ["Puzzle 1: par 63"], "--max-positions 64")
+    expect_checked(causeway(64), 1, ["Puzzle 1: too big to search"], "--max-positions 63 -s")
+    expect_checked(causeway(65) + causeway(2), 1, [
+      "Puzzle 1: too big to search",
+      "Puzzle 2: par 1",
+    ])
+  })
+}
+
+test "a puzzle that she can walk across has par 0, however many spans it has" with scenarios {
+  bridged = "{picture.top_margin(66)}\n  1  #@{"===O".repeat(64)}===X#"
+  with_tool(() => expect_checked(bridged, 0, ["Puzzle 1: par 0"], "--max-positions 1"))
+}
+
+test "a puzzle with no planks has no solution" with scenarios {
+  with_tool(() => expect_checked(causeway(2).replace("=", " "), 1, ["Puzzle 1: no solution"], "-s"))
+}
+
+test "nothing is printed for a file that's unreadable, even of its good pages" with scenarios {
+  with_tool(() => {
+    slip = horseshoe.replace("O   ~   O   X", "O===~   O   X")
+    write_file(
+      "slip.txt",
+      "Puzzle 1: par 5\n\n{horseshoe}\n\nPuzzle 2: par 5\n\n{slip}\n\n{horseshoe}",
+    )
+    stderr = "planks: line 17: a plank is broken, or has no pontoon at an end\n"
+    expect run_command("check slip.txt") == CommandResult { exit_code: 2, stderr }
+  })
+}
+
+test "a file that's missing, empty or not text is unreadable" with scenarios {
+  with_tool(() => {
+    write_file("empty.txt", "")
+    write_file("binary.txt", [10, 255, 0])
+    (name, reason) =
+      each(("missing.txt", "no such file"), ("empty.txt", "no picture"), ("binary.txt", "line 2"))
+    refused = run_command("check {name}")
+    expect refused.exit_code == 2 and refused.stdout == "" and refused.stderr.contains(reason)
+  })
+}
+
+test "check takes one file, and none of the options for making puzzles" with scenarios {
+  with_tool(() => {
+    arguments = each("", "- -", "- -n 1", "- --seed 1", "- --max-positions 0")
+    refused = run_command("check {arguments}", input: horseshoe)
+    expect refused.exit_code == 2 and refused.stdout == ""
+  })
+}
+
+test "check's options may come before it" with scenarios {
+  with_tool(() => {
+    expect run_command("-s check -", input: horseshoe).stdout
+      == "Puzzle 1: par 5\n{horseshoe_moves}\n"
+  })
+}
+
+test "the help describes check" with scenarios {
+  with_tool(() => {
+    expect run_command("--help").stdout.contains("planks check FILE")
+    expect run_command("check --help").stdout.contains("(1000000 by default)")
   })
 }

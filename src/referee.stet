@@ -64,6 +64,12 @@ pub fn check_solution(puzzle: Puzzle, moves: [Move]) {
   if not walk(game.planks, game.walker).has(puzzle.goal) { fail Foul.not_across }
 }
 
+pub fn is_across(puzzle: Puzzle) -> Bool {
+  claim result == can_walk(puzzle.planks, puzzle.start, puzzle.goal)
+
+  walk(puzzle.planks, puzzle.start).has(puzzle.goal)
+}
+
 fn Game.play(edit self, move: Move) {
   claim @pontoons == old @pontoons
   claim succeeds == is_legal(@pontoons, old @planks, old @walker, move)
