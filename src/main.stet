@@ -68,8 +68,10 @@ data CheckOptions {
 
 type Command =
   // Prints the par of each puzzle in FILE, or in standard input if that's -. A puzzle is a picture
-  // as it's printed, and may have a heading before it. Exits with 0 if each has a par that agrees
-  // with any heading, with 1 if not, and with 2 if the file is unreadable.
+  // as it's printed, and may have a heading before it and moves after it. The moves, such as
+  // "lift A5-B5, lay B4-B5", are played from the start, and get a hint if they stop short.
+  // Exits with 0 if each puzzle has a par that agrees with any heading and all moves get her
+  // across, with 1 if not, and with 2 if the file is unreadable.
   | check(file: cli.FileOrDash)
 
 CheckOptions is cli.Cli { solutions as "-s --solutions", command as "COMMAND" }

@@ -275,3 +275,121 @@ test "the help describes check" with scenarios {
     expect run_command("check --help").stdout.contains("(1000000 by default)")
   })
 }
+
+test "moves that get her across pass, however slowly" with scenarios {
+  input = "Puzzle 1: par 5\n\n{horseshoe}\n\nlift A3-B3, lay A3-B3\n{horseshoe_moves}\n"
+  lines = ["Puzzle 1: par 5", "Across after move 6"]
+  with_tool(() => {
+    expect_checked(input.replace("\n", "  \r\n"), 0, lines)
+    expect_checked(input, 0, [lines[0], lines[1], horseshoe_moves], "-s")
+  })
+}
+
+test "moves that stop short get the number to go, and a hint" with scenarios {
+  input = """
+    Puzzle 1: par 24
+
+    {winding}
+
+    {picture.legend}
+    Seed: 1. Arrangements tested: 66,696.
+    lift b5-a5, lay b5-b4
+
+    lift B4-B5, lay B3-B4
+    lift B3-B4, lay B3-C3
+    lift B3-C3, lay C3-D3
+    lift C1-C3, lay C3-C5
+    lift C3-D3, lay B3-C3
+    """
+  edited = "Puzzle 4: par 24\n{winding.replace("|   O   ~", "|   ~   ~")}\nlift A5-B5, lay B4-B5"
+  with_tool(() => {
+    expect_checked(input, 1, [
+      "Puzzle 1: par 24",
+      "Not across after move 6: 20 to go, next lift B3-C3, lay C3-D3",
+    ])
+    expect_checked(edited, 1, [
+      "Puzzle 1: par 13 (heading says 24)",
+      "Not across after move 1: 12 to go, next lift B4-B5, lay B3-B4",
+    ])
+  })
+}
+
+test "only where she is after the last move counts" with scenarios {
+  (further, verdict) = each(
+    ("lift D3-E3, lay D2-D3", "Not across after move 6: 1 to go, next lift D2-D3, lay D3-E3"),
+    ("lift B2-D2, lay B1-D1", "Illegal move 6: out of reach"),
+  )
+  with_tool(() => {
+    expect_checked("{horseshoe}\n{horseshoe_moves}\n{further}", 1, ["Puzzle 1: par 5", verdict])
+  })
+}
+
+test "play stops at the first illegal move, with its reason" with scenarios {
+  drawn = """
+          A   B   C   D   E   F
+      1  ##   O   O   O   O   ##
+         ##   |   |       |   ##
+      2  #@===O   |   O   |   X#
+         ##       |       |   ##
+      3  ##   O   O   ~   O   ##
+    """
+  (moves, verdict) = each(
+    ("lift B2-B3, lay B1-C1", "1: no plank there"),
+    ("lift E1-E3, lay C1-D1", "1: out of reach"),
+    ("lift A2-B2, lay B2-D2", "1: wrong length"),
+    ("lift B1-B2, lay B2-C2", "1: no pontoon at an end"),
+    ("lift A2-B2, lay B1-C1\nlift C1-C3, lay B1-D1", "2: passes over a pontoon"),
+    (
+      "lift A2-B2, lay B1-C1\nlift C1-C3, lay B2-D2\nlift B1-C1, lay B1-B2",
+      "3: another plank is in the way",
+    ),
+    ("lift A2-B2, lay D1-E1\nlift B1-B2, lay B2-B3", "1: can't be carried there"),
+  )
+  with_tool(() => {
+    expect_checked("{drawn}\n{moves}", 1, ["Puzzle 1: par 5", "Illegal move {verdict}"])
+  })
+}
+
+test "moves are played on a puzzle that's unsolvable or too big" with scenarios {
+  input = """
+    {causeway(64)}
+    {causeway(65)}
+    lift A1-B1, lay B1-C1
+    Puzzle 4: par 24
+    {winding}
+    {winding_moves}
+    {horseshoe.replace("O   X#", "~   X#")}
+    lift A3-B3, lay B2-B3
+    """
+  lines = [
+    "Puzzle 1: par 63",
+    "Puzzle 2: too big to search",
+    "Not across after move 1: too big to search",
+    "Puzzle 3: too big to search (heading says 24)",
+    "Across after move 24",
+    "Puzzle 4: no solution",
+    "Not across after move 1: no solution",
+  ]
+  with_tool(() => expect_checked(input, 1, lines, "--max-positions 100"))
+}
+
+test "check confirms what's printed, given as many positions" with scenarios {
+  (brief, limit) = each(
+    ("5x3 1 2", 20_000),
+    ("8x6 1 2 3 -t 20000 -n 16", 60),
+    ("3x3 2 1 -t 1000", 3),
+    ("14x10 1 2 3 4 -t 20000", 20_000),
+    ("65x1 1 -t 100", 64),
+    ("255x255 5 8 13 -t 1000 -n 1", 20_000),
+  )
+  with_tool(() => {
+    printed = run_command("{brief} --max-positions {limit} --seed 1 -s").stdout
+    var stdout = ""
+    for index, par in pars_in(printed) {
+      stdout.add("Puzzle {index + 1}: par {par}\nAcross after move {par}\n")
+    }
+
+    write_file("booklet.txt", printed)
+    expect run_command("check booklet.txt --max-positions {limit}") == CommandResult { stdout }
+  })
+}

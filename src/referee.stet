@@ -1,7 +1,10 @@
 // Plays the game by its rules, with coordinates and no bit tricks. The search proposes solutions,
 // and this module decides whether they stand.
 import ./puzzle { Move, Point, Puzzle, Span }
-import ./rules { can_reach, can_walk, is_legal, is_solution, left_lying }
+import ./rules {
+  are_legal, can_reach, can_walk, is_laid_out, is_left_after, is_legal, is_solution, left_lying,
+  planks_after, walker_after,
+}
 import ./walks
 
 pub table Foul  | reason: Str {
@@ -45,23 +48,47 @@ type Game { pontoons: List<Point>, planks: List<Span>, walker: Point }
 pub fn check_solution(puzzle: Puzzle, moves: [Move]) {
   claim succeeds == is_solution(puzzle, moves)
 
-  var game = Game { pontoons: puzzle.pontoons, planks: [], walker: puzzle.start }
   for at, plank in puzzle.planks {
-    invariant game.planks == puzzle.planks[..at]
+    invariant is_laid_out(puzzle.pontoons, puzzle.planks[..at])
 
-    if misfit(game.pontoons, game.planks, plank) is some(foul) { fail foul }
-    game.planks.push(plank)
+    if misfit(puzzle.pontoons, puzzle.planks[..at], plank) is some(foul) { fail foul }
   }
 
+  match replay(puzzle, moves) {
+    :illegal(_, foul) => fail foul
+    :legal(rest) => if not is_across(rest) { fail Foul.not_across }
+  }
+}
+
+// Legal moves leave the rest of the puzzle, from where she and the planks then are. Turns count
+// from 0.
+pub type Replay = legal(rest: Puzzle) | illegal(turn: Int, Foul)
+
+// Plays the moves from the start, and stops at the first that's illegal.
+pub fn replay(puzzle: Puzzle, moves: [Move]) -> Replay {
+  proved require is_laid_out(puzzle.pontoons, puzzle.planks)
+  claim match result {
+    :legal(rest) => are_legal(puzzle, moves, moves.size) and is_left_after(puzzle, moves, rest)
+    :illegal(turn, foul) => is_first_foul(puzzle, moves, turn, foul)
+  }
+
+  var game = Game { pontoons: puzzle.pontoons, planks: puzzle.planks, walker: puzzle.start }
   for turn, move in moves {
-    invariant game.planks == rules.planks_after(puzzle, moves, turn)
-    invariant game.walker == rules.walker_after(puzzle, moves, turn)
-    invariant every earlier in 0..turn { rules.is_legal_turn(puzzle, moves, earlier) }
+    invariant game.planks == planks_after(puzzle, moves, turn)
+    invariant game.walker == walker_after(puzzle, moves, turn)
+    invariant are_legal(puzzle, moves, turn)
 
-    game.play(move)
+    game.play(move) catch foul { return :illegal(turn, foul) }
   }
 
-  if not walk(game.planks, game.walker).has(puzzle.goal) { fail Foul.not_across }
+  :legal(Puzzle { ..puzzle, start: game.walker, planks: game.planks })
+}
+
+pub spec fn is_first_foul(puzzle: Puzzle, moves: [Move], turn: Int, foul: Foul) -> Bool {
+  (planks, walker) = (planks_after(puzzle, moves, turn), walker_after(puzzle, moves, turn))
+  0 <= turn < moves.size
+    and are_legal(puzzle, moves, turn)
+    and first_foul(puzzle.pontoons, planks, walker, moves[turn]) == foul
 }
 
 pub fn is_across(puzzle: Puzzle) -> Bool {
@@ -73,6 +100,10 @@ pub fn is_across(puzzle: Puzzle) -> Bool {
 fn Game.play(edit self, move: Move) {
   claim @pontoons == old @pontoons
   claim succeeds == is_legal(@pontoons, old @planks, old @walker, move)
+  claim if fails foul {
+    first_foul(@pontoons, old @planks, old @walker, move) == foul
+  }
+
   claim if succeeds {
     @planks == left_lying(old @planks, move.lift) + [move.lay] and @walker == move.lay.from
   }

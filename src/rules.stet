@@ -5,7 +5,7 @@ import ./puzzle { Move, Point, Puzzle, Span }
 // The puzzle is laid out legally, each move is legal in its turn, and then she's across.
 pub spec fn is_solution(puzzle: Puzzle, moves: [Move]) -> Bool {
   is_laid_out(puzzle.pontoons, puzzle.planks)
-    and (every turn in 0..moves.size { is_legal_turn(puzzle, moves, turn) })
+    and are_legal(puzzle, moves, moves.size)
     and is_across_after(puzzle, moves, moves.size)
 }
 
@@ -46,6 +46,11 @@ pub spec fn left_lying(planks: [Span], lifted: Span) -> [Span] {
   planks.filter(plank => plank != lifted)
 }
 
+// Each of the first `count` moves is legal in its turn.
+pub spec fn are_legal(puzzle: Puzzle, moves: [Move], count: Int) -> Bool {
+  every turn in 0..count { is_legal_turn(puzzle, moves, turn) }
+}
+
 pub spec fn is_legal_turn(puzzle: Puzzle, moves: [Move], turn: Int) -> Bool {
   (planks, walker) = (planks_after(puzzle, moves, turn), walker_after(puzzle, moves, turn))
   0 <= turn < moves.size and is_legal(puzzle.pontoons, planks, walker, moves[turn])
@@ -53,6 +58,14 @@ pub spec fn is_legal_turn(puzzle: Puzzle, moves: [Move], turn: Int) -> Bool {
 
 pub spec fn is_across_after(puzzle: Puzzle, moves: [Move], count: Int) -> Bool {
   can_walk(planks_after(puzzle, moves, count), walker_after(puzzle, moves, count), puzzle.goal)
+}
+
+// `rest` is the same puzzle, but with her and the planks where those moves leave them.
+pub spec fn is_left_after(puzzle: Puzzle, moves: [Move], rest: Puzzle) -> Bool {
+  rest.pontoons == puzzle.pontoons
+    and rest.goal == puzzle.goal
+    and rest.planks == planks_after(puzzle, moves, moves.size)
+    and rest.start == walker_after(puzzle, moves, moves.size)
 }
 
 // Where the planks lie after the first `count` moves.
