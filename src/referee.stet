@@ -2,8 +2,8 @@
 // and this module decides whether they stand.
 import ./puzzle { Move, Point, Puzzle, Span }
 import ./rules {
-  are_legal, can_reach, can_walk, is_laid_out, is_left_after, is_legal, is_solution, left_lying,
-  planks_after, walker_after,
+  are_legal, can_reach, can_walk, is_joined, is_laid_out, is_left_after, is_legal, is_solution,
+  left_lying, planks_after, walker_after,
 }
 import ./walks
 
@@ -150,40 +150,71 @@ fn misfit(pontoons: [Point], others: [Span], plank: Span) -> Foul? {
 fn reaches(planks: [Span], walker: Point, span: Span) -> Bool {
   claim result == can_reach(planks, walker, span)
 
+  // She's often there already, which saves the walk.
+  proof walks.stands_still(planks, walker)
+  if span.ends_at(walker) { return true }
   reached = walk(planks, walker)
   reached.has(span.from) or reached.has(span.to)
 }
 
-// Lists the points that she can walk to.
-fn walk(planks: [Span], start: Point) -> List<Point> {
+// Returns the points that she can walk to. A picture that's read may have over 100,000 planks, so
+// this doesn't go through them all at each step.
+fn walk(planks: [Span], start: Point) -> Set<Point> {
   claim every point: Point { result.has(point) == can_walk(planks, start, point) }
 
-  var reached: List<Point> = [start], next = 0
+  neighbors = find_neighbors(planks)
+  var reached = Set.of([start]), queue: List<Point> = [start], next = 0
   proof walks.stands_still(planks, start)
-  while next < reached.size {
-    invariant every i in 0..next { has_neighbors(reached, planks, reached[i]) }
+  while next < queue.size {
+    invariant every point: Point { reached.has(point) == queue.has(point) }
+    invariant every i in 0..next { has_neighbors(queue, planks, queue[i]) }
 
-    here = reached[next]
-    for at, plank in planks {
-      invariant every point in reached { can_walk(planks, start, point) }
-      invariant has_neighbors(reached, planks[..at], here)
-
-      if not plank.ends_at(here) { continue }
-      there = if plank.from == here { plank.to } else { plank.from }
-      proof walks.walks_on(planks, start, here, there)
-      if not reached.has(there) { reached.push(there) }
-    }
-
+    here = queue[next]
     next += 1
+    nearby = neighbors.get(here) else continue
+    for at, there in nearby {
+      invariant every point: Point { reached.has(point) == queue.has(point) }
+      invariant every point in queue { can_walk(planks, start, point) }
+      invariant every point in nearby[..at] { queue.has(point) }
+
+      proof walks.walks_on(planks, start, here, there)
+      if reached.has(there) { continue }
+      reached.add(there)
+      queue.push(there)
+    }
   }
 
   prove every point: Point {
-    if can_walk(planks, start, point) { reached.has(point) }
+    if can_walk(planks, start, point) { queue.has(point) }
   } by {
-    walks.stays_on_side(planks, start, point, other => reached.has(other))
+    walks.stays_on_side(planks, start, point, other => queue.has(other))
   }
 
   reached
+}
+
+// For each end of a plank, lists the far ends of the planks that rest there.
+fn find_neighbors(planks: [Span]) -> Map<Point, List<Point>> {
+  claim lists_neighbors(result, planks)
+
+  var neighbors = Map<Point, List<Point>>()
+  for at, plank in planks {
+    invariant lists_neighbors(neighbors, planks[..at])
+
+    neighbors.get_or_insert(plank.from, []).push(plank.to)
+    neighbors.get_or_insert(plank.to, []).push(plank.from)
+  }
+
+  neighbors
+}
+
+spec fn lists_neighbors(neighbors: Map<Point, List<Point>>, planks: [Span]) -> Bool {
+  every here: Point {
+    every there: Point {
+      (neighbors.get(here) is some(nearby) and nearby.has(there))
+        == (here != there and is_joined(planks, here, there))
+    }
+  }
 }
 
 spec fn has_neighbors(points: [Point], planks: [Span], point: Point) -> Bool {
