@@ -1,7 +1,11 @@
 // Judges a page that has been read back. Its puzzle may be anything that a picture can show.
 import ./page_reader { Page }
 import ./puzzle { Move, Puzzle }
-import ./referee { Foul }
+import ./referee { Foul, is_first_foul }
+import ./rules {
+  are_legal, can_walk, has_goal_ahead, is_in_order, is_left_after, is_solution, is_well_made,
+  takes_at_least,
+}
 import ./solver { Solver }
 
 // `solved` has a shortest solution, which is empty if she can already walk across.
@@ -15,6 +19,19 @@ pub type Answer = legal(count: Int, rest: Prospect) | illegal(number: Int, Foul)
 pub data Findings { prospect: Prospect, disputed_par: Text?, answer: Answer? }
 
 pub fn examine(page: Page, edit exact: Solver) -> Findings {
+  proved require is_well_made(page.puzzle)
+  claim is_prospect_of(page.puzzle, result.prospect)
+  claim match result.answer {
+    some(answer) => not page.moves.is_empty() and is_answer_to(page.puzzle, page.moves, answer)
+    none => page.moves.is_empty()
+  }
+
+  // A page passes just when it has a par that any heading gives, and any moves are a solution.
+  claim result.passes()
+    == (result.prospect is :solved(shortest)
+      and (page.heading_par is none or page.heading_par == "{shortest.size}")
+      and (page.moves.is_empty() or is_solution(page.puzzle, page.moves)))
+
   prospect = search(page.puzzle, edit exact)
   is_confirmed = prospect is :solved(moves) and page.heading_par == "{moves.size}"
   Findings {
@@ -31,6 +48,10 @@ pub fn Findings.passes(self) -> Bool {
 }
 
 fn play(given: Puzzle, moves: [Move], edit exact: Solver) -> Answer {
+  proved require is_well_made(given)
+  claim is_answer_to(given, moves, result)
+  claim (result is :legal(_, :solved([]))) == is_solution(given, moves)
+
   match referee.replay(given, moves) {
     :legal(rest) => :legal(moves.size, search(rest, edit exact))
     :illegal(turn, foul) => :illegal(turn + 1, foul)
@@ -38,6 +59,10 @@ fn play(given: Puzzle, moves: [Move], edit exact: Solver) -> Answer {
 }
 
 fn search(given: Puzzle, edit exact: Solver) -> Prospect {
+  proved require is_in_order(given.pontoons) and has_goal_ahead(given)
+  proved require rules.is_laid_out(given.pontoons, given.planks)
+  claim is_prospect_of(given, result)
+
   // This takes no search, so it doesn't matter how many spans there are.
   if referee.is_across(given) { return :solved([]) }
 
@@ -53,4 +78,24 @@ fn search(given: Puzzle, edit exact: Solver) -> Prospect {
   referee.check_solution(given, moves) catch foul { panic("the search broke a rule: {foul}") }
   if moves.size != par { panic("the search's solution isn't as long as its par") }
   :solved(moves)
+}
+
+// Giving up says nothing of a puzzle, except that she isn't across already.
+spec fn is_prospect_of(given: Puzzle, prospect: Prospect) -> Bool {
+  (prospect is :solved([])) == can_walk(given.planks, given.start, given.goal) and match prospect {
+    :solved(moves) => is_solution(given, moves) and takes_at_least(given, moves.size)
+    :unsolvable => every moves: List<Move> { not is_solution(given, moves) }
+    :too_big => true
+  }
+}
+
+spec fn is_answer_to(given: Puzzle, moves: [Move], answer: Answer) -> Bool {
+  match answer {
+    :legal(count, prospect) => count == moves.size
+      and are_legal(given, moves, count)
+      and any rest: Puzzle {
+        is_left_after(given, moves, rest) and is_prospect_of(rest, prospect)
+      }
+    :illegal(number, foul) => is_first_foul(given, moves, number - 1, foul)
+  }
 }

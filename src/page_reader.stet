@@ -2,6 +2,7 @@
 import ./picture
 import ./picture_reader
 import ./puzzle { Lake, Move, Point, Puzzle, Span }
+import ./rules { is_well_made }
 import ./unreadable { Line, NoPicture }
 
 // The heading's par is kept as digits without leading zeros, since it may be too large for an Int.
@@ -11,6 +12,10 @@ pub data Page { heading_par: Text?, puzzle: Puzzle, moves: List<Move> }
 type Kind = heading | top_margin | move | other
 
 pub fn read(text: Str) -> List<Page> {
+  claim if succeeds {
+    every page in result { is_well_made(page.puzzle) }
+  }
+
   cleaned = text.replace("\r", "")
   lines = lines_that_count(cleaned)
   if lines.is_empty() { fail NoPicture {} }
@@ -33,6 +38,8 @@ fn lines_that_count(text: Str) -> List<Line> {
 
 // Reads the page that begins at that line, and moves on to the next.
 fn read_page(lines: [Line], edit at: Int) -> Page {
+  claim if succeeds { is_well_made(result.puzzle) }
+
   var heading_par: Text? = none
   if kind_of(lines[at]) is :heading {
     heading = lines[at]

@@ -67,6 +67,7 @@ pub type Replay = legal(rest: Puzzle) | illegal(turn: Int, Foul)
 // Plays the moves from the start, and stops at the first that's illegal.
 pub fn replay(puzzle: Puzzle, moves: [Move]) -> Replay {
   proved require is_laid_out(puzzle.pontoons, puzzle.planks)
+  claim if result is :legal(rest) { is_laid_out(rest.pontoons, rest.planks) }
   claim match result {
     :legal(rest) => are_legal(puzzle, moves, moves.size) and is_left_after(puzzle, moves, rest)
     :illegal(turn, foul) => is_first_foul(puzzle, moves, turn, foul)
