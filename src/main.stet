@@ -26,6 +26,12 @@ claim before page(_, approved, _) {
   }
 }
 
+claim before cli.parse<Options>(_, words) {
+  any Env.args() returned arguments {
+    words.size == arguments.size and every i in 0..words.size { words[i] == arguments[i][..] }
+  }
+}
+
 // Nothing is printed but those pages, the legend, the counts and the reports of `check`.
 claim before Console.print(text) {
   (last page returned latest and text == latest)
