@@ -61,6 +61,8 @@ pub proof fn marks_tell_apart(marks: [u64], a: Puzzle, b: Puzzle) {
   claim every span: Span { a.planks.has(span) == b.planks.has(span) }
 
   prove every point: Point { a.pontoons.has(point) == b.pontoons.has(point) }
+
+  // Each of one arrangement's planks is marked, so the other has it too.
   prove every plank in a.planks { b.planks.has(plank) } by { has_marked_plank(marks, a, b, plank) }
 
   // The same goes the other way around.

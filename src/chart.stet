@@ -155,7 +155,6 @@ inline fn Chart.number_spans(edit self, puzzle: Puzzle, is_stocked: [Bool; 2 * t
 
   var size: SpanCount = 0, previous = -too_far, latest_row = [i16(-too_far); 256]
   for at, point in puzzle.pontoons {
-    invariant previous == if at == 0 { -too_far } else { place_of(puzzle.pontoons[at - 1]) }
     invariant if is_in_order(puzzle.pontoons) {
       has_latest_rows(latest_row, puzzle.pontoons, previous)
         and is_swept(@ends[..size], puzzle, previous)

@@ -11,7 +11,10 @@ pub proof fn leaves_one_fewer(puzzle: Puzzle, shortest: [Move], rest: Puzzle) {
   require is_left_after(puzzle, shortest[..1], rest), is_laid_out(rest.pontoons, rest.planks)
   claim is_solution(rest, shortest[1..]) and takes_at_least(rest, shortest.size - 1)
 
+  // The other moves solve the rest.
   goes_on(puzzle, shortest, rest, shortest[1..])
+
+  // Anything shorter, with the hint before it, would beat the par.
   prove every moves: List<Move> {
     if is_solution(rest, moves) { moves.size >= shortest.size - 1 }
   } by {
@@ -32,12 +35,6 @@ proof fn goes_on(puzzle: Puzzle, moves: [Move], rest: Puzzle, later: [Move]) {
     is_legal_turn(rest, later, turn) == is_legal_turn(puzzle, moves, turn + 1)
   } by {
     keeps_step(puzzle, moves, rest, later, turn)
-  }
-
-  prove every turn in 1..moves.size {
-    is_legal_turn(rest, later, turn - 1) == is_legal_turn(puzzle, moves, turn)
-  } by {
-    keeps_step(puzzle, moves, rest, later, turn - 1)
   }
 }
 

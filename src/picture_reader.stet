@@ -89,13 +89,7 @@ fn find_pontoons(lake: Lake, body: [Line]) -> List<Point> {
 
   var pontoons = List<Point>()
   for row in 0..lake.height {
-    invariant is_in_order(pontoons)
-    invariant every point: Point {
-      pontoons.has(point) == (shows_pontoon(lake, body, point) and point.row < row)
-    }
-
     for column in 0..lake.width {
-      invariant is_in_order(pontoons)
       invariant every point: Point {
         is_done = point.row < row or (point.row == row and point.column < column)
         pontoons.has(point) == (shows_pontoon(lake, body, point) and is_done)

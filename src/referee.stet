@@ -49,8 +49,6 @@ pub fn check_solution(puzzle: Puzzle, moves: [Move]) {
   claim succeeds == is_solution(puzzle, moves)
 
   for at, plank in puzzle.planks {
-    invariant is_laid_out(puzzle.pontoons, puzzle.planks[..at])
-
     if misfit(puzzle.pontoons, puzzle.planks[..at], plank) is some(foul) { fail foul }
   }
 
@@ -77,7 +75,6 @@ pub fn replay(puzzle: Puzzle, moves: [Move]) -> Replay {
   for turn, move in moves {
     invariant game.planks == planks_after(puzzle, moves, turn)
     invariant game.walker == walker_after(puzzle, moves, turn)
-    invariant are_legal(puzzle, moves, turn)
 
     game.play(move) catch foul { return :illegal(turn, foul) }
   }

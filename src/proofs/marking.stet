@@ -116,7 +116,6 @@ proof fn changes_plank(
 
     prove not (is_kept and is_lifted) and not (is_kept and is_laid)
     prove runs_from(before.planks, point, runs_east) == (is_kept or is_lifted)
-    prove after.planks[before.planks.size - 1] == shift.to
 
     prove runs_from(after.planks, point, runs_east) == (is_kept or is_laid)
   }

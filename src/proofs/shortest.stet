@@ -144,7 +144,6 @@ proof fn mirrors_move(
   spec in_the_way = chart.crossing[laid] & position.layout & ~only(lifted)
   prove every n in 0..max_spans { not has_bit(in_the_way, n) }
   prove in_the_way == 0 or has_bit(in_the_way, in_the_way.trailing_zeros())
-  prove in_the_way == 0
 }
 
 proof fn mirrors_result(
@@ -192,6 +191,7 @@ proof fn mirrors_turn(
     visits[..next].find_where(visit => mirrors(chart, visit.position, planks, walker)) else 0
   spec position = visits[at].position
   if turn == moves.size {
+    // No span begins at the goal, so she has to walk there along a plank.
     prove walker != puzzle.goal by {
       prove turn == 0 or rules.is_legal_turn(puzzle, moves, turn - 1)
     }
