@@ -34,6 +34,7 @@
 - A lake and stock whose only puzzles keep planks away from the route, such as `5x2 2 2`, may find nothing.
 - If a puzzle fails the checks before it's printed, which takes a bug, the run stops there with a panic. The puzzles before it stand.
 - A search's random choices depend only on the seed and its number. The counts of arrangements cover all the searches. A try that breaks a rule isn't counted as an arrangement tested. An arrangement that comes up again is counted again.
+- The options of `check` may come before or after that word. It refuses those that are only for making puzzles.
 - `check` counts positions afresh for each search: one from the start, and one from where the moves leave her. So either may be too big when the other isn't.
 - `check` takes `~` for water anywhere between the banks, and not just where a pontoon could be.
 - The lines that `check` ignores may come anywhere, even inside a picture, and still count toward line numbers. Any line that begins with `Seed:` is one. It also ignores trailing tabs and a byte order mark.

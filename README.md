@@ -42,6 +42,35 @@ A lake's side is at most 255, and a puzzle has at most 64 spans that its planks 
 
 On four cores, `7x5 1 2 3` takes 0.01 s for a par in the 20s, and `14x10 1 2 3 4` about 0.3 s for a par over 100. A dozen planks can take 10 s. Fifty million tries on the small lake take about 1.3 s and 2.5 MB. Memory grows with the count: `-n 100000` on that lake takes about 90 s and 95 MB.
 
+## Checking a puzzle, and a reader's moves
+
+`check FILE` reads pages as they're printed, from standard input if FILE is `-`. A page is a picture, which you may have edited, and may have a heading before it and moves after it. Say that puzzle.txt has the page above:
+
+    echo 'lift A5-B5, lay B4-B5' | cat puzzle.txt - | tmp/main check -
+
+```text
+Puzzle 1: par 24
+Not across after move 1: 23 to go, next lift B4-B5, lay B3-B4
+```
+
+| Option | What it does | Default |
+|-|-|-|
+| `-s`, `--solutions` | Lists a shortest solution from the start, after a puzzle's lines | |
+| `--max-positions N` | Gives up on a search after N positions | 1,000,000 |
+
+Puzzles are numbered in the file's order. Each gets its par, which is 0 if she can already walk across, or else `no solution`, or `too big to search` if it has over 64 spans or too many positions. If its heading's par isn't confirmed, the line ends with ` (heading says 24)`.
+
+Any moves are then played from the start, even if the puzzle is unsolvable or too big, and get one of these:
+- `Across after move 26`, if she can walk to the goal after the last.
+- `Not across after move 5:` and then the fewest further moves with the first as a hint, or `no solution`, or `too big to search`.
+- `Illegal move 3:` and the first reason that applies: `no plank there`, `out of reach`, `wrong length`, `no pontoon at an end`, `passes over a pontoon`, `another plank is in the way` or `can't be carried there`. Play stops there. Laying a plank back where it was is legal, and counts.
+
+The picture gives the lake and the stock, and its water may be `~` or a space. A move may be in either case, with either end first, and with or without its indent and number. It belongs to the last picture before it. Blank lines, trailing spaces, carriage returns, the legend and the `Seed:` line are ignored. Anything else is unreadable, such as a wrong margin, a broken plank or a move that's off the lake.
+
+It exits with 0 if every puzzle has a par that agrees with any heading, and all given moves get her across, however slowly. Otherwise it exits with 1. If the file is unreadable, it prints nothing and exits with 2, and standard error gives the reason and any line at fault.
+
+A booklet of 5,000 small puzzles takes 0.03 s to check, and a search that reaches the default limit about 0.2 s and 45 MB. On a 255x255 lake that's full of planks, a move takes up to about 30 ms.
+
 ## How it works
 
 | In src/ | |
@@ -54,33 +83,39 @@ On four cores, `7x5 1 2 3` takes 0.01 s for a par in the 20s, and `14x10 1 2 3 4
 | memo, judge | Rate each change from memory, by resuming a search, by the scout, or else by the solver |
 | arrange, change, climb | Draft an easy puzzle, propose changes to it, and anneal it into a long one |
 | maker | Has many climbs take turns on all cores, and chooses their best puzzles |
-| referee | Replays a solution with plain coordinates |
+| referee | Replays moves with plain coordinates, and says why one is illegal |
 | approval | Checks a puzzle against the brief, the referee and the solver, before it's printed |
+| page_reader, picture_reader, unreadable | Read pages and pictures back for `check`, or say which line is at fault |
+| checker, report | Judge a page that was read, with the solver and the referee, and word the findings |
 | rules | The rules of the game, in the words that claims use. None of it runs |
-| walks, proofs/ | Lemmas |
+| walks, hints, proofs/ | Lemmas |
 
 ## What's proved, checked and tested
 
 The proofs are about the rules as src/rules.stet words them, for any lake and stock. They don't show that a run ends, finds a puzzle or never panics. Reading the command line, and handing on options such as `--count`, `--min-par` and `--solutions`, are only tested.
 
-**Checked on every run.** Each puzzle has to be approved before it's printed, or the program panics. It's proved that no puzzle is printed without that, and that approval means all of these:
+**Checked on every run.** Each puzzle that's made has to be approved before it's printed, or the program panics. It's proved that no puzzle is printed without that, and that approval means all of these:
 - It has the lake and the stock on the command line, with one pontoon on each bank and none outside.
 - Its moves are legal and get her across, and the printed par is their number.
 - No solution has fewer moves.
 
-So nothing that drafts, rates or anneals a puzzle has to be right for those to hold. The program also panics if a climb's best par, which the scout or the memo may have given, isn't the solver's.
+So nothing that drafts, rates or anneals a puzzle has to be right for those to hold. The program also panics if a climb's best par, which the scout or the memo may have given, isn't the solver's. `check` panics unless the referee accepts the solution behind each par or hint.
 
 **Proved:**
 - **The referee** accepts every solution and nothing else. So the walker lifts only a plank that she can walk to, lays it only where she can carry it, goes on from the plank that she laid, and ends up across. Planks never cross or overlap, rest on a pontoon at each end, and pass over none. No move changes the stock of any length.
-- **The solver** overlooks no solution: none is shorter than its par, and a puzzle that it calls unsolvable has none. That covers its chart, its masks, the moves that it skips and its hash table, for any puzzle with its pontoons in order and one on each bank. That its own moves are a solution is left to the referee. When it gives up on a puzzle as too big is only tested.
+- **The solver** overlooks no solution: none is shorter than its par, and a puzzle that it calls unsolvable has none. That covers its chart, its masks, the moves that it skips and its hash table, for any puzzle with its pontoons in order and only the goal on the east bank, wherever else she starts. That its own moves are a solution is left to the referee. When it gives up on a puzzle as too big is only tested.
 - **Annealing** keeps a legal arrangement legal, with the same lake and stock. Its marks, which are the memo's key, stay true through every change, and no other arrangement of the lake has the same ones. The proof covers the loop of changes, and not the drafting before it or the tidying after.
 - **The memo** answers only from a row that has the whole key, and writing one row leaves the others alone. **A lookup of a carry** gives an entry for the planks that were asked for, and a new entry has the right masks.
 - **Choosing** among the climbs' puzzles gives at most `--count`, longest first, and none below `--min-par`. The first is as long as any that was found. Which of the others it leaves out is only tested.
 - **A page** is the approved par, the drawing of the approved puzzle and, if they're asked for, a line for each approved move in order. How a drawing or a line is spelled is only tested.
+- **A picture that `check` reads** becomes a legal arrangement, with one pontoon on each bank. That it's the one that's drawn, and that the right files are refused, are only tested.
+- **What `check` finds** of that arrangement and its moves. Only legal moves are accepted, and an illegal one is the first, with the first reason that applies. She's across, or the par is 0, just when she can walk to the goal. A par or a number to go is the fewest, the hint leaves exactly one fewer, and `no solution` is never wrong. A page passes just when it has a par that agrees with any heading, and any moves get her across. When a search is too big, how the findings are worded, and the exit code are only tested.
 
 **Only tested:**
 - That src/rules.stet says what SPEC.md means. A plain model (src/model.tests) shares no code with the program, and walks, lifts and lays a step at a time. It agrees with the referee move by move in random games, and with the solver on 2,000 random arrangements. It also confirms printed pages with up to eight planks, 64 spans and a par over 100.
 - That pictures and moves are spelled correctly. They're read back, with their margins, on lakes up to 255x255.
+- That `check` confirms whatever is printed, given as many positions, and that its hints follow the printed solution without needing more. Its findings are compared with the plain model's in random games.
+- That `check` reads headings, moves and pictures correctly, and names the right line. Sample pictures have each character changed in turn, and have to be refused or else read as what they show.
 - That drafts are legal, and that approval never refuses what a climb finds.
 - That the shortcuts change no answer. The scout's search, its spare exits, its table's having no repeats and the judge's choice of shortcut aren't proved. On long runs of changes, with up to seven planks and 64 spans, each of the judge's verdicts is compared with the solver's, and the scout is tried at limits on each side of the solver's count. Whole climbs are compared with plain ones (src/plain.tests), and test/same_puzzles.sh pins what a number of seeds print. A slip here could change a seed's puzzles or counts, or cause a panic.
 - That repeats are left out, and nothing else is. On small lakes, the choice is checked against all of each puzzle's shortest solutions, in any rows and either way up. Of a puzzle's copies in other rows or upside down, just one is chosen.
