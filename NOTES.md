@@ -1,7 +1,10 @@
 # Notes
 
 ## Open questions
-1. What should `check` say of a puzzle that has over 64 spans, but that she can already walk across? The ticket says both that its par is 0 and that it's too big. It says `par 0`, which takes no search.
+1. Should `--bare` leave out an unused pontoon even where that breaks rule 6, 9 or 11? The ticket leaves out every one, but doesn't name those rules, so they win and the pontoon stays. That happens in three ways:
+   - No plank may pass over a pontoon, so an unused one can block a shortcut. Without C2, the third puzzle of `7x5 1 2 3 --seed 6` could be solved in fewer moves than its heading says. This is common, and affects about one puzzle in four on a 14x10 lake.
+   - The gap that it leaves can take a search past `--max-positions` or 64 spans, so that `check` couldn't confirm the par.
+   - It can be all that tells two puzzles apart, as C2 is for the first and third of `5x3 1 2 --seed 1`.
 
 ## Rules that must always hold
 1. Planks never cross each other.
@@ -17,6 +20,8 @@
 11. Whatever puzzles the program prints, `check` confirms their pars and solutions, given as many positions.
 12. A par or a number to go is always the fewest, and playing the hint leaves exactly one fewer.
 13. `check` accepts only legal moves, and its `no solution` is never wrong.
+14. With `--bare`, a picture gains nothing, and loses only pontoons that its solution doesn't use.
+15. A seed gives the same headings and moves with `--bare` as without it.
 
 ## Other rules
 - The first and last columns of the lake's size are its banks. The walker starts at the one pontoon on the west bank, and has to reach the one on the east bank.
@@ -27,7 +32,9 @@
 - A puzzle is compared only with those that are printed, and not with one that was left out.
 - Puzzles that have only some of their shortest solutions in common may both be printed, as the first and third of `5x3 1 2 --seed 1` are.
 - Of two puzzles with the same par, the one with more positions to explore comes first.
-- A pontoon that makes no difference to the search is left out. False trails are kept.
+- A pontoon that makes no difference to the search is left out. False trails are kept, except with `--bare`.
+- With `--bare`, a picture loses all its unused pontoons if rules 6, 9 and 11 allow that. Otherwise they go one at a time in reading order, until none can. Of two puzzles that would come out the same, the earlier is bare, unless the later has nothing to lose.
+- A bare picture may have a new solution that's as short as the listed one. That keeps no pontoon, so `check` may list or hint at the new one.
 - A plank that would fit only from bank to bank is refused for making puzzles, since it would leave nothing to solve.
 - An arrangement is too big if a search that tries spans in reading order has listed more than `--max-positions` positions by the time it gets across or runs out of moves.
 - A run uses all its tries, even when every draft is too big.
@@ -35,6 +42,7 @@
 - If a puzzle fails the checks before it's printed, which takes a bug, the run stops there with a panic. The puzzles before it stand.
 - A search's random choices depend only on the seed and its number. The counts of arrangements cover all the searches. A try that breaks a rule isn't counted as an arrangement tested. An arrangement that comes up again is counted again.
 - The options of `check` may come before or after that word. It refuses those that are only for making puzzles.
+- If she can already walk across, `check` says `par 0`, however many spans there are.
 - `check` counts positions afresh for each search: one from the start, and one from where the moves leave her. So either may be too big when the other isn't.
 - `check` takes `~` for water anywhere between the banks, and not just where a pontoon could be.
 - The lines that `check` ignores may come anywhere, even inside a picture, and still count toward line numbers. Any line that begins with `Seed:` is one. It also ignores trailing tabs and a byte order mark.
