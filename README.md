@@ -83,6 +83,7 @@ A booklet of 5,000 small puzzles takes 0.03 s to check, and a search that reache
 | memo, judge | Rate each change from memory, by resuming a search, by the scout, or else by the solver |
 | arrange, change, climb | Draft an easy puzzle, propose changes to it, and anneal it into a long one |
 | maker | Has many climbs take turns on all cores, and chooses their best puzzles |
+| symmetry | Turns puzzles upside down and moves them up, so that repeats can be found |
 | referee | Replays moves with plain coordinates, and says why one is illegal |
 | approval | Checks a puzzle against the brief, the referee and the solver, before it's printed |
 | page_reader, picture_reader, unreadable | Read pages and pictures back for `check`, or say which line is at fault |

@@ -5,8 +5,9 @@ import random
 import ./arrange { Brief }
 import ./climb { Climb, Climber, Solved, Tally }
 import ./judge { Judge }
-import ./puzzle { Lake, Move, Point, Puzzle, Span }
+import ./puzzle { Move, Puzzle }
 import ./solver { PositionLimit, Solver }
+import ./symmetry { flip_move, flip_puzzle, raise_to_top }
 
 // This many climbs share the tries. It doesn't depend on the number of cores, so that the puzzles
 // don't either.
@@ -131,42 +132,9 @@ fn choose(found: [Solved], count: Count, min_par: Count) -> List<Solved> {
   chosen
 }
 
-// Solutions that differ only by whole rows are equal once each touches the first row.
-fn raise_to_top(moves: [Move]) -> List<Move> {
-  rows = moves.map(move => min(move.lift.from.row, move.lay.from.row)).min() else return []
-  moves.map(move => Move { lift: raise_span(move.lift, rows), lay: raise_span(move.lay, rows) })
-}
-
-fn raise_span(span: Span, rows: u8) -> Span {
-  Span {
-    from: Point { ..span.from, row: span.from.row - rows },
-    to: Point { ..span.to, row: span.to.row - rows },
-  }
-}
-
 // If a puzzle has several shortest solutions, the solver may give another when it's upside down.
 fn solve_upside_down(upright: Puzzle, edit exact: Solver) -> List<Move> {
-  lake = upright.lake
-  flipped = Puzzle {
-    lake,
-    start: flip_point(upright.start, lake),
-    goal: flip_point(upright.goal, lake),
-    pontoons: upright.pontoons.map(point => flip_point(point, lake)).sorted(),
-    planks: upright.planks.map(plank => flip_span(plank, lake)),
-  }
-
+  flipped = flip_puzzle(upright)
   _ = exact.solve(flipped) catch _ { panic("a puzzle has the same spans either way up") }
   exact.solution() else panic("a puzzle has the same par either way up")
-}
-
-fn flip_move(move: Move, lake: Lake) -> Move {
-  Move { lift: flip_span(move.lift, lake), lay: flip_span(move.lay, lake) }
-}
-
-fn flip_span(span: Span, lake: Lake) -> Span {
-  Span.between(flip_point(span.from, lake), flip_point(span.to, lake))
-}
-
-fn flip_point(point: Point, lake: Lake) -> Point {
-  Point { ..point, row: lake.height - 1 - point.row }
 }

@@ -1,5 +1,6 @@
 import ./model
 import ./plain
+import ./puzzle { Lake }
 import ./samples { move, read_picture }
 
 fn batch_for(seed: u64, tries: Count = 8000) -> Batch {
