@@ -2,7 +2,7 @@
 
 ## Open questions
 1. Should `--bare` leave out an unused pontoon even where that breaks rule 6, 9 or 11? The ticket leaves out every one, but doesn't name those rules, so they win and the pontoon stays. That happens in three ways:
-   - No plank may pass over a pontoon, so an unused one can block a shortcut. Without C2, the third puzzle of `7x5 1 2 3 --seed 6` could be solved in fewer moves than its heading says. This is common, and affects about one puzzle in four on a 14x10 lake.
+   - No plank may pass over a pontoon, so an unused one can block a shortcut. Without C3, the third puzzle of `7x5 1 2 3 --seed 6` could be solved in fewer moves than its heading says. This is common, and affects about one puzzle in four on a 14x10 lake.
    - The gap that it leaves can take a search past `--max-positions` or 64 spans, so that `check` couldn't confirm the par.
    - It can be all that tells two puzzles apart, as C2 is for the first and third of `5x3 1 2 --seed 1`.
 

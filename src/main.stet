@@ -5,6 +5,7 @@ import io
 import system
 import ./approval { Approved }
 import ./arrange { Brief, Obstacle, Stock }
+import ./bare
 import ./chart { max_spans }
 import ./checker
 import ./climb { Tally }
@@ -50,6 +51,9 @@ data Options {
   count: Count = 3,    // print up to N puzzles; a count above 16 takes longer in proportion
   min_par: Count = 1,  // print only puzzles that take at least N moves
   solutions: Bool,     // print a shortest solution under each puzzle
+  // leave out the pontoons that a puzzle's solution doesn't use, except any that are needed to
+  // keep its par or to keep it small enough to search
+  bare: Bool,
   // share N attempts to draft or change an arrangement among 16 searches; each puzzle above 16
   // adds a search with a sixteenth of N, rounded up
   tries: Count = 200_000,
@@ -124,7 +128,7 @@ fn make_puzzles(words: [Str]) -> u8 {
     seed: options.seed else u64(Random.below(1_000_000_000)),
   }
 
-  batch = maker.make(brief, plan)
+  var batch = maker.make(brief, plan)
   effort = describe_effort(batch.tally, plan.seed)
   if batch.puzzles.is_empty() {
     return io.report(
@@ -132,6 +136,8 @@ fn make_puzzles(words: [Str]) -> u8 {
       "planks: found no puzzle of par {plan.min_par} or more. {system.unquoted_line(effort)}",
     )
   }
+
+  if options.bare { bare.strip(edit batch.puzzles, plan.limit) }
 
   var exact = Solver.new(plan.limit)
   for index, solved in batch.puzzles {

@@ -175,6 +175,122 @@ test "a hopeless brief is refused, with the reason" with scenarios {
   })
 }
 
+test "--bare shows water in place of the pontoons that a solution doesn't use" with scenarios {
+  stdout = """
+    Puzzle 1: par 4
+
+          A   B   C   D   E   F
+      1  ##   O   ~   ~   O   ##
+         ##   |           |   ##
+      2  ##   O   ~   ~   |   ##
+         ##   |           |   ##
+      3  ##   |   ~   ~   |   ##
+         ##   |           |   ##
+      4  #@===O   O   O   O   X#
+
+      1. lift B1-B2, lay B4-C4
+      2. lift A4-B4, lay C4-D4
+      3. lift B4-C4, lay D4-E4
+      4. lift C4-D4, lay E4-F4
+
+    Puzzle 2: par 2
+
+          A   B   C   D   E   F
+      1  ##   O===========O   ##
+         ##   |               ##
+      2  ##   |   ~   ~   ~   ##
+         ##   |               ##
+      3  #@===O===O   ~   O   X#
+         ##                   ##
+      4  ##   ~   ~   ~   ~   ##
+
+      1. lift B1-B3, lay C3-E3
+      2. lift A3-B3, lay E3-F3
+
+    @ walker   X goal   O pontoon   === and | planks   ~ water   # bank
+    Seed: 5. Arrangements tested: 26.
+
+    """
+  with_tool(() => {
+    expect run_command("6x4 1 1 2 3 -n 2 -t 100 --seed 5 --bare -s") == CommandResult { stdout }
+  })
+}
+
+// Expects --bare only to turn pontoons into water, and lists those that each puzzle loses.
+fn lost_to_bare(arguments: Str) -> List<List<puzzle.Point>> {
+  (full, plainer) = (run_command(arguments), run_command("--bare {arguments}"))
+  expect full.exit_code == 0 and plainer == CommandResult { stdout: plainer.stdout }
+  expect plainer.stdout.size == full.stdout.size
+  for at, byte in full.stdout.bytes {
+    expect plainer.stdout[at] == byte or (byte == 'O' and plainer.stdout[at] == '~')
+  }
+
+  expect plainer.stdout.contains(picture.legend)
+  kept = pictures_in(plainer.stdout)
+  List.filled_by(kept.size, at => {
+    pictures_in(full.stdout)[at].pontoons.filter(pontoon => not kept[at].pontoons.has(pontoon))
+  })
+}
+
+fn pictures_in(pages: Str) -> List<puzzle.Puzzle> {
+  pages.split_text("\n\n").filter(part => part.starts_with("      A")).map(samples.read_strictly)
+}
+
+fn expect_lost(arguments: Str, names: [Str]) {
+  expect lost_to_bare(arguments) == names.map(line => line.words().map(samples.point))
+}
+
+test "--bare changes only the pictures, and in the same way with or without -s" with scenarios {
+  solutions = each("", "-s")
+  with_tool(() => {
+    expect_lost("7x5 1 2 3 --count 1 --seed 1 {solutions}", ["B2"])
+    expect_lost("7x5 1 2 3 --seed 2 {solutions}", ["", "F5", ""])
+    expect_lost("9x7 4 --seed 1 {solutions}", ["", ""])
+  })
+}
+
+test "--bare works on an author's lake" with scenarios {
+  set_time_limit(120s)
+  with_tool(() => expect_lost("14x10 1 2 3 4 -n 1 --seed 4", ["B1 J6 J8"]))
+}
+
+test "--bare keeps a pontoon that the par depends on" with scenarios {
+  with_tool(() => {
+    third = pictures_in(run_command("7x5 1 2 3 --seed 6 --bare").stdout)[2]
+    expect third.pontoons.has(samples.point("C3")) and model.fewest_moves(third) == 18
+  })
+}
+
+test "--bare keeps a pontoon that holds the search within --max-positions" with scenarios {
+  with_tool(() => {
+    lost = lost_to_bare("8x6 1 2 3 -t 5000 -n 2 --seed 5 --max-positions 60")
+    expect lost[1] == ["C1", "C2"].map(samples.point)
+  })
+}
+
+test "finding nothing is the same failure with --bare" with scenarios {
+  stderr = "planks: found no puzzle of par 99 or more. Seed: 1. Arrangements tested: 703.\n"
+  with_tool(() => {
+    expect run_command("7x5 1 2 3 --min-par 99 --seed 1 -n 40 -t 1000 --bare")
+      == CommandResult { exit_code: 1, stderr }
+  })
+}
+
+test "--bare is in the help, takes no value or short form, and isn't for check" with scenarios {
+  with_tool(() => {
+    expect run_command("--help").stdout.contains("--bare")
+    write_file("puzzle.txt", "Puzzle 1: par 5\n\n{horseshoe}\n")
+    (arguments, named) = each(
+      ("check puzzle.txt --bare", "--bare"),
+      ("--bare check puzzle.txt", "--bare"),
+      ("7x5 1 2 3 --bare=1", "--bare"),
+      ("7x5 1 2 3 -b", "-b"),
+    )
+    refused = run_command(arguments)
+    expect refused.exit_code == 2 and refused.stdout == "" and refused.stderr.contains(named)
+  })
+}
+
 // Expects `check` to print those lines of the input, and nothing on standard error.
 fn expect_checked(input: Str, exit_code: u8, lines: [Str], options: Str = "") {
   stdout = lines.map(line => "{line}\n").join("")
@@ -225,6 +341,26 @@ test "a puzzle with over 64 spans or too many positions is too big" with scenari
 test "a puzzle that she can walk across has par 0, however many spans it has" with scenarios {
   bridged = "{picture.top_margin(66)}\n  1  #@{"===O".repeat(64)}===X#"
   with_tool(() => expect_checked(bridged, 0, ["Puzzle 1: par 0"], "--max-positions 1"))
+}
+
+test "a bridged lake with a pontoon at every point has par 0" with scenarios {
+  input = """
+          A   B   C   D   E   F   G   H   I
+      1  ##   O   O   O   O   O   O   O   ##
+         ##                               ##
+      2  ##   O   O   O   O   O   O   O   ##
+         ##                               ##
+      3  ##   O   O   O   O   O   O   O   ##
+         ##                               ##
+      4  #@===O===O===O===O===O===O===O===X#
+         ##                               ##
+      5  ##   O   O   O   O   O   O   O   ##
+         ##                               ##
+      6  ##   O   O   O   O   O   O   O   ##
+         ##                               ##
+      7  ##   O   O   O   O   O   O   O   ##
+    """
+  with_tool(() => expect_checked(input, 0, ["Puzzle 1: par 0"]))
 }
 
 test "a puzzle with no planks has no solution" with scenarios {
@@ -383,7 +519,7 @@ test "check confirms what's printed, given as many positions" with scenarios {
     ("255x255 5 8 13 -t 1000 -n 1", 20_000),
   )
   with_tool(() => {
-    printed = run_command("{brief} --max-positions {limit} --seed 1 -s").stdout
+    printed = run_command("{brief} --max-positions {limit} --seed 1 -s {each("", "--bare")}").stdout
     var stdout = ""
     for index, par in pars_in(printed) {
       stdout.add("Puzzle {index + 1}: par {par}\nAcross after move {par}\n")

@@ -75,6 +75,18 @@ pub fn outcome(given: Puzzle, moves: [Move]) -> Outcome {
   if states.any(state => state.walker == spot(given.goal)) { :across } else { :not_across }
 }
 
+// The pontoons that a plank rests on at the start, or after any of those moves.
+pub fn used_pontoons(given: Puzzle, moves: [Move]) -> Set<Point> {
+  var planks = copy given.planks, used = Set<Point>()
+  for done in 0..=moves.size {
+    for plank in planks { used.extend([plank.from, plank.to]) }
+    move = moves.get(done) else break
+    planks = planks.filter(plank => plank != move.lift) + [move.lay]
+  }
+
+  used
+}
+
 // Says what's wrong with an opening move, in the words and the order that `check` has to use.
 pub fn objection(given: Puzzle, move: Move) -> Text? {
   pontoons = Set.of(given.pontoons.map(spot))

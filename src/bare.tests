@@ -1,0 +1,101 @@
+import ./model
+import ./puzzle { Lake }
+import ./samples { point, read_picture, span }
+
+fn solve(given: Puzzle) -> Solved? {
+  var exact = Solver.new(1_000_000)
+  _ = exact.solve(given) catch _ { return none }
+  Solved { puzzle: given, moves: try exact.solution(), positions: exact.positions() }
+}
+
+// Lists the pontoons that each puzzle loses.
+fn lost_from(given: [Puzzle], limit: PositionLimit = 1000) -> List<List<Point>> {
+  var puzzles = given.map(puzzle => solve(puzzle) else panic("a sample has a solution"))
+  strip(edit puzzles, limit)
+  List.filled_by(given.size, at => {
+    given[at].pontoons.filter(pontoon => not puzzles[at].puzzle.pontoons.has(pontoon))
+  })
+}
+
+expect lost_from([read_picture(samples.winding)]) == [[point("B2")]]
+expect lost_from([read_picture(samples.horseshoe)]) == [[]]
+
+test "a plank that's never moved keeps its pontoons" {
+  expect lost_from([read_picture(samples.leapfrog)]) == [[point("D1")]]
+}
+
+test "a pontoon that blocks a shortcut stays, and the others go" {
+  drawn = """
+          A   B   C   D   E   F
+      1  ##   O   O   ~   ~   ##
+         ##                   ##
+      2  ##   O   O   O   O   X#
+         ##       |           ##
+      3  #@=======O   ~   O   ##
+    """
+  expect lost_from([read_picture(drawn)]) == [["B1", "C1", "B2"].map(point)]
+}
+
+// C4 keeps the long plank from B4-D4, which is no shortcut once D4 has gone. C2 is always needed.
+test "a pontoon goes once the shortcut that it blocked has gone" {
+  drawn = """
+          A   B   C   D   E   F
+      1  ##   O   ~   O   ~   ##
+         ##                   ##
+      2  ##   O   O   O   ~   X#
+         ##   |               ##
+      3  ##   |   ~   ~   ~   ##
+         ##   |               ##
+      4  #@===O   O   O   ~   ##
+    """
+  expect lost_from([read_picture(drawn)]) == [["C4", "D4"].map(point)]
+}
+
+// Without H3, a plank could lie on F3-J3.
+test "a pontoon stays if there would be over 64 spans without it" {
+  (spans, lost) = each<(u8, List<Point>)>((61, [point("H3")]), (62, []))
+  causeway = List.filled_by(spans + 1, column => Point { row: 0, column: u8(column) })
+  given = Puzzle {
+    lake: Lake { width: spans + 1, height: 3 },
+    start: causeway[0],
+    goal: causeway[spans],
+    pontoons: causeway + ["B3", "F3", "H3", "J3", "N3"].map(point),
+    planks: ["A1-B1", "B3-F3", "J3-N3"].map(span),
+  }
+
+  expect lost_from([given]) == [lost]
+}
+
+fn keeps_par(given: Puzzle, par: Int, limit: Int) -> Bool {
+  model.fewest_moves(given) == par and solve(given) is some(solved) and solved.positions <= limit
+}
+
+test "by the plain model, the par and the moves stand, and only a needed spare pontoon stays" {
+  var bared = 0, spoiled = 0
+  for sample in List.filled_by(8000, samples.scattered) {
+    solved = solve(sample) else continue
+    if solved.moves.is_empty() { continue }
+    (par, used) = (solved.moves.size, model.used_pontoons(sample, solved.moves))
+    plainest = Puzzle { ..sample, pontoons: sample.pontoons.filter(pontoon => used.has(pontoon)) }
+    for limit in [solved.positions, 1_000_000] {
+      var puzzles: List<Solved> = [solved]
+      strip(edit puzzles, limit)
+      shown = puzzles[0].puzzle
+      expect puzzles[0].moves == solved.moves and model.outcome(shown, solved.moves) == :across
+      expect keeps_par(shown, par, limit)
+      if keeps_par(plainest, par, limit) {
+        expect shown == plainest
+        bared += 1
+        continue
+      }
+
+      spoiled += 1
+      for kept in shown.pontoons.filter(pontoon => not used.has(pontoon)) {
+        fewer = Puzzle { ..shown, pontoons: shown.pontoons.filter(pontoon => pontoon != kept) }
+        expect not keeps_par(fewer, par, limit)
+      }
+    }
+  }
+
+  expect bared >= 1000 and spoiled >= 20
+}
