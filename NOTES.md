@@ -33,8 +33,9 @@
 - Puzzles that have only some of their shortest solutions in common may both be printed, as the first and third of `5x3 1 2 --seed 1` are.
 - Of two puzzles with the same par, the one with more positions to explore comes first.
 - A pontoon that makes no difference to the search is left out. False trails are kept, except with `--bare`.
-- With `--bare`, a picture loses all its unused pontoons if rules 6, 9 and 11 allow that. Otherwise they go one at a time in reading order, until none can. Of two puzzles that would come out the same, the earlier is bare, unless the later has nothing to lose.
-- A bare picture may have a new solution that's as short as the listed one. That keeps no pontoon, so `check` may list or hint at the new one.
+- With `--bare`, a picture loses all its unused pontoons if rules 6, 9 and 11 allow that. Otherwise they go one at a time in reading order, until none can.
+- A bare picture is a repeat if the solver would solve it just as it does another of the run's pictures, both ways up and in any rows. Of two puzzles that would come out the same, the one whose solutions would change keeps a pontoon. If both would change, the later does.
+- A bare picture may have a new solution that's as short as the listed one. That alone keeps no pontoon, so `check` may list or hint at the new one.
 - A plank that would fit only from bank to bank is refused for making puzzles, since it would leave nothing to solve.
 - An arrangement is too big if a search that tries spans in reading order has listed more than `--max-positions` positions by the time it gets across or runs out of moves.
 - A run uses all its tries, even when every draft is too big.

@@ -1,32 +1,50 @@
 // Leaves out the pontoons that solutions don't use, for `--bare`. An unused pontoon can still
 // matter, since no plank may pass over it. So one stays if the puzzle would be spoiled without it.
 import ./climb { Solved }
-import ./puzzle { Point, Puzzle }
+import ./puzzle { Move, Point, Puzzle }
 import ./solver { PositionLimit, Solver }
+import ./symmetry { flip_puzzle, raise_to_top }
+
+// The solver's solution to a puzzle each way up, raised to the top. Puzzles that have the same
+// shortest solutions, in any rows, have the same signature.
+data Signature { upright: List<Move>, upside_down: List<Move> }
+
+// `taken` has the signatures of the run's puzzles as they now stand, except one that's being
+// thinned. Upside down, a search may pass the limit that the puzzle keeps to, so it has no limit.
+type Stripper { limited: Solver, unlimited: Solver, taken: Set<Signature> = Set() }
 
 pub fn strip(edit puzzles: List<Solved>, limit: PositionLimit) {
-  var exact = Solver.new(limit), sank_any = true
+  var stripper = Stripper {
+    limited: Solver.new(limit),
+    unlimited: Solver.new(solver.highest_limit),
+  }
+
+  for solved in puzzles { stripper.taken.add(stripper.signature(solved.puzzle)) }
 
   // A pontoon that stayed may only have been needed because of one that has gone since.
+  var sank_any = true
   while sank_any {
     sank_any = false
     for edit solved in puzzles {
-      if thin(edit solved, edit exact) { sank_any = true }
+      if stripper.thin(edit solved) { sank_any = true }
     }
   }
 }
 
 // Sinks all the spare pontoons together if it can, or else each that it can. Says whether any went.
-fn thin(edit solved: Solved, edit exact: Solver) -> Bool {
+fn Stripper.thin(edit self, edit solved: Solved) -> Bool {
   spare = solved.puzzle.pontoons.filter(pontoon => not is_used(solved, pontoon))
   if spare.is_empty() { return false }
-  if try_sinking(edit solved, spare, edit exact) { return true }
 
-  var sank_any = false
-  for pontoon in spare {
-    if try_sinking(edit solved, [pontoon], edit exact) { sank_any = true }
+  _ = @taken.swap_remove(@signature(solved.puzzle))
+  var sank_any = @try_sinking(edit solved, spare)
+  if not sank_any {
+    for pontoon in spare {
+      if @try_sinking(edit solved, [pontoon]) { sank_any = true }
+    }
   }
 
+  @taken.add(@signature(solved.puzzle))
   sank_any
 }
 
@@ -35,19 +53,34 @@ fn is_used(solved: Solved, pontoon: Point) -> Bool {
     or solved.moves.any(move => move.lay.ends_at(pontoon))
 }
 
-// Refuses if there would be a shorter solution, or too many spans or positions to confirm the par.
-fn try_sinking(edit solved: Solved, spare: [Point], edit exact: Solver) -> Bool {
+// Refuses if that would open a shorter solution, leave too many spans or positions for the par to
+// be confirmed, or repeat another puzzle.
+fn Stripper.try_sinking(edit self, edit solved: Solved, spare: [Point]) -> Bool {
   pontoons = solved.puzzle.pontoons.filter(pontoon => not spare.has(pontoon))
   fewer = Puzzle { ..solved.puzzle, pontoons }
-  verdict = exact.solve(fewer) catch reason {
+  verdict = @limited.solve(fewer) catch reason {
     match reason {
       :too_many_spans => return false
       :misplaced_plank => panic("a plank keeps its pontoons")
     }
   }
 
-  if verdict != :par(solved.moves.size) { return false }
+  if verdict != :par(solved.moves.size) or @is_repeat(fewer) { return false }
   solved.puzzle = fewer
-  solved.positions = exact.positions()
+  solved.positions = @limited.positions()
   true
+}
+
+fn Stripper.is_repeat(edit self, given: Puzzle) -> Bool {
+  own = @signature(given)
+  @taken.has(own) or @taken.has(Signature { upright: own.upside_down, upside_down: own.upright })
+}
+
+fn Stripper.signature(edit self, given: Puzzle) -> Signature {
+  Signature { upright: @raised_solution(given), upside_down: @raised_solution(flip_puzzle(given)) }
+}
+
+fn Stripper.raised_solution(edit self, given: Puzzle) -> List<Move> {
+  _ = @unlimited.solve(given) catch _ { panic("a puzzle with a par has a chart either way up") }
+  raise_to_top(@unlimited.solution() else panic("a puzzle has the same par either way up"))
 }

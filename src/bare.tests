@@ -66,6 +66,31 @@ test "a pontoon stays if there would be over 64 spans without it" {
   expect lost_from([given]) == [lost]
 }
 
+// The horseshoe in a taller lake, with those pontoons added.
+fn horseshoe_with(names: Str) -> Puzzle {
+  plain = read_picture(samples.horseshoe)
+  pontoons = (plain.pontoons + names.words().map(point)).sorted()
+  Puzzle { ..plain, lake: Lake { width: 5, height: 8 }, pontoons }
+}
+
+// C2 is never used, but it keeps the long plank from B2-D2, and so changes the solutions.
+test "a puzzle doesn't turn into another, in any rows and either way up" {
+  (blocked, lower) = (horseshoe_with("C2"), samples.lowered(horseshoe_with(""), each(0, 2)))
+  other = each(lower, samples.upside_down(lower))
+  expect lost_from([blocked]) == [[point("C2")]]
+  expect lost_from([other, blocked]) == [[], []]
+  expect lost_from([blocked, other]) == [[], []]
+}
+
+test "of two that would come out the same, the one whose solutions don't change is bare" {
+  expect lost_from([horseshoe_with("C2"), horseshoe_with("B6")]) == [[], [point("B6")]]
+}
+
+test "the pontoon that stays to tell two puzzles apart is one that changes the solutions" {
+  expect lost_from([horseshoe_with(""), horseshoe_with("C2 C5 C8")])
+    == [[], ["C5", "C8"].map(point)]
+}
+
 fn keeps_par(given: Puzzle, par: Int, limit: Int) -> Bool {
   model.fewest_moves(given) == par and solve(given) is some(solved) and solved.positions <= limit
 }

@@ -52,7 +52,7 @@ data Options {
   min_par: Count = 1,  // print only puzzles that take at least N moves
   solutions: Bool,     // print a shortest solution under each puzzle
   // leave out the pontoons that a puzzle's solution doesn't use, except any that are needed to
-  // keep its par or to keep it small enough to search
+  // keep its par, to keep it small enough to search, or to tell it from another puzzle
   bare: Bool,
   // share N attempts to draft or change an arrangement among 16 searches; each puzzle above 16
   // adds a search with a sixteenth of N, rounded up

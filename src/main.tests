@@ -268,6 +268,39 @@ test "--bare keeps a pontoon that holds the search within --max-positions" with 
   })
 }
 
+test "--bare keeps a pontoon that's all that tells two puzzles apart" with scenarios {
+  with_tool(() => expect_lost("5x3 1 2 --seed 1", ["", "", ""]))
+}
+
+// All of a puzzle's shortest solutions, that many rows further down.
+fn solutions_below(drawn: puzzle.Puzzle, rows: u8) -> Set<List<Move>> {
+  Set.of(model.shortest_solutions(drawn).map(moves => samples.lowered_moves(moves, rows)))
+}
+
+// Without their spare pontoons, some of each run's puzzles would be the same.
+test "--bare prints no two puzzles with the same solutions, in any rows or either way up"
+    with scenarios {
+  set_time_limit(120s)
+  arguments = each(
+    "5x3 1 1 2 -t 500 -n 100 --seed 1",
+    "5x3 1 1 2 -t 500 -n 300 --seed 30",
+    "5x4 1 2 -t 2000 -n 100 --seed 2",
+  )
+  with_tool(() => {
+    // They're compared further down, where there's room to move them up as well.
+    var taken = List<Set<List<Move>>>()
+    printed = pictures_in(run_command("{arguments} --bare").stdout)
+    for drawn in printed {
+      expect not taken.has(solutions_below(drawn, 4))
+      for turned in [drawn, samples.upside_down(drawn)] {
+        for rows in 0..8 { taken.push(solutions_below(turned, u8(rows))) }
+      }
+    }
+
+    expect printed.size >= 30
+  })
+}
+
 test "finding nothing is the same failure with --bare" with scenarios {
   stderr = "planks: found no puzzle of par 99 or more. Seed: 1. Arrangements tested: 703.\n"
   with_tool(() => {
