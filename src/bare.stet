@@ -2,6 +2,7 @@
 // matter, since no plank may pass over it. So one stays if the puzzle would be spoiled without it.
 import ./climb { Solved }
 import ./puzzle { Move, Point, Puzzle }
+import ./rules { is_ever_used, lacks_only_unused, planks_after }
 import ./solver { PositionLimit, Solver }
 import ./symmetry { flip_puzzle, raise_to_top }
 
@@ -14,6 +15,8 @@ data Signature { upright: List<Move>, upside_down: List<Move> }
 type Stripper { limited: Solver, unlimited: Solver, taken: Set<Signature> = Set() }
 
 pub fn strip(edit puzzles: List<Solved>, limit: PositionLimit) {
+  claim are_thinned(old puzzles, puzzles)
+
   var stripper = Stripper {
     limited: Solver.new(limit),
     unlimited: Solver.new(solver.highest_limit),
@@ -24,15 +27,30 @@ pub fn strip(edit puzzles: List<Solved>, limit: PositionLimit) {
   // A pontoon that stayed may only have been needed because of one that has gone since.
   var sank_any = true
   while sank_any {
+    invariant are_thinned(old puzzles, puzzles)
+
     sank_any = false
-    for edit solved in puzzles {
-      if stripper.thin(edit solved) { sank_any = true }
+    for at in 0..puzzles.size {
+      invariant are_thinned(old puzzles, puzzles)
+
+      if stripper.thin(edit puzzles[at]) { sank_any = true }
     }
   }
 }
 
+// The puzzles keep their order and their moves. Each gains nothing, and loses only unused pontoons.
+spec fn are_thinned(before: [Solved], after: [Solved]) -> Bool {
+  after.size == before.size and every at in 0..before.size { is_thinned(before[at], after[at]) }
+}
+
+spec fn is_thinned(before: Solved, after: Solved) -> Bool {
+  after.moves == before.moves and lacks_only_unused(before.puzzle, before.moves, after.puzzle)
+}
+
 // Sinks all the spare pontoons together if it can, or else each that it can. Says whether any went.
 fn Stripper.thin(edit self, edit solved: Solved) -> Bool {
+  claim is_thinned(old solved, solved)
+
   spare = solved.puzzle.pontoons.filter(pontoon => not is_used(solved, pontoon))
   if spare.is_empty() { return false }
 
@@ -49,6 +67,8 @@ fn Stripper.thin(edit self, edit solved: Solved) -> Bool {
 }
 
 fn is_used(solved: Solved, pontoon: Point) -> Bool {
+  claim result == is_ever_used(solved.puzzle, solved.moves, pontoon)
+
   solved.puzzle.planks.any(plank => plank.ends_at(pontoon))
     or solved.moves.any(move => move.lay.ends_at(pontoon))
 }
@@ -56,6 +76,9 @@ fn is_used(solved: Solved, pontoon: Point) -> Bool {
 // Refuses if that would open a shorter solution, leave too many spans or positions for the par to
 // be confirmed, or repeat another puzzle.
 fn Stripper.try_sinking(edit self, edit solved: Solved, spare: [Point]) -> Bool {
+  proved require every pontoon in spare { not is_used(solved, pontoon) }
+  claim is_thinned(old solved, solved)
+
   pontoons = solved.puzzle.pontoons.filter(pontoon => not spare.has(pontoon))
   fewer = Puzzle { ..solved.puzzle, pontoons }
   verdict = @limited.solve(fewer) catch reason {

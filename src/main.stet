@@ -15,6 +15,7 @@ import ./picture
 import ./puzzle { Lake, Move }
 import ./referee
 import ./report
+import ./rules
 import ./solver { PositionLimit, Solver }
 
 // No puzzle is drawn until the referee has seen it solved.
@@ -25,6 +26,15 @@ claim before page(_, approved, _) {
   any cli.parse<Options>(_, _) returned options {
     approved.brief.lake == options.lake and approved.brief.stock == options.stock
   }
+}
+
+// With or without `--bare`, each page has the moves of the puzzle that was made for its number, and
+// all of that puzzle but pontoons that those moves don't use.
+claim before page(number, approved, _) {
+  last maker.make returned batch
+    and batch.puzzles.get(number - 1) is some(made)
+    and approved.moves == made.moves
+    and rules.lacks_only_unused(made.puzzle, made.moves, approved.puzzle)
 }
 
 claim before cli.parse<Options>(_, words) {

@@ -74,6 +74,22 @@ pub spec fn planks_after(puzzle: Puzzle, moves: [Move], count: Int) -> [Span] {
   left_lying(planks_after(puzzle, moves, count - 1), move.lift) + [move.lay]
 }
 
+// A plank rests on the pontoon at the start, or after one of the moves.
+pub spec fn is_ever_used(puzzle: Puzzle, moves: [Move], pontoon: Point) -> Bool {
+  any count in 0..=moves.size {
+    any plank in planks_after(puzzle, moves, count) { plank.ends_at(pontoon) }
+  }
+}
+
+// `shown` is the same puzzle, except that it may lack pontoons that those moves don't use.
+pub spec fn lacks_only_unused(puzzle: Puzzle, moves: [Move], shown: Puzzle) -> Bool {
+  shown == Puzzle { ..puzzle, pontoons: shown.pontoons }
+    and (every point in shown.pontoons { puzzle.pontoons.has(point) })
+    and every point in puzzle.pontoons {
+      shown.pontoons.has(point) or not is_ever_used(puzzle, moves, point)
+    }
+}
+
 // She can walk along the plank that she has just laid, so either end of it would do.
 pub spec fn walker_after(puzzle: Puzzle, moves: [Move], count: Int) -> Point {
   if moves.get(count - 1) is some(move) { move.lay.from } else { puzzle.start }
