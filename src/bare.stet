@@ -2,7 +2,7 @@
 // matter, since no plank may pass over it. So one stays if the puzzle would be spoiled without it.
 import ./climb { Solved }
 import ./puzzle { Move, Point, Puzzle }
-import ./rules { is_ever_used, lacks_only_unused, planks_after }
+import ./rules { is_ever_used, lacks_only_unused }
 import ./solver { PositionLimit, Solver }
 import ./symmetry { flip_puzzle, raise_to_top }
 
@@ -27,13 +27,9 @@ pub fn strip(edit puzzles: List<Solved>, limit: PositionLimit) {
   // A pontoon that stayed may only have been needed because of one that has gone since.
   var sank_any = true
   while sank_any {
-    invariant are_thinned(old puzzles, puzzles)
-
     sank_any = false
-    for at in 0..puzzles.size {
-      invariant are_thinned(old puzzles, puzzles)
-
-      if stripper.thin(edit puzzles[at]) { sank_any = true }
+    for edit solved in puzzles {
+      if stripper.thin(edit solved) { sank_any = true }
     }
   }
 }
