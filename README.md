@@ -30,6 +30,7 @@ Seed: 1. Arrangements tested: 66,696.
 | `-n`, `--count N` | Prints up to N puzzles, longest first. Above 16, a run takes longer in proportion | 3 |
 | `--min-par N` | Leaves out shorter puzzles | 1 |
 | `-s`, `--solutions` | Prints the moves, as in `lift A5-B5, lay B4-B5` | |
+| `--bare` | Leaves out the pontoons that a puzzle's solution doesn't use, as described below | |
 | `-t`, `--tries N` | Shares N attempts to draft or change an arrangement among 16 searches. More tries tend to find longer puzzles | 200,000 |
 | `--max-positions N` | Gives up on an arrangement after N positions | 20,000 |
 | `--seed N` | Repeats an earlier run with the same options | random |
@@ -41,6 +42,19 @@ It exits with 1 if it finds no puzzle, and with 2 for a bad command line or a pl
 A lake's side is at most 255, and a puzzle has at most 64 spans that its planks could lie on. An arrangement with more spans or too many positions is counted as "too big to search", and is never printed. So a very wide lake spends its spans on a fairly straight route, and the best puzzles come from lakes up to about 20 wide with three to six planks.
 
 On four cores, `7x5 1 2 3` takes 0.01 s for a par in the 20s, and `14x10 1 2 3 4` about 0.3 s for a par over 100. A dozen planks can take 10 s. Fifty million tries on the small lake take about 1.3 s and 2.5 MB. Memory grows with the count: `-n 100000` on that lake takes about 90 s and 95 MB.
+
+## A beginners' booklet
+
+With `--bare`, a picture shows `~` in place of the pontoons that its solution doesn't use, such as B2 above. A pontoon is used if a plank rests on it at the start, or after any move that `-s` would list. Only the pictures change, so a seed gives the same puzzles, headings, moves and counts.
+
+No plank may pass over a pontoon, so even an unused one can matter. It stays if, without it:
+- there would be a solution shorter than the par,
+- the puzzle would be too big to search, so that `check` couldn't confirm it with as many positions, or
+- the puzzle would repeat another in the same run.
+
+The picture's other unused pontoons still go. A bare picture may also have a new solution that's just as short, which `check` may give in place of the listed one.
+
+Making 45,000 puzzles bare on a 14x10 lake adds about 0.6 s to the run.
 
 ## Checking a puzzle, and a reader's moves
 
@@ -84,6 +98,7 @@ A booklet of 5,000 small puzzles takes 0.03 s to check, and a search that reache
 | arrange, change, climb | Draft an easy puzzle, propose changes to it, and anneal it into a long one |
 | maker | Has many climbs take turns on all cores, and chooses their best puzzles |
 | symmetry | Turns puzzles upside down and moves them up, so that repeats can be found |
+| bare | Leaves out the chosen puzzles' unused pontoons, unless that would spoil them |
 | referee | Replays moves with plain coordinates, and says why one is illegal |
 | approval | Checks a puzzle against the brief, the referee and the solver, before it's printed |
 | page_reader, picture_reader, unreadable | Read pages and pictures back for `check`, or say which line is at fault |
@@ -93,9 +108,9 @@ A booklet of 5,000 small puzzles takes 0.03 s to check, and a search that reache
 
 ## What's proved, checked and tested
 
-The proofs are about the rules as src/rules.stet words them, for any lake and stock. They don't show that a run ends, finds a puzzle or never panics. Reading the command line, and handing on options such as `--count`, `--min-par` and `--solutions`, are only tested.
+The proofs are about the rules as src/rules.stet words them, for any lake and stock. They don't show that a run ends, finds a puzzle or never panics. Reading the command line, and handing on options such as `--count`, `--min-par`, `--solutions` and `--bare`, are only tested.
 
-**Checked on every run.** Each puzzle that's made has to be approved before it's printed, or the program panics. It's proved that no puzzle is printed without that, and that approval means all of these:
+**Checked on every run.** Each puzzle that's made has to be approved just as it will be drawn, bare or not, or the program panics. It's proved that no puzzle is printed without that, and that approval means all of these:
 - It has the lake and the stock on the command line, with one pontoon on each bank and none outside.
 - Its moves are legal and get her across, and the printed par is their number.
 - No solution has fewer moves.
@@ -108,6 +123,7 @@ So nothing that drafts, rates or anneals a puzzle has to be right for those to h
 - **Annealing** keeps a legal arrangement legal, with the same lake and stock. Its marks, which are the memo's key, stay true through every change, and no other arrangement of the lake has the same ones. The proof covers the loop of changes, and not the drafting before it or the tidying after.
 - **The memo** answers only from a row that has the whole key, and writing one row leaves the others alone. **A lookup of a carry** gives an entry for the planks that were asked for, and a new entry has the right masks.
 - **Choosing** among the climbs' puzzles gives at most `--count`, longest first, and none below `--min-par`. The first is as long as any that was found. Which of the others it leaves out is only tested.
+- **With `--bare`,** a page's puzzle gains nothing, and loses only pontoons that its solution doesn't use. Its par and its moves are those of the puzzle that was made for its number. That any pontoon does go, and which ones stay, are only tested.
 - **A page** is the approved par, the drawing of the approved puzzle and, if they're asked for, a line for each approved move in order. How a drawing or a line is spelled is only tested.
 - **A picture that `check` reads** becomes a legal arrangement, with one pontoon on each bank. That it's the one that's drawn, and that the right files are refused, are only tested.
 - **What `check` finds** of that arrangement and its moves. Only legal moves are accepted, and an illegal one is the first, with the first reason that applies. She's across, or the par is 0, just when she can walk to the goal. A par or a number to go is the fewest, the hint leaves exactly one fewer, and `no solution` is never wrong. A page passes just when it has a par that agrees with any heading, and any moves get her across. When a search is too big, how the findings are worded, and the exit code are only tested.
@@ -115,11 +131,12 @@ So nothing that drafts, rates or anneals a puzzle has to be right for those to h
 **Only tested:**
 - That src/rules.stet says what SPEC.md means. A plain model (src/model.tests) shares no code with the program, and walks, lifts and lays a step at a time. It agrees with the referee move by move in random games, and with the solver on 2,000 random arrangements. It also confirms printed pages with up to eight planks, 64 spans and a par over 100.
 - That pictures and moves are spelled correctly. They're read back, with their margins, on lakes up to 255x255.
-- That `check` confirms whatever is printed, given as many positions, and that its hints follow the printed solution without needing more. Its findings are compared with the plain model's in random games.
+- That `check` confirms whatever is printed, given as many positions, and that its hints follow the printed solution without needing more, unless the picture is bare. Its findings are compared with the plain model's in random games.
 - That `check` reads headings, moves and pictures correctly, and names the right line. Sample pictures have each character changed in turn, and have to be refused or else read as what they show.
 - That drafts are legal, and that approval never refuses what a climb finds.
 - That the shortcuts change no answer. The scout's search, its spare exits, its table's having no repeats and the judge's choice of shortcut aren't proved. On long runs of changes, with up to seven planks and 64 spans, each of the judge's verdicts is compared with the solver's, and the scout is tried at limits on each side of the solver's count. Whole climbs are compared with plain ones (src/plain.tests), and test/same_puzzles.sh pins what a number of seeds print. A slip here could change a seed's puzzles or counts, or cause a panic.
 - That repeats are left out, and nothing else is. On small lakes, the choice is checked against all of each puzzle's shortest solutions, in any rows and either way up. Of a puzzle's copies in other rows or upside down, just one is chosen.
-- That a printed puzzle has no pontoon that makes no difference to the search.
+- That a puzzle, as it's made, has no pontoon that makes no difference to the search.
+- That `--bare` leaves out every unused pontoon but those that are needed, by the plain model on thousands of random arrangements. That it prints no repeats, by all of each puzzle's shortest solutions on small lakes. That a seed makes the same puzzles with it, and nothing but the pictures changes, by comparing whole booklets.
 - That a larger `--count` never gives a shorter first puzzle, or none in place of one, and how many tries each search gets. Pairs of runs are compared on drawn lakes and options.
 - The counts of arrangements and positions, and that a seed gives the same output on any number of cores.
