@@ -108,25 +108,39 @@ A booklet of 5,000 small puzzles takes 0.03 s to check, and a search that reache
 
 ## What's proved, checked and tested
 
-The proofs are about the rules as src/rules.stet words them, for any lake and stock. They don't show that a run ends, finds a puzzle or never panics. Reading the command line, and handing on options such as `--count`, `--min-par`, `--solutions` and `--bare`, are only tested.
+The proofs are about the rules as src/rules.stet words them, for any lake and stock. They don't show that a run ends, finds a puzzle, reports every puzzle or never panics.
 
-**Checked on every run.** Each puzzle that's made has to be approved just as it will be drawn, bare or not, or the program panics. It's proved that no puzzle is printed without that, and that approval means all of these:
+They also stop short of the text that goes in and out. These are only tested:
+- Reading the command line, and handing on options such as `--count`, `--min-par`, `--solutions` and `--bare`.
+- That `check` reads the pictures, headings and moves that are in the file, misses none, and refuses the right files.
+- That the printed text shows what was found: each picture, each move, and `check`'s lines with their numbers and hints.
+- The exit codes.
+
+**Checked on every run.** Each puzzle that's made, bare or not, gets a last check before it's printed, and the program panics if that fails. It's proved that no puzzle skips this approval, and that passing it means all of these:
 - It has the lake and the stock on the command line, with one pontoon on each bank and none outside.
 - Its moves are legal and get her across, and the printed par is their number.
 - No solution has fewer moves.
 
-So nothing that drafts, rates or anneals a puzzle has to be right for those to hold. The program also panics if a climb's best par, which the scout or the memo may have given, isn't the solver's. `check` panics unless the referee accepts the solution behind each par or hint.
+So those hold even if the code that invents puzzles has a bug. The program also panics if the faster searches gave a finished puzzle a different par from the solver's. `check` replays the solution behind each par or hint, and panics unless it's legal and gets her across.
 
-**Proved:**
-- **The referee** accepts every solution and nothing else. So the walker lifts only a plank that she can walk to, lays it only where she can carry it, goes on from the plank that she laid, and ends up across. Planks never cross or overlap, rest on a pontoon at each end, and pass over none. No move changes the stock of any length.
-- **The solver** overlooks no solution: none is shorter than its par, and a puzzle that it calls unsolvable has none. That covers its chart, its masks, the moves that it skips and its hash table, for any puzzle with its pontoons in order and only the goal on the east bank, wherever else she starts. That its own moves are a solution is left to the referee. When it gives up on a puzzle as too big is only tested.
-- **Annealing** keeps a legal arrangement legal, with the same lake and stock. Its marks, which are the memo's key, stay true through every change, and no other arrangement of the lake has the same ones. The proof covers the loop of changes, and not the drafting before it or the tidying after.
-- **The memo** answers only from a row that has the whole key, and writing one row leaves the others alone. **A lookup of a carry** gives an entry for the planks that were asked for, and a new entry has the right masks.
-- **Choosing** among the climbs' puzzles gives at most `--count`, longest first, and none below `--min-par`. The first is as long as any that was found. Which of the others it leaves out is only tested.
-- **With `--bare`,** a page's puzzle gains nothing, and loses only pontoons that its solution doesn't use. Its par and its moves are those of the puzzle that was made for its number. That any pontoon does go, and which ones stay, are only tested.
-- **A page** is the approved par, the drawing of the approved puzzle and, if they're asked for, a line for each approved move in order. How a drawing or a line is spelled is only tested.
-- **A picture that `check` reads** becomes a legal arrangement, with one pontoon on each bank. That it's the one that's drawn, and that the right files are refused, are only tested.
-- **What `check` finds** of that arrangement and its moves. Only legal moves are accepted, and an illegal one is the first, with the first reason that applies. She's across, or the par is 0, just when she can walk to the goal. A par or a number to go is the fewest, the hint leaves exactly one fewer, and `no solution` is never wrong. A page passes just when it has a par that agrees with any heading, and any moves get her across. When a search is too big, how the findings are worded, and the exit code are only tested.
+**Proved of the rules:**
+- **The referee,** which replays moves, accepts every solution and nothing else. So the walker lifts only a plank that she can walk to, lays it only where she can carry it, goes on from the plank that she laid, and ends up across. Planks never cross or overlap, rest on a pontoon at each end, and pass over none. No move changes the stock of any length.
+- **The solver,** which finds the par, overlooks no solution, from the start or from the middle of a game. None is shorter than its par, and a puzzle that it calls unsolvable has none. That its own moves are a solution is checked by the referee on every run. When it gives up on a puzzle as too big is only tested.
+
+**Proved of making puzzles:**
+- **Choosing** among the puzzles that the searches offer gives at most `--count`, longest first, and none below `--min-par`. The first is as long as any that was offered. Which of the others it leaves out is only tested.
+- **With `--bare`,** a puzzle gains nothing, and loses only pontoons that its solution doesn't use. Leaving them out doesn't change its number, its par or its moves. That any pontoon does go, and which ones stay, are only tested.
+- **A page** has the approved puzzle, its par and, if they're asked for, all its moves in order.
+- **The small changes** that turn an easy puzzle into a long one keep its planks legal, and its lake and stock the same. Drafting the easy puzzle, and tidying the long one, are only tested.
+- **The memory of recent results** never takes one arrangement's key for another's, and no two arrangements of a lake have the same key. Storing one result changes only its own place. The faster search's table likewise gives the entry for the planks that were asked for, and a new entry says correctly where the carried plank fits. That the results themselves are right is only tested.
+
+**Proved of `check`,** once it has read a page:
+- The puzzle's planks lie legally, and it has one pontoon on each bank.
+- Only legal moves are accepted. It stops at the first illegal move, and finds the first reason that applies.
+- She's across, or the par is 0, just when she can walk to the goal.
+- A par or a number to go is the fewest, and `no solution` is never wrong.
+- The first move of a shortest solution leaves exactly one fewer. That this is the move that's printed as the hint is only tested.
+- A page passes just when a par is found that agrees with any heading, and any moves get her across.
 
 **Only tested:**
 - That src/rules.stet says what SPEC.md means. A plain model (src/model.tests) shares no code with the program, and walks, lifts and lays a step at a time. It agrees with the referee move by move in random games, and with the solver on 2,000 random arrangements. It also confirms printed pages with up to eight planks, 64 spans and a par over 100.
