@@ -562,3 +562,17 @@ test "check confirms what's printed, given as many positions" with scenarios {
     expect run_command("check booklet.txt --max-positions {limit}") == CommandResult { stdout }
   })
 }
+
+// What `7x5 1 2 3 --count 1 --seed 1` prints, without its last newline.
+fn pasted_page() -> Text {
+  "Puzzle 1: par 24\n\n{winding}\n\n{picture.legend}\nSeed: 1. Arrangements tested: 66,696."
+}
+
+test "a move or a heading on the end of the Seed: line makes the file unreadable" with scenarios {
+  added = each<Text>("lift A1-B1, lay B4-B5", pasted_page().replace("par 24", "par 23"))
+  with_tool(() => {
+    refused = run_command("check -", input: "{pasted_page()}{added}\n")
+    expect refused.exit_code == 2 and refused.stdout == ""
+    expect refused.stderr.starts_with("planks: line 15: the Seed: line ")
+  })
+}
