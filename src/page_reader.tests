@@ -107,3 +107,31 @@ test "no damage makes it panic" (at: u8, removed: u8, added: Text) {
   text = "Puzzle 1: par 2\n{leapfrog}\n  1. lift B1-B3, lay B3-D3\n{crossroads}"
   _ = read("{text[..at]}{added}{text[Int(at) + removed % 8..]}") catch _ { [] }
 }
+
+// Counts the words that moves and headings begin with, so it knows nothing of lines.
+fn expect_none_passed_over(text: Str) {
+  pages = read(text) catch _ { return }
+  expect pages.sum(page => page.moves.size) == text.lower_ascii().count("lift")
+  expect pages.count(page => page.heading_par is not none) == text.count("Puzzle")
+}
+
+test "wherever a move or a heading is pasted, it's read or else the file is refused" {
+  booklet = """
+    Puzzle 1: par 2
+
+    {leapfrog}
+
+      1. lift B1-B3, lay B3-D3
+
+    {picture.legend}
+    Seed: 1. Arrangements tested: 1,000. Too big to search: 12.
+
+    """
+  glue = each("", " ", "\t", "\r", "\u{feff}", "\n")
+  pasted = each<Text>("lift A3-B3, lay D3-E3", "2. LIFT A3-B3, LAY D3-E3", "Puzzle 2: par 9")
+  for at in 0..=booklet.size {
+    for rest in ["", "\n{leapfrog}", booklet[at..]] {
+      expect_none_passed_over("{booklet[..at]}{glue}{pasted}{rest}")
+    }
+  }
+}
