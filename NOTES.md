@@ -22,6 +22,7 @@
 13. `check` accepts only legal moves, and its `no solution` is never wrong.
 14. With `--bare`, a picture gains nothing, and loses only pontoons that its solution doesn't use.
 15. A seed gives the same headings and moves with `--bare` as without it.
+16. `check` never passes over a move or a heading. It judges it, or refuses the file.
 
 ## Other rules
 - The first and last columns of the lake's size are its banks. The walker starts at the one pontoon on the west bank, and has to reach the one on the east bank.
@@ -46,7 +47,8 @@
 - If she can already walk across, `check` says `par 0`, however many spans there are.
 - `check` counts positions afresh for each search: one from the start, and one from where the moves leave her. So either may be too big when the other isn't.
 - `check` takes `~` for water anywhere between the banks, and not just where a pontoon could be.
-- The lines that `check` ignores may come anywhere, even inside a picture, and still count toward line numbers. Any line that begins with `Seed:` is one. It also ignores trailing tabs and a byte order mark.
+- The lines that `check` ignores may come anywhere, even inside a picture, and still count toward line numbers. It also ignores trailing tabs and a byte order mark.
+- A number on the `Seed:` line is any digits, with or without commas between them.
 - A heading is spelled just as it's printed, and its puzzle's number is ignored. A move between a heading and its picture is unreadable.
 - A move's number ends with a period. From `lift` on, its spaces and its comma are as printed. A move that's unreadable makes the file so, even after an illegal one.
 - Standard error gives one fault of an unreadable file. If that's between two lines, as with a broken upright plank or a second `@`, it names both. For a picture with no `@` or no `X`, it names the line of column letters.

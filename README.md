@@ -79,7 +79,7 @@ Any moves are then played from the start, even if the puzzle is unsolvable or to
 - `Not across after move 5:` and then the fewest further moves with the first as a hint, or `no solution`, or `too big to search`.
 - `Illegal move 3:` and the first reason that applies: `no plank there`, `out of reach`, `wrong length`, `no pontoon at an end`, `passes over a pontoon`, `another plank is in the way` or `can't be carried there`. Play stops there. Laying a plank back where it was is legal, and counts.
 
-The picture gives the lake and the stock, and its water may be `~` or a space. A move may be in either case, with either end first, and with or without its indent and number. It belongs to the last picture before it. Blank lines, trailing spaces, carriage returns, the legend and the `Seed:` line are ignored. Anything else is unreadable, such as a wrong margin, a broken plank or a move that's off the lake.
+The picture gives the lake and the stock, and its water may be `~` or a space. A move may be in either case, with either end first, and with or without its indent and number. It belongs to the last picture before it. Blank lines, trailing spaces, carriage returns, the legend and the `Seed:` line are ignored. That line has to be worded as it's printed, with any numbers, and may be cut off after any of its periods. Anything else is unreadable, such as a wrong margin, a broken plank, a move that's off the lake, or one that has landed on the end of the `Seed:` line.
 
 It exits with 0 if every puzzle has a par that agrees with any heading, and all given moves get her across, however slowly. Otherwise it exits with 1. If the file is unreadable, it prints nothing and exits with 2, and standard error gives the reason and any line at fault.
 
@@ -146,7 +146,7 @@ So those hold even if the code that invents puzzles has a bug. The program also 
 - That src/rules.stet says what SPEC.md means. A plain model (src/model.tests) shares no code with the program, and walks, lifts and lays a step at a time. It agrees with the referee move by move in random games, and with the solver on 2,000 random arrangements. It also confirms printed pages with up to eight planks, 64 spans and a par over 100.
 - That pictures and moves are spelled correctly. They're read back, with their margins, on lakes up to 255x255.
 - That `check` confirms whatever is printed, given as many positions, and that its hints follow the printed solution without needing more, unless the picture is bare. Its findings are compared with the plain model's in random games.
-- That `check` reads headings, moves and pictures correctly, and names the right line. Sample pictures have each character changed in turn, and have to be refused or else read as what they show.
+- That `check` reads headings, moves and pictures correctly, and names the right line. Sample pictures have each character changed in turn, and have to be refused or else read as what they show. A move or a heading is pasted at every byte of a booklet, and has to be read or else refused.
 - That drafts are legal, and that approval never refuses what a climb finds.
 - That the shortcuts change no answer. The scout's search, its spare exits, its table's having no repeats and the judge's choice of shortcut aren't proved. On long runs of changes, with up to seven planks and 64 spans, each of the judge's verdicts is compared with the solver's, and the scout is tried at limits on each side of the solver's count. Whole climbs are compared with plain ones (src/plain.tests), and test/same_puzzles.sh pins what a number of seeds print. A slip here could change a seed's puzzles or counts, or cause a panic.
 - That repeats are left out, and nothing else is. On small lakes, the choice is checked against all of each puzzle's shortest solutions, in any rows and either way up. Of a puzzle's copies in other rows or upside down, just one is chosen.

@@ -28,12 +28,27 @@ pub fn read(text: Str) -> List<Page> {
 fn lines_that_count(text: Str) -> List<Line> {
   var lines = List<Line>()
   for index, whole in text.lines() {
-    line = whole.trim_end()
-    if line.is_empty() or line == picture.legend or line.starts_with("Seed:") { continue }
-    lines.push(Line { number: index + 1, text: line })
+    line = Line { number: index + 1, text: whole.trim_end() }
+    if line.text.is_empty() or line.text == picture.legend or is_seed_line(line.text) { continue }
+    if line.text.starts_with("Seed:") { fail line.fault(:bad_seed_line) }
+    lines.push(line)
   }
 
   lines
+}
+
+// It has to be worded as it's printed, so that nothing can hide in it. It may stop at any period.
+fn is_seed_line(line: Str) -> Bool {
+  var rest = line
+  for label in ["Seed: ", " Arrangements tested: ", " Too big to search: "] {
+    labeled = rest.strip_prefix(label) else return false
+    (number, some(after)) = labeled.cut('.') else return false
+    if not number.split(',').all(is_number) { return false }
+    if after.is_empty() { return true }
+    rest = after
+  }
+
+  false
 }
 
 // Reads the page that begins at that line, and moves on to the next.

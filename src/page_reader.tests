@@ -29,6 +29,33 @@ test "what's ignored may come anywhere, even inside a picture" {
   expect read("\u{feff}{text.replace("\n", ending)}") == read(text)
 }
 
+test "the Seed: line may have any numbers, and stop at any period" (seed: u64, count: Size) {
+  sentences = [
+    "Seed: {seed}.",
+    "Arrangements tested: {count.with_commas()}.",
+    "Too big to search: {count}{"0".repeat(30)}.",
+  ]
+  expect read("{leapfrog}\n{sentences[..each(1..=3)].join(" ")}") == read(leapfrog)
+}
+
+test "any other Seed: line is named" {
+  line = each(
+    "Seed:",
+    "Seed: 1",
+    "Seed:1.",
+    "Seed: .",
+    "Seed: one.",
+    "Seed: 1..",
+    "Seed: 1. Thanks.",
+    "Seed: 1. Too big to search: 12.",
+    "Seed: 1. Arrangements tested: 1,000",
+    "Seed: 1. Arrangements tested: 1,.",
+    "Seed: 1. Arrangements tested: 1,000.1.",
+    "Seed: 1. Arrangements tested: 1,000. Too big to search: 12. Seed: 2.",
+  )
+  expect fault_in("{leapfrog}\n\n{line}\n") == Unreadable { problem: :bad_seed_line, line: 8 }
+}
+
 test "a move may be in either case, with either end first, and any indent and number" {
   line = each(
     "lift b3-b1, lay d3-b3",

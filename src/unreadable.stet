@@ -10,6 +10,7 @@ pub table Problem | message: LogLine {
   bad_move        | "a move has to be like \"lift A5-B5, lay B4-B5\""
   lone_move       | "this move has no picture before it"
   bad_span        | "a move's spans have to be along rows or columns of the lake"
+  bad_seed_line   | "the Seed: line has to be as it was printed, with nothing after it"
   wrong_margin    | "the picture's margin is wrong"
   wrong_width     | "this line doesn't end below the last of the column letters"
   wrong_size      | "a lake's size has to be from 3x1 to 255x255"
