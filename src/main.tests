@@ -576,3 +576,14 @@ test "a move or a heading on the end of the Seed: line makes the file unreadable
     expect refused.stderr.starts_with("planks: line 15: the Seed: line ")
   })
 }
+
+test "files that were saved with byte order marks can be joined" with scenarios {
+  saved = "\u{feff}{pasted_page()}\n".replace("\n", "\r\n")
+  with_tool(() => {
+    expect_checked("{pasted_page()}\n\u{feff}lift A5-B5, lay B4-B5\n", 1, [
+      "Puzzle 1: par 24",
+      "Not across after move 1: 23 to go, next lift B4-B5, lay B3-B4",
+    ])
+    expect_checked(saved + saved, 0, ["Puzzle 1: par 24", "Puzzle 2: par 24"])
+  })
+}
