@@ -135,15 +135,9 @@ test "no damage makes it panic" (at: u8, removed: u8, added: Text) {
   _ = read("{text[..at]}{added}{text[Int(at) + removed % 8..]}") catch _ { [] }
 }
 
-// Counts the words that moves and headings begin with, so it knows nothing of lines.
-fn expect_none_passed_over(text: Str) {
-  pages = read(text) catch _ { return }
-  expect pages.sum(page => page.moves.size) == text.lower_ascii().count("lift")
-  expect pages.count(page => page.heading_par is not none) == text.count("Puzzle")
-}
-
-test "wherever a move or a heading is pasted, it's read or else the file is refused" {
-  booklet = """
+// This has every kind of line that's printed.
+fn full_page() -> Text {
+  """
     Puzzle 1: par 2
 
     {leapfrog}
@@ -154,6 +148,17 @@ test "wherever a move or a heading is pasted, it's read or else the file is refu
     Seed: 1. Arrangements tested: 1,000. Too big to search: 12.
 
     """
+}
+
+// Counts the words that moves and headings begin with, so it knows nothing of lines.
+fn expect_none_passed_over(text: Str) {
+  pages = read(text) catch _ { return }
+  expect pages.sum(page => page.moves.size) == text.lower_ascii().count("lift")
+  expect pages.count(page => page.heading_par is not none) == text.count("Puzzle")
+}
+
+test "wherever a move or a heading is pasted, it's read or else the file is refused" {
+  booklet = full_page()
   glue = each("", " ", "\t", "\r", "\u{feff}", "\n")
   pasted = each<Text>("lift A3-B3, lay D3-E3", "2. LIFT A3-B3, LAY D3-E3", "Puzzle 2: par 9")
   for at in 0..=booklet.size {
@@ -161,4 +166,15 @@ test "wherever a move or a heading is pasted, it's read or else the file is refu
       expect_none_passed_over("{booklet[..at]}{glue}{pasted}{rest}")
     }
   }
+}
+
+// An empty file that's joined on leaves only its mark, so a line can begin with several.
+type MarkCount = Int where 0 <= it <= 3
+
+test "byte order marks at the start of any lines change nothing" (marks: [MarkCount; 30]) {
+  booklet = full_page().repeat(2)
+  var marked = ""
+  for at, line in booklet.lines() { marked.add("{"\u{feff}".repeat(marks[at])}{line}\n") }
+  expect read(marked) == read(booklet)
+  expect fault_in("{marked}\u{feff}Thanks") == fault_in("{booklet}Thanks")
 }
