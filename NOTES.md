@@ -47,7 +47,7 @@
 - If she can already walk across, `check` says `par 0`, however many spans there are.
 - `check` counts positions afresh for each search: one from the start, and one from where the moves leave her. So either may be too big when the other isn't.
 - `check` takes `~` for water anywhere between the banks, and not just where a pontoon could be.
-- The lines that `check` ignores may come anywhere, even inside a picture, and still count toward line numbers. It also ignores trailing tabs and a byte order mark.
+- The lines that `check` ignores may come anywhere, even inside a picture, and still count toward line numbers. It also ignores trailing tabs.
 - A number on the `Seed:` line is any digits, with or without commas between them.
 - A heading is spelled just as it's printed, and its puzzle's number is ignored. A move between a heading and its picture is unreadable.
 - A move's number ends with a period. From `lift` on, its spaces and its comma are as printed. A move that's unreadable makes the file so, even after an illegal one.

@@ -28,13 +28,20 @@ pub fn read(text: Str) -> List<Page> {
 fn lines_that_count(text: Str) -> List<Line> {
   var lines = List<Line>()
   for index, whole in text.lines() {
-    line = Line { number: index + 1, text: whole.trim_end() }
+    line = Line { number: index + 1, text: without_byte_order_marks(whole).trim_end() }
     if line.text.is_empty() or line.text == picture.legend or is_seed_line(line.text) { continue }
     if line.text.starts_with("Seed:") { fail line.fault(:bad_seed_line) }
     lines.push(line)
   }
 
   lines
+}
+
+// Each of several files that were joined may have begun with one, even an empty file.
+fn without_byte_order_marks(line: Str) -> Str {
+  var rest = line
+  while rest.strip_prefix("\u{feff}") is some(after) { rest = after }
+  rest
 }
 
 // It has to be worded as it's printed, so that nothing can hide in it. It may stop at any period.
