@@ -587,3 +587,7 @@ test "files that were saved with byte order marks can be joined" with scenarios 
     expect_checked(saved + saved, 0, ["Puzzle 1: par 24", "Puzzle 2: par 24"])
   })
 }
+
+test "a page may have a space for every ~, even the legend's" with scenarios {
+  with_tool(() => expect_checked(pasted_page().replace("~", " "), 0, ["Puzzle 1: par 24"]))
+}
