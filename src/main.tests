@@ -1,4 +1,5 @@
 // These run the real main, and believe only what it prints.
+import random
 import server/scenarios { CommandResult, run_command, write_file }
 import ./model
 import ./samples { horseshoe, horseshoe_moves, winding, winding_moves }
@@ -590,4 +591,19 @@ test "files that were saved with byte order marks can be joined" with scenarios 
 
 test "a page may have a space for every ~, even the legend's" with scenarios {
   with_tool(() => expect_checked(pasted_page().replace("~", " "), 0, ["Puzzle 1: par 24"]))
+}
+
+test "check finds the same in a printed booklet, whichever ~ are spaces" (seed: u64)
+    with scenarios {
+  var rng = random.new(seed)
+  with_tool(() => {
+    printed = run_command("7x5 1 2 3 -t 200 -s --seed {seed}").stdout
+    var blanked = ""
+    for mark in printed.chars {
+      blanked.push_char(if mark == '~' and rng.chance(0.5) { ' ' } else { mark })
+    }
+
+    expected = run_command("check - -s", input: printed)
+    expect expected.exit_code == 0 and run_command("check - -s", input: blanked) == expected
+  })
 }
