@@ -79,7 +79,7 @@ Any moves are then played from the start, even if the puzzle is unsolvable or to
 - `Not across after move 5:` and then the fewest further moves with the first as a hint, or `no solution`, or `too big to search`.
 - `Illegal move 3:` and the first reason that applies: `no plank there`, `out of reach`, `wrong length`, `no pontoon at an end`, `passes over a pontoon`, `another plank is in the way` or `can't be carried there`. Play stops there. Laying a plank back where it was is legal, and counts.
 
-The picture gives the lake and the stock, and its water may be `~` or a space. A move may be in either case, with either end first, and with or without its indent and number. It belongs to the last picture before it. Blank lines, trailing spaces, carriage returns, byte order marks at the start of any line, the legend and the `Seed:` line are ignored. That line has to be worded as it's printed, with any numbers, and may be cut off after any of its periods. Anything else is unreadable, such as a wrong margin, a broken plank, a move that's off the lake, or one that has landed on the end of the `Seed:` line.
+The picture gives the lake and the stock, and its water may be `~` or a space, as may the legend's. A move may be in either case, with either end first, and with or without its indent and number. It belongs to the last picture before it. Blank lines, trailing spaces, carriage returns, byte order marks at the start of any line, the legend and the `Seed:` line are ignored. That line has to be worded as it's printed, with any numbers, and may be cut off after any of its periods. Anything else is unreadable, such as a wrong margin, a broken plank, a move that's off the lake, or one that has landed on the end of the `Seed:` line.
 
 It exits with 0 if every puzzle has a par that agrees with any heading, and all given moves get her across, however slowly. Otherwise it exits with 1. If the file is unreadable, it prints nothing and exits with 2, and standard error gives the reason and any line at fault.
 

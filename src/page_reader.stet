@@ -29,7 +29,7 @@ fn lines_that_count(text: Str) -> List<Line> {
   var lines = List<Line>()
   for index, whole in text.lines() {
     line = Line { number: index + 1, text: without_byte_order_marks(whole).trim_end() }
-    if line.text.is_empty() or line.text == picture.legend or is_seed_line(line.text) { continue }
+    if line.text.is_empty() or is_legend(line.text) or is_seed_line(line.text) { continue }
     if line.text.starts_with("Seed:") { fail line.fault(:bad_seed_line) }
     lines.push(line)
   }
@@ -43,6 +43,10 @@ fn without_byte_order_marks(line: Str) -> Str {
   while rest.strip_prefix("\u{feff}") is some(after) { rest = after }
   rest
 }
+
+const legend_with_blank_water = picture.legend.replace("~", " ")
+
+fn is_legend(line: Str) -> Bool { line == picture.legend or line == legend_with_blank_water }
 
 // It has to be worded as it's printed, so that nothing can hide in it. It may stop at any period.
 fn is_seed_line(line: Str) -> Bool {
