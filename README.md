@@ -81,7 +81,7 @@ Any moves are then played from the start, even if the puzzle is unsolvable or to
 
 The picture gives the lake and the stock, and its water may be `~` or a space, as may the legend's. A move may be in either case, with either end first, and with or without its indent and number. It belongs to the last picture before it. Blank lines, trailing spaces, carriage returns, byte order marks at the start of any line, the legend and the `Seed:` line are ignored. That line has to be worded as it's printed, with any numbers, and may be cut off after any of its periods. Anything else is unreadable, such as a wrong margin, a broken plank, a move that's off the lake, or one that has landed on the end of the `Seed:` line.
 
-It exits with 0 if every puzzle has a par that agrees with any heading, and all given moves get her across, however slowly. Otherwise it exits with 1. If the file is unreadable, it prints nothing and exits with 2, and standard error gives the reason and any line at fault.
+It exits with 0 if every puzzle has a par that agrees with any heading, and all given moves get her across, however slowly. Otherwise it exits with 1. If the file is unreadable, it prints nothing and exits with 2, and standard error gives the reason and any line at fault. If the report can't be written, as on a full disk, standard error says so, and an exit code of 0 becomes 101.
 
 A booklet of 5,000 small puzzles takes 0.03 s to check, and a search that reaches the default limit about 0.2 s and 45 MB. On a 255x255 lake that's full of planks, a move takes up to about 30 ms.
 
@@ -114,7 +114,7 @@ They also stop short of the text that goes in and out. These are only tested:
 - Reading the command line, and handing on options such as `--count`, `--min-par`, `--solutions` and `--bare`.
 - That `check` reads the pictures, headings and moves that are in the file, misses none, and refuses the right files.
 - That the printed text shows what was found: each picture, each move, and `check`'s lines with their numbers and hints.
-- The exit codes.
+- The exit codes, and that lost output is reported.
 
 **Checked on every run.** Each puzzle that's made, bare or not, gets a last check before it's printed, and the program panics if that fails. It's proved that no puzzle skips this approval, and that passing it means all of these:
 - It has the lake and the stock on the command line, with one pontoon on each bank and none outside.

@@ -51,7 +51,8 @@ claim before Console.print(text) {
     or (last report.describe returned described and text == described)
 }
 
-claim never uses Stdout except [Console.print, cli.read, cli.report]  // cli prints the help.
+// cli prints the help.
+claim never uses Stdout except [Console.print, Stdout.flush, cli.read, cli.report]
 
 // Makes puzzles in which a walker crosses a lake by carrying planks between pontoons.
 // `planks check FILE` checks saved or edited puzzles, and a reader's moves. See `planks check -h`.
@@ -101,7 +102,14 @@ CheckOptions is cli.Cli { solutions as "-s --solutions", command as "COMMAND" }
 fn main() -> u8 {
   arguments = Env.args()
   words = arguments.map(argument => argument[..])
-  if words.has("check") { check_pages() } else { make_puzzles(words) }
+  code = if words.has("check") { check_pages() } else { make_puzzles(words) }
+
+  // The runtime says this by itself, but only in place of a 0.
+  if code != 0 and Stdout.flush() is :failed(_) {
+    return io.report(code, "The program couldn't write its standard output.")
+  }
+
+  code
 }
 
 fn check_pages() -> u8 {
