@@ -607,3 +607,17 @@ test "check finds the same in a printed booklet, whichever ~ are spaces" (seed: 
     expect expected.exit_code == 0 and run_command("check - -s", input: blanked) == expected
   })
 }
+
+test "ordinary stocks of long planks get a puzzle" with scenarios {
+  set_time_limit(120s)
+  brief = each(
+    samples.brief_of(12, 8, [4, 5]),
+    samples.brief_of(12, 8, [4, 4, 5]),
+    samples.brief_of(14, 10, [5, 6]),
+    samples.brief_of(14, 10, [5, 5, 6]),
+    samples.brief_of(10, 8, [4, 4, 7]),
+    samples.brief_of(9, 7, [4, 5, 6]),
+    samples.brief_of(8, 6, [3, 3, 5]),
+  )
+  with_tool(() => expect expect_right_page(brief, "--tries 20000 --seed 1").1 >= 1)
+}

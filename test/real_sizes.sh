@@ -26,6 +26,15 @@ test "$(grep -c '^Puzzle' out)" -ge 50
 "$PROGRAM" 7x5 1 2 3 --count 200000 --tries 16 --seed 1 > out
 test "$(grep -c '^Puzzle' out)" -ge 1000
 
+# Long planks get a puzzle from every seed, and `check` confirms it.
+for brief in '12x8 4 5' '12x8 4 4 5' '14x10 5 6' '14x10 5 5 6' '10x8 4 4 7' '9x7 4 5 6' '8x6 3 3 5'
+do
+  for seed in $(seq 20); do
+    "$PROGRAM" $brief --solutions --seed "$seed" > out
+    "$PROGRAM" check out > checked
+  done
+done
+
 # One row of 64 spans uses every bit of a layout, and has just one puzzle.
 "$PROGRAM" 65x1 1 --seed 1 > out
 test "$(grep '^Puzzle' out)" = "Puzzle 1: par 63"

@@ -35,5 +35,8 @@ prints 1286586281 9x7 1 2 2 3 --min-par 28 -n 32 -t 16000 --seed 2
 prints 1297927274 9x7 4 --seed 1
 prints 345505703 6x7 2 3 --seed 3
 
+# These planks are long, but have always got their puzzles easily.
+prints 1075856075 12x8 3 4 -n 1 --seed 1
+
 # Pontoons that the solutions don't use are left out.
 prints 4001244658 7x5 1 2 3 --seed 2 --bare
