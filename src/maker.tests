@@ -2,6 +2,7 @@ import ./model
 import ./plain
 import ./puzzle { Lake }
 import ./samples { move, read_picture }
+import ./survey
 
 fn batch_for(seed: u64, tries: Count = 8000) -> Batch {
   brief = Brief { lake: Lake { width: 7, height: 5 }, stock: [1, 2, 3] }
@@ -145,4 +146,29 @@ test "of a puzzle's copies, in any rows and either way up, only the first is cho
 
   rng.shuffle(edit copies)
   expect choose(copies, copies.size, 1) == [copies[0]]
+}
+
+// Every stock of two or three planks from 3 to 7.
+fn long_stocks() -> List<arrange.Stock> {
+  var stocks = List<arrange.Stock>()
+  for a in 3..=7 {
+    for b in a..=7 {
+      stocks.push([a, b])
+      for c in b..=7 { stocks.push([a, b, c]) }
+    }
+  }
+
+  stocks
+}
+
+test "a run finds nothing only if trying every short route finds nothing too" {
+  set_time_limit(120s)
+  (width, height) = each<(u8, u8)>((7, 5), (8, 6), (9, 7), (10, 8), (12, 8), (14, 10))
+  plan = Plan { count: 1, min_par: 1, tries: 10_000, limit: 20_000, seed: 1 }
+  briefs = long_stocks().map(stock => samples.brief_of(width, height, stock))
+  fruitless = briefs.filter(brief => {
+    brief.obstacle() is none and make(brief, plan).puzzles.is_empty()
+  })
+
+  expect fruitless.filter(brief => survey.find_puzzle(brief) is not none) == []
 }
