@@ -96,6 +96,7 @@ A booklet of 5,000 small puzzles takes 0.03 s to check, and a search that reache
 | carries, scout | A faster breadth-first search, a level at a time, which gives only a verdict |
 | memo, judge | Rate each change from memory, by resuming a search, by the scout, or else by the solver |
 | arrange, change, climb | Draft an easy puzzle, propose changes to it, and anneal it into a long one |
+| sketch | Draws freer arrangements, which may have no solution, for the stocks that drafts can't fit |
 | maker | Has many climbs take turns on all cores, and chooses their best puzzles |
 | symmetry | Turns puzzles upside down and moves them up, so that repeats can be found |
 | bare | Leaves out the chosen puzzles' unused pontoons, unless that would spoil them |

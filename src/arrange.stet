@@ -90,7 +90,7 @@ fn build_route(lake: Lake, edit unused: List<Length>, edit rng: Rng) -> Route? {
   Route { bridged, gaps }
 }
 
-fn persist(attempt: fn() -> Point?) -> Point? {
+pub fn persist(attempt: fn() -> Point?) -> Point? {
   for _ in 0..patience {
     if attempt() is some(point) { return point }
   }
@@ -100,7 +100,7 @@ fn persist(attempt: fn() -> Point?) -> Point? {
 
 // Lays a plank from a pontoon, with a new pontoon under its far end if need be, and returns that
 // end. If the rules forbid it, this changes nothing and returns none.
-fn build(edit arrangement: Puzzle, from: Point, heading: Heading, length: Length) -> Point? {
+pub fn build(edit arrangement: Puzzle, from: Point, heading: Heading, length: Length) -> Point? {
   to = try site(arrangement, from, heading, length)
   plank = Span.between(from, to)
   if arrangement.planks.any(other => plank.collides_with(other)) { return none }
@@ -111,7 +111,7 @@ fn build(edit arrangement: Puzzle, from: Point, heading: Heading, length: Length
 }
 
 // Returns the point that far away, if a pontoon may be there: in open water, or at the goal.
-fn site(arrangement: Puzzle, from: Point, heading: Heading, distance: Length) -> Point? {
+pub fn site(arrangement: Puzzle, from: Point, heading: Heading, distance: Length) -> Point? {
   row = try u8.of(Int(from.row) + distance * heading.down)
   column = try u8.of(Int(from.column) + distance * heading.across)
   point = Point { row, column }
@@ -122,7 +122,7 @@ fn site(arrangement: Puzzle, from: Point, heading: Heading, distance: Length) ->
 }
 
 // There may be one there already.
-fn add_pontoon(edit arrangement: Puzzle, point: Point) {
+pub fn add_pontoon(edit arrangement: Puzzle, point: Point) {
   at = arrangement.pontoons.partition_point(other => other < point)
   if arrangement.pontoons.get(at) != point { arrangement.pontoons.insert(at, point) }
 }
