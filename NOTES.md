@@ -40,7 +40,8 @@
 - A plank that would fit only from bank to bank is refused for making puzzles, since it would leave nothing to solve.
 - An arrangement is too big if a search that tries spans in reading order has listed more than `--max-positions` positions by the time it gets across or runs out of moves.
 - A run uses all its tries, even when every draft is too big.
-- A lake and stock whose only puzzles keep planks away from the route, such as `5x2 2 2`, may find nothing.
+- Authors reprint booklets from their seeds, so a run whose first 16 searches find a puzzle from their drafts has to keep printing the same bytes.
+- Whether a run starts again from sketches doesn't depend on `--count` or `--min-par`. It does so even if a search after the 16th found a puzzle, and then chooses among the puzzles of both rounds. The counts cover both.
 - If a puzzle fails the checks before it's printed, which takes a bug, the run stops there with a panic. The puzzles before it stand.
 - A search's random choices depend only on the seed and its number. The counts of arrangements cover all the searches. A try that breaks a rule isn't counted as an arrangement tested. An arrangement that comes up again is counted again.
 - The options of `check` may come before or after that word. It refuses those that are only for making puzzles.

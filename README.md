@@ -37,7 +37,13 @@ Seed: 1. Arrangements tested: 66,696.
 
 Each search offers one puzzle, so a count above 16 adds one search for each further puzzle. Each of those gets a sixteenth of `--tries`, rounded up, and takes nothing from the others. So `-n 160` takes about ten times as long as `-n 16`. A puzzle that has an earlier one's solution, in any rows and either way up, is left out.
 
-It exits with 1 if it finds no puzzle, and with 2 for a bad command line or a plainly hopeless lake and stock. Finding no puzzle doesn't show that there is none.
+It exits with 1 if it finds no puzzle, and with 2 for a bad command line or a plainly hopeless lake and stock. 
+Each search starts from a *draft*, whose route is sure to be crossable. Long planks, as in `12x8 4 5`, often leave no room for one. So if the first 16 searches find no puzzle at all, every search starts again with as many tries, from a *sketch*. Its route may cross itself or branch, and a plank that doesn't fit beside it may lie out of her reach, as in `5x2 2 2`.
+
+Finding no puzzle doesn't show that there is none. These are still missed:
+- Puzzles that chance seldom hits on. `18x11 5 9 10` may need more `--tries` or another seed. So may a lake so wide that its route needs nearly all of the 64 spans, and `255x255 1 4` finds nothing.
+- Puzzles that only a sketch would find, if `--tries` is below 10,000, or if any arrangement of those 16 searches was too big to search. Such a run doesn't start again.
+- Longer puzzles that only a sketch would find, if a draft gave any puzzle, even one below `--min-par`. So where drafts are rare, as for `7x5 1 5 5`, one seed may print fewer or shorter puzzles than another.
 
 A lake's side is at most 255, and a puzzle has at most 64 spans that its planks could lie on. An arrangement with more spans or too many positions is counted as "too big to search", and is never printed. So a very wide lake spends its spans on a fairly straight route, and the best puzzles come from lakes up to about 20 wide with three to six planks.
 
@@ -97,7 +103,7 @@ A booklet of 5,000 small puzzles takes 0.03 s to check, and a search that reache
 | memo, judge | Rate each change from memory, by resuming a search, by the scout, or else by the solver |
 | arrange, change, climb | Draft an easy puzzle, propose changes to it, and anneal it into a long one |
 | sketch | Draws freer arrangements, which may have no solution, for the stocks that drafts can't fit |
-| maker | Has many climbs take turns on all cores, and chooses their best puzzles |
+| maker | Has many climbs take turns on all cores, starts them again from sketches if need be, and chooses their best puzzles |
 | symmetry | Turns puzzles upside down and moves them up, so that repeats can be found |
 | bare | Leaves out the chosen puzzles' unused pontoons, unless that would spoil them |
 | referee | Replays moves with plain coordinates, and says why one is illegal |
@@ -132,7 +138,7 @@ So those hold even if the code that invents puzzles has a bug. The program also 
 - **Choosing** among the puzzles that the searches offer gives at most `--count`, longest first, and none below `--min-par`. The first is as long as any that was offered. Which of the others it leaves out is only tested.
 - **With `--bare`,** a puzzle gains nothing, and loses only pontoons that its solution doesn't use. Leaving them out doesn't change its number, its par or its moves. That any pontoon does go, and which ones stay, are only tested.
 - **A page** has the approved puzzle, its par and, if they're asked for, all its moves in order.
-- **The small changes** that turn an easy puzzle into a long one keep its planks legal, and its lake and stock the same. Drafting the easy puzzle, and tidying the long one, are only tested.
+- **The small changes** that turn an easy puzzle into a long one keep its planks legal, and its lake and stock the same. Drafting or sketching the easy puzzle, and tidying the long one, are only tested.
 - **The memory of recent results** never takes one arrangement's key for another's, and no two arrangements of a lake have the same key. Storing one result changes only its own place. The faster search's table likewise gives the entry for the planks that were asked for, and a new entry says correctly where the carried plank fits. That the results themselves are right is only tested.
 
 **Proved of `check`,** once it has read a page:
@@ -148,7 +154,8 @@ So those hold even if the code that invents puzzles has a bug. The program also 
 - That pictures and moves are spelled correctly. They're read back, with their margins, on lakes up to 255x255.
 - That `check` confirms whatever is printed, given as many positions, and that its hints follow the printed solution without needing more, unless the picture is bare. Its findings are compared with the plain model's in random games.
 - That `check` reads headings, moves and pictures correctly, and names the right line. Sample pictures have each character changed in turn, and have to be refused or else read as what they show. A move or a heading is pasted at every byte of a booklet, and has to be read or else refused.
-- That drafts are legal, and that approval never refuses what a climb finds.
+- That drafts and sketches are legal, and that approval never refuses what a climb finds.
+- That long planks get their puzzles. For every stock of two or three planks from 3 to 7, on six lakes from 7x5 to 14x10, a run finds nothing only if trying every route of up to nine spans (src/survey.tests) finds nothing too.
 - That the shortcuts change no answer. The scout's search, its spare exits, its table's having no repeats and the judge's choice of shortcut aren't proved. On long runs of changes, with up to seven planks and 64 spans, each of the judge's verdicts is compared with the solver's, and the scout is tried at limits on each side of the solver's count. Whole climbs are compared with plain ones (src/plain.tests), and test/same_puzzles.sh pins what a number of seeds print. A slip here could change a seed's puzzles or counts, or cause a panic.
 - That repeats are left out, and nothing else is. On small lakes, the choice is checked against all of each puzzle's shortest solutions, in any rows and either way up. Of a puzzle's copies in other rows or upside down, just one is chosen.
 - That a puzzle, as it's made, has no pontoon that makes no difference to the search.

@@ -6,6 +6,7 @@ import ./change { Arrangement, lengths_in }
 import ./judge { Judge }
 import ./puzzle { Lake, Move, Puzzle }
 import ./rules { is_well_made }
+import ./sketch
 import ./solver { Verdict }
 
 // The moves are a shortest solution. `positions` is how many the search found on the way.
@@ -16,22 +17,28 @@ pub data Tally { tested: Int = 0, too_big: Int = 0 }
 
 pub data Climb { best: Solved?, tally: Tally }
 
+// What a climb starts from.
+pub type Origin = draft | sketch
+
 data Rated { puzzle: Puzzle, par: Int }
 
-// `first_try` is how many tries it took to get a draft.
+// `first_try` is how many tries it took to get a draft or a sketch.
 type Ascent { current: Arrangement, par: Int, best: Rated, first_try: Int }
 
-// A climb that can be put down and taken up again. A try is one attempt at a draft or a change.
-// Those that break a rule aren't tested.
+// A climb that can be put down and taken up again. A try is one attempt at a draft, a sketch or a
+// change. Those that break a rule aren't tested.
 pub type Climber {
   tries: Int,
   tried: Int = 0,
   rng: Rng,
+  origin: Origin,
   tally: Tally = Tally {},
   ascent: Ascent? = none,
 }
 
-pub fn Climber.new(tries: Int, rng: Rng) -> Climber { Climber { tries, rng } }
+pub fn Climber.new(tries: Int, rng: Rng, origin: Origin = :draft) -> Climber {
+  Climber { tries, rng, origin }
+}
 
 pub fn Climber.is_done(self) -> Bool { @tried == @tries }
 
@@ -40,8 +47,16 @@ pub fn Climber.advance(edit self, brief: Brief, edit searcher: Judge, more: Int)
   end = @tried + min(more, @tries - @tried)
   while @ascent is none and @tried < end {
     @tried += 1
-    drafted = arrange.draft(brief, edit @rng) else continue
+    attempt = match @origin {
+      :draft => arrange.draft(brief, edit @rng)
+      :sketch => sketch.draw(brief, edit @rng)
+    }
+
+    drafted = attempt else continue
     par = @tally.count(searcher.rate(drafted)) else continue
+
+    // Where sketches are needed, small changes seldom make a puzzle out of a bridge.
+    if par == 0 and @origin is :sketch { continue }
     best = Rated { puzzle: drafted, par }
     @ascent = Ascent { current: Arrangement.of(drafted), par, best, first_try: @tried }
   }

@@ -129,3 +129,18 @@ test "for any brief, a climb gives what the plain one does, and that's approved"
   var exact = solver.Solver.new(positions)
   expect approval.approve(brief, best.puzzle, best.moves, edit exact) succeeds
 }
+
+test "for any brief, a climb from a sketch ends on a puzzle that's approved, if on any" (
+  width: Width,
+  height: Height,
+  lengths: Lengths,
+  seed: u64,
+) {
+  brief = brief_of(width, height, lengths.map(length => puzzle.Length(length)))
+  var climber = Climber.new(300, random.new(seed), :sketch), searcher = Judge.new(brief, 500, 300)
+  climber.advance(brief, edit searcher, 300)
+  best = climber.finish(edit searcher).best else return
+  var exact = solver.Solver.new(500)
+  expect not best.moves.is_empty()
+  expect approval.approve(brief, best.puzzle, best.moves, edit exact) succeeds
+}

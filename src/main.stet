@@ -66,7 +66,8 @@ data Options {
   // keep its par, to keep it small enough to search, or to tell it from another puzzle
   bare: Bool,
   // share N attempts to draft or change an arrangement among 16 searches; each puzzle above 16
-  // adds a search with a sixteenth of N, rounded up
+  // adds a search with a sixteenth of N, rounded up; from 10000 up, searches that find no puzzle at
+  // all may start again with as many
   tries: Count = 200_000,
   max_positions: PositionLimit = 20_000,  // give up on an arrangement after N positions
   seed: u64?,                             // repeat an earlier run

@@ -3,7 +3,7 @@ import cores
 import parallel
 import random
 import ./arrange { Brief }
-import ./climb { Climb, Climber, Solved, Tally }
+import ./climb { Climb, Climber, Origin, Solved, Tally }
 import ./judge { Judge }
 import ./puzzle { Move, Puzzle }
 import ./solver { PositionLimit, Solver }
@@ -12,6 +12,9 @@ import ./symmetry { flip_move, flip_puzzle, raise_to_top }
 // This many climbs share the tries. It doesn't depend on the number of cores, so that the puzzles
 // don't either.
 const min_climbs = 16
+
+// With fewer tries, even an easy lake and stock may find nothing.
+const min_tries_to_be_stuck = 10_000
 
 // These affect only the time and the memory. A short climb is done in one turn, and a run of very
 // many climbs doesn't begin them all at once.
@@ -30,34 +33,53 @@ pub data Batch { puzzles: List<Solved>, tally: Tally }
 // leaves no core idle. A judge has most of the memory, so there's only one for each core.
 type Agenda {
   climb_count: Count,
+  origin: Origin,
   waiting: Deque<(Int, Climber)> = Deque(),
   judges: List<Box<Judge>> = [],
-  bests: List<Solved?> = [],  // There's one for each climb that has begun.
-  tally: Tally = Tally {},
+  climbs: List<Climb> = [],  // There's one for each that has begun, which is empty until it ends.
 }
 
 type Turn { index: Int, climber: Climber, judge: Box<Judge>, finished: Climb? = none }
 
 pub fn make(brief: Brief, plan: Plan) -> Batch {
+  var climbs = run_climbs(brief, plan, :draft)
+
+  // The count has no say in this, since it looks only at the climbs that every run has.
+  if plan.tries >= min_tries_to_be_stuck and climbs[..min_climbs].all(is_stuck) {
+    climbs.append(run_climbs(brief, plan, :sketch))
+  }
+
+  Batch {
+    puzzles: choose(climbs.filter_map(climbed => climbed.best), plan.count, plan.min_par),
+    tally: Tally {
+      tested: climbs.sum(climbed => climbed.tally.tested),
+      too_big: climbs.sum(climbed => climbed.tally.too_big),
+    },
+  }
+}
+
+// It found nothing to solve, and not because of a limit on searching.
+fn is_stuck(climbed: Climb) -> Bool {
+  climbed.tally.too_big == 0 and (climbed.best?.moves.is_empty() else true)
+}
+
+fn run_climbs(brief: Brief, plan: Plan, origin: Origin) -> List<Climb> {
   // A climb offers only its best puzzle, since its runners-up would be near copies of that one.
   climb_count = max(plan.count, min_climbs)
   tries_per_turn = max(plan.tries / min_climbs / turns_per_climb, min_tries_per_turn)
   done = parallel.work_through(
-    Agenda { climb_count },
+    Agenda { climb_count, origin },
     at_once: cores.count(),
     next: (edit agenda) => agenda.next_turn(brief, plan),
     run: (take turn) => play(turn, brief, tries_per_turn),
     finish: (edit agenda, take turn) => agenda.end_turn(turn),
   )
 
-  Batch {
-    puzzles: choose(done.bests.filter_map(best => best), plan.count, plan.min_par),
-    tally: done.tally,
-  }
+  done.climbs
 }
 
 fn Agenda.next_turn(edit self, brief: Brief, plan: Plan) -> Turn? {
-  has_room = @bests.size < @climb_count and @waiting.size < max_waiting
+  has_room = @climbs.size < @climb_count and @waiting.size < max_waiting
   (index, climber) = if has_room { @begin_climb(plan) } else { try @waiting.pop_front() }
   Turn {
     index,
@@ -67,9 +89,9 @@ fn Agenda.next_turn(edit self, brief: Brief, plan: Plan) -> Turn? {
 }
 
 fn Agenda.begin_climb(edit self, plan: Plan) -> (Int, Climber) {
-  index = @bests.size
-  @bests.push(none)
-  (index, Climber.new(tries_for(index, plan.tries), random.stream(plan.seed, index)))
+  index = @climbs.size
+  @climbs.push(Climb { best: none, tally: Tally {} })
+  (index, Climber.new(tries_for(index, plan.tries), random.stream(plan.seed, index), @origin))
 }
 
 // The count has no say in this, so a larger one only adds climbs to those of a smaller one.
@@ -88,9 +110,7 @@ fn Agenda.end_turn(edit self, take turn: Turn) {
   Turn { index, climber, judge, finished } = take turn
   @judges.push(judge)
   if finished is some(climbed) {
-    @bests[index] = climbed.best
-    @tally.tested += climbed.tally.tested
-    @tally.too_big += climbed.tally.too_big
+    @climbs[index] = climbed
   } else {
     @waiting.push_back((index, climber))
   }

@@ -172,3 +172,35 @@ test "a run finds nothing only if trying every short route finds nothing too" {
 
   expect fruitless.filter(brief => survey.find_puzzle(brief) is not none) == []
 }
+
+test "a run is just its drafts' climbs if it finds a puzzle, meets a limit or has few tries" {
+  (brief, tries, limit) = each(
+    (samples.brief_of(7, 5, [2, 3, 3, 5]), 200_000, 1000),  // Most of its climbs get no draft.
+    (samples.brief_of(7, 5, [1, 2, 3]), 10_000, 1),
+    (samples.brief_of(12, 8, [4, 5]), 9984, 1000),
+  )
+  climbs =
+    List.filled_by(16, index => plain.climb(brief, tries / 16, limit, random.stream(1, index)))
+  min_par = each(1, 99)
+  batch = make(brief, Plan { count: 3, min_par, tries, limit, seed: 1 })
+  expect batch.puzzles == choose(climbs.filter_map(climbed => climbed.best), 3, min_par)
+  expect batch.tally.tested == climbs.sum(climbed => climbed.tally.tested)
+}
+
+test "a plank may be left out of her reach, if there's no other puzzle" {
+  plan = Plan { count: 1, min_par: 1, tries: 10_000, limit: 1000, seed: 1 }
+  expect first_par(make(samples.brief_of(5, 2, [2, 2]), plan)) == 1
+}
+
+// Drafts fit the last two so seldom that it may be only a later climb that gets one.
+test "a larger count never gives a shorter first puzzle of long planks either" {
+  set_time_limit(120s)
+  brief = each(
+    samples.brief_of(12, 8, [4, 4, 5]),
+    samples.brief_of(7, 5, [1, 5, 5]),
+    samples.brief_of(7, 5, [2, 3, 3, 5]),
+  )
+  plan = Plan { count: 1, min_par: 1, tries: 10_000, limit: 1000, seed: u64(each(0..4)) }
+  pars = [1, 16, 17, 64].map(count => first_par(make(brief, Plan { ..plan, count: Count(count) })))
+  expect pars.is_sorted() and pars[0] > 0
+}

@@ -50,3 +50,8 @@ cmp first alone
 "$PROGRAM" 8x6 1 2 3 --solutions --count 100 --seed 5 > first
 STET_CORES=1 "$PROGRAM" 8x6 1 2 3 --solutions --count 100 --seed 5 > alone
 cmp first alone
+
+# Nor when the searches start again from sketches.
+"$PROGRAM" 12x8 4 4 5 --solutions --count 100 --seed 5 > first
+STET_CORES=1 "$PROGRAM" 12x8 4 4 5 --solutions --count 100 --seed 5 > alone
+cmp first alone
