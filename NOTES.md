@@ -1,10 +1,7 @@
 # Notes
 
 ## Open questions
-1. Should `--bare` leave out an unused pontoon even where that breaks rule 6, 9 or 11? The ticket leaves out every one, but doesn't name those rules, so they win and the pontoon stays. That happens in three ways:
-   - No plank may pass over a pontoon, so an unused one can block a shortcut. Without C3, the third puzzle of `7x5 1 2 3 --seed 6` could be solved in fewer moves than its heading says. This is common, and affects about one puzzle in four on a 14x10 lake.
-   - The gap that it leaves can take a search past `--max-positions` or 64 spans, so that `check` couldn't confirm the par.
-   - It can be all that tells two puzzles apart, as C2 is for the first and third of `5x3 1 2 --seed 1`.
+None.
 
 ## Rules that must always hold
 1. Planks never cross each other.
@@ -34,7 +31,7 @@
 - Puzzles that have only some of their shortest solutions in common may both be printed, as the first and third of `5x3 1 2 --seed 1` are.
 - Of two puzzles with the same par, the one with more positions to explore comes first.
 - A pontoon that makes no difference to the search is left out. False trails are kept, except with `--bare`.
-- With `--bare`, a picture loses all its unused pontoons if rules 6, 9 and 11 allow that. Otherwise they go one at a time in reading order, until none can.
+- With `--bare`, a picture loses all its unused pontoons if rules 6, 9 and 11 allow that. Otherwise they go one at a time in reading order, until none can. The page doesn't mark one that stays.
 - A bare picture is a repeat if the solver would solve it just as it does another of the run's pictures, both ways up and in any rows. Of two puzzles that would come out the same, the one whose solutions would change keeps a pontoon. If both would change, the later does.
 - A bare picture may have a new solution that's as short as the listed one. That alone keeps no pontoon, so `check` may list or hint at the new one.
 - A plank that would fit only from bank to bank is refused for making puzzles, since it would leave nothing to solve.
