@@ -156,7 +156,7 @@ So those hold even if the code that invents puzzles has a bug. The program also 
 - That `check` reads headings, moves and pictures correctly, and names the right line. Sample pictures have each character changed in turn, and have to be refused or else read as what they show. A move or a heading is pasted at every byte of a booklet, and has to be read or else refused.
 - That drafts and sketches are legal, and that approval never refuses what a climb finds.
 - That long planks get their puzzles. For every stock of two or three planks from 3 to 7, on six lakes from 7x5 to 14x10, a run finds nothing only if trying every route of up to nine spans (src/survey.tests) finds nothing too.
-- That the shortcuts change no answer. The scout's search, its spare exits, its table's having no repeats and the judge's choice of shortcut aren't proved. On long runs of changes, with up to seven planks and 64 spans, each of the judge's verdicts is compared with the solver's, and the scout is tried at limits on each side of the solver's count. Whole climbs are compared with plain ones (src/plain.tests), and test/same_puzzles.sh pins what a number of seeds print. A slip here could change a seed's puzzles or counts, or cause a panic.
+- That the shortcuts change no answer. The scout's search, its spare exits, its table's having no repeats and the judge's choice of shortcut aren't proved. On long runs of changes, with up to seven planks and 64 spans, each of the judge's verdicts is compared with the solver's, and the scout is tried at limits on each side of the solver's count. Whole climbs from drafts are compared with plain ones (src/plain.tests), and test/same_puzzles.sh pins what a number of seeds print. A slip here could change a seed's puzzles or counts, or cause a panic.
 - That repeats are left out, and nothing else is. On small lakes, the choice is checked against all of each puzzle's shortest solutions, in any rows and either way up. Of a puzzle's copies in other rows or upside down, just one is chosen.
 - That a puzzle, as it's made, has no pontoon that makes no difference to the search.
 - That `--bare` leaves out every unused pontoon but those that are needed, by the plain model on thousands of random arrangements. That it prints no repeats, by all of each puzzle's shortest solutions on small lakes. That a seed makes the same puzzles with it, and nothing but the pictures changes, by comparing whole booklets.

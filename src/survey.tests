@@ -1,5 +1,5 @@
 // Looks for a puzzle by trying every short route, and every way to lay the stock between its
-// pontoons. It's slow, and shares nothing with the code that invents puzzles.
+// pontoons. It's slow, and knows nothing of drafts or sketches.
 import ./arrange { Brief }
 import ./model
 import ./puzzle { Point, Puzzle, Span }
