@@ -621,3 +621,19 @@ test "ordinary stocks of long planks get a puzzle" with scenarios {
   )
   with_tool(() => expect expect_right_page(brief, "--tries 20000 --seed 1").1 >= 1)
 }
+
+test "with under 10,000 tries, a run doesn't start again from sketches" with scenarios {
+  stderr = "planks: found no puzzle of par 1 or more. Seed: 1. Arrangements tested: 0.\n"
+  with_tool(() => {
+    expect run_command("12x8 4 5 -t 9999 --seed 1") == CommandResult { exit_code: 1, stderr }
+  })
+}
+
+test "a fault that's between two lines names both" with scenarios {
+  input = "Puzzle 1: par 5\n\n{horseshoe.replace("1  ##", "1  #@")}\n"
+  reason = "a bank has only #, and one @ in the west or one X in the east"
+  with_tool(() => {
+    expect run_command("-s check -", input: input)
+      == CommandResult { exit_code: 2, stderr: "planks: line 8: {reason} (see also line 4)\n" }
+  })
+}

@@ -3,12 +3,15 @@
 # checksum may change only with a rule in NOTES.md or README.md.
 set -e
 
-prints() {
+# Takes the checksum to expect, and then the whole command line.
+prints_just() {
   expected=$1
   shift
-  "$PROGRAM" "$@" --solutions > out
+  "$PROGRAM" "$@" > out
   test "$(cksum < out | cut -d ' ' -f 1)" = "$expected" || { echo "changed: $*"; exit 1; }
 }
+
+prints() { prints_just "$@" --solutions; }
 
 prints 994753601 7x5 1 2 3 -n 10 -t 400000 --seed 1
 prints 2297704134 9x7 1 2 2 3 -n 20 -t 100000 --seed 2
@@ -40,3 +43,12 @@ prints 1075856075 12x8 3 4 -n 1 --seed 1
 
 # Pontoons that the solutions don't use are left out.
 prints 4001244658 7x5 1 2 3 --seed 2 --bare
+
+# One stays for the par, to tell two puzzles apart, and to keep a search within its limit.
+prints_just 3031935817 7x5 1 2 3 --seed 6 --bare
+prints 2237623835 5x3 1 2 --seed 1 --bare
+prints_just 1005728849 8x6 1 2 3 -t 5000 -n 2 --seed 5 --max-positions 60 --bare
+
+# These start again from sketches.
+prints 307946291 12x8 4 4 5 -n 2 --seed 1
+prints 113535349 5x2 2 2 --seed 1
