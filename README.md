@@ -104,7 +104,7 @@ A booklet of 5,000 small puzzles takes 0.03 s to check, and a search that reache
 | arrange, change, climb | Draft an easy puzzle, propose changes to it, and anneal it into a long one |
 | sketch | Draws freer arrangements, which may have no solution, for the stocks that drafts can't fit |
 | maker | Has many climbs take turns on all cores, starts them again from sketches if need be, and chooses their best puzzles |
-| symmetry | Turns puzzles upside down and moves them up, so that repeats can be found |
+| repeats, symmetry | Tell whether a puzzle repeats another, in any rows and either way up |
 | bare | Leaves out the chosen puzzles' unused pontoons, unless that would spoil them |
 | referee | Replays moves with plain coordinates, and says why one is illegal |
 | approval | Checks a puzzle against the brief, the referee and the solver, before it's printed |

@@ -1,28 +1,19 @@
 // Leaves out the pontoons that solutions don't use, for `--bare`. An unused pontoon can still
 // matter, since no plank may pass over it. So one stays if the puzzle would be spoiled without it.
 import ./climb { Solved }
-import ./puzzle { Move, Point, Puzzle }
+import ./puzzle { Point, Puzzle }
+import ./repeats { Signatures }
 import ./rules { is_ever_used, lacks_only_unused }
 import ./solver { PositionLimit, Solver }
-import ./symmetry { flip_puzzle, raise_to_top }
 
-// The solver's solution to a puzzle each way up, raised to the top. Puzzles that have the same
-// shortest solutions, in any rows, have the same signature.
-data Signature { upright: List<Move>, upside_down: List<Move> }
-
-// `taken` has the signatures of the run's puzzles as they now stand, except one that's being
-// thinned. Upside down, a search may pass the limit that the puzzle keeps to, so it has no limit.
-type Stripper { limited: Solver, unlimited: Solver, taken: Set<Signature> = Set() }
+// `signatures` has the run's puzzles as they now stand, except one that's being thinned.
+type Stripper { exact: Solver, signatures: Signatures }
 
 pub fn strip(edit puzzles: List<Solved>, limit: PositionLimit) {
   claim are_thinned(old puzzles, puzzles)
 
-  var stripper = Stripper {
-    limited: Solver.new(limit),
-    unlimited: Solver.new(solver.highest_limit),
-  }
-
-  for solved in puzzles { stripper.taken.add(stripper.signature(solved.puzzle)) }
+  var stripper = Stripper { exact: Solver.new(limit), signatures: Signatures.new() }
+  for solved in puzzles { stripper.signatures.add(solved.puzzle) }
 
   // A pontoon that stayed may only have been needed because of one that has gone since.
   var sank_any = true
@@ -50,7 +41,7 @@ fn Stripper.thin(edit self, edit solved: Solved) -> Bool {
   spare = solved.puzzle.pontoons.filter(pontoon => not is_used(solved, pontoon))
   if spare.is_empty() { return false }
 
-  _ = @taken.swap_remove(@signature(solved.puzzle))
+  @signatures.remove(solved.puzzle)
   var sank_any = @try_sinking(edit solved, spare)
   if not sank_any {
     for pontoon in spare {
@@ -58,7 +49,7 @@ fn Stripper.thin(edit self, edit solved: Solved) -> Bool {
     }
   }
 
-  @taken.add(@signature(solved.puzzle))
+  @signatures.add(solved.puzzle)
   sank_any
 }
 
@@ -77,29 +68,15 @@ fn Stripper.try_sinking(edit self, edit solved: Solved, spare: [Point]) -> Bool 
 
   pontoons = solved.puzzle.pontoons.filter(pontoon => not spare.has(pontoon))
   fewer = Puzzle { ..solved.puzzle, pontoons }
-  verdict = @limited.solve(fewer) catch reason {
+  verdict = @exact.solve(fewer) catch reason {
     match reason {
       :too_many_spans => return false
       :misplaced_plank => panic("a plank keeps its pontoons")
     }
   }
 
-  if verdict != :par(solved.moves.size) or @is_repeat(fewer) { return false }
+  if verdict != :par(solved.moves.size) or @signatures.is_repeat(fewer) { return false }
   solved.puzzle = fewer
-  solved.positions = @limited.positions()
+  solved.positions = @exact.positions()
   true
-}
-
-fn Stripper.is_repeat(edit self, given: Puzzle) -> Bool {
-  own = @signature(given)
-  @taken.has(own) or @taken.has(Signature { upright: own.upside_down, upside_down: own.upright })
-}
-
-fn Stripper.signature(edit self, given: Puzzle) -> Signature {
-  Signature { upright: @raised_solution(given), upside_down: @raised_solution(flip_puzzle(given)) }
-}
-
-fn Stripper.raised_solution(edit self, given: Puzzle) -> List<Move> {
-  _ = @unlimited.solve(given) catch _ { panic("a puzzle with a par has a chart either way up") }
-  raise_to_top(@unlimited.solution() else panic("a puzzle has the same par either way up"))
 }

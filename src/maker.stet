@@ -5,9 +5,8 @@ import random
 import ./arrange { Brief }
 import ./climb { Climb, Climber, Origin, Solved, Tally }
 import ./judge { Judge }
-import ./puzzle { Move, Puzzle }
-import ./solver { PositionLimit, Solver }
-import ./symmetry { flip_move, flip_puzzle, raise_to_top }
+import ./repeats { Solutions }
+import ./solver { PositionLimit }
 
 // This many climbs share the tries. It doesn't depend on the number of cores, so that the puzzles
 // don't either.
@@ -116,7 +115,7 @@ fn Agenda.end_turn(edit self, take turn: Turn) {
   }
 }
 
-// Puzzles whose solutions are the same, in any rows and either way up, count as one.
+// Takes the longest puzzles, and leaves out any that repeats one that it has taken.
 fn choose(found: [Solved], count: Count, min_par: Count) -> List<Solved> {
   claim result.size <= count
   claim every solved in result { found.has(solved) and solved.moves.size >= min_par }
@@ -129,9 +128,7 @@ fn choose(found: [Solved], count: Count, min_par: Count) -> List<Solved> {
     }
   }
 
-  // Upside down, a search goes in another order, so it may pass the limit that the puzzle kept to.
-  var exact = Solver.new(solver.highest_limit)
-  var chosen = List<Solved>(), solutions = Set<List<Move>>()
+  var chosen = List<Solved>(), solutions = Solutions.new()
   ranked = found.sorted_by(solved => (-solved.moves.size, -solved.positions))
   for at, solved in ranked {
     invariant if at == 0 {
@@ -141,20 +138,8 @@ fn choose(found: [Solved], count: Count, min_par: Count) -> List<Solved> {
     }
 
     if chosen.size == count or solved.moves.size < min_par { break }
-    upright = raise_to_top(solved.moves)
-    if solutions.has(upright) { continue }
-    solutions.add(upright)
-    solutions.add(raise_to_top(solved.moves.map(move => flip_move(move, solved.puzzle.lake))))
-    solutions.add(raise_to_top(solve_upside_down(solved.puzzle, edit exact)))
-    chosen.push(solved)
+    if solutions.add_if_new(solved.puzzle, solved.moves) { chosen.push(solved) }
   }
 
   chosen
-}
-
-// If a puzzle has several shortest solutions, the solver may give another when it's upside down.
-fn solve_upside_down(upright: Puzzle, edit exact: Solver) -> List<Move> {
-  flipped = flip_puzzle(upright)
-  _ = exact.solve(flipped) catch _ { panic("a puzzle has the same spans either way up") }
-  exact.solution() else panic("a puzzle has the same par either way up")
 }

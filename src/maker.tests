@@ -1,7 +1,8 @@
 import ./model
 import ./plain
-import ./puzzle { Lake }
+import ./puzzle { Lake, Move, Puzzle }
 import ./samples { move, read_picture }
+import ./solver { Solver }
 import ./survey
 
 fn batch_for(seed: u64, tries: Count = 8000) -> Batch {
