@@ -3,26 +3,26 @@
 import cli
 import io
 import system
-import ./approval { Approved }
+import ./approval
 import ./arrange { Brief, Obstacle, Stock }
 import ./bare
 import ./chart { max_spans }
 import ./checker
-import ./climb { Tally }
 import ./maker { Count, Plan }
 import ./page_reader
 import ./picture
-import ./puzzle { Lake, Move }
+import ./puzzle { Lake }
 import ./referee
 import ./report
 import ./rules
 import ./solver { PositionLimit, Solver }
+import ./wording
 
 // No puzzle is drawn until the referee has seen it solved.
 claim before picture.draw(drawn) { referee.check_solution(drawn, _) returned _ }
 
 // Each page is for the lake and the stock on the command line.
-claim before page(_, approved, _) {
+claim before wording.page(_, approved, _) {
   any cli.parse<Options>(_, _) returned options {
     approved.brief.lake == options.lake and approved.brief.stock == options.stock
   }
@@ -30,7 +30,7 @@ claim before page(_, approved, _) {
 
 // With or without `--bare`, each page has the moves of the puzzle that was made for its number, and
 // all of that puzzle but pontoons that those moves don't use.
-claim before page(number, approved, _) {
+claim before wording.page(number, approved, _) {
   last maker.make returned batch
     and batch.puzzles.get(number - 1) is some(made)
     and approved.moves == made.moves
@@ -45,9 +45,9 @@ claim before cli.parse<Options>(_, words) {
 
 // Nothing is printed but those pages, the legend, the counts and the reports of `check`.
 claim before Console.print(text) {
-  (last page returned latest and text == latest)
-    or text == picture.legend
-    or (last describe_effort returned effort and text == effort)
+  (last wording.page returned latest and text == latest)
+    or text == wording.legend
+    or (last wording.seed_line returned effort and text == effort)
     or (last report.describe returned described and text == described)
 }
 
@@ -148,7 +148,7 @@ fn make_puzzles(words: [Str]) -> u8 {
   }
 
   var batch = maker.make(brief, plan)
-  effort = describe_effort(batch.tally, plan.seed)
+  effort = wording.seed_line(plan.seed, batch.tally)
   if batch.puzzles.is_empty() {
     return io.report(
       1,
@@ -164,45 +164,12 @@ fn make_puzzles(words: [Str]) -> u8 {
       panic("the search broke a rule: {flaw}")
     }
 
-    Console.print(page(index + 1, approved, options.solutions))
+    Console.print(wording.page(index + 1, approved, options.solutions))
   }
 
-  Console.print(picture.legend)
+  Console.print(wording.legend)
   Console.print(effort)
   0
-}
-
-fn page(number: Int, approved: Approved, shows_solution: Bool) -> Text {
-  // The par, the picture and the moves are the approved ones, with every move in its turn.
-  spec top = "Puzzle {number}: par {approved.moves.size}\n\n{picture.draw(approved.puzzle)}"
-  claim result.bytes
-    == top.bytes + if shows_solution { "\n".bytes + listing(approved.moves) } else { [] }
-
-  var text = "Puzzle {number}: par {approved.moves.size}\n\n{picture.draw(approved.puzzle)}"
-  if shows_solution {
-    text.add("\n")
-    for index, move in approved.moves {
-      invariant text.bytes == top.bytes + "\n".bytes + listing(approved.moves[..index])
-
-      text.add(picture.move_line(index + 1, move))
-    }
-  }
-
-  text
-}
-
-spec fn listing(moves: [Move]) -> [u8] {
-  last = moves.last() else return []
-  listing(moves[..moves.size - 1]) + picture.move_line(moves.size, last).bytes
-}
-
-fn describe_effort(tally: Tally, seed: u64) -> Text {
-  var text = "Seed: {seed}. Arrangements tested: {tally.tested.with_commas()}."
-  if tally.too_big > 0 {
-    text.add(" Too big to search: {tally.too_big.with_commas()}.")
-  }
-
-  text
 }
 
 fn explain(obstacle: Obstacle, lake: Lake) -> LogLine {

@@ -226,7 +226,7 @@ fn lost_to_bare(arguments: Str) -> List<List<puzzle.Point>> {
     expect plainer.stdout[at] == byte or (byte == 'O' and plainer.stdout[at] == '~')
   }
 
-  expect plainer.stdout.contains(picture.legend)
+  expect plainer.stdout.contains(wording.legend)
   kept = pictures_in(plainer.stdout)
   List.filled_by(kept.size, at => {
     pictures_in(full.stdout)[at].pontoons.filter(pontoon => not kept[at].pontoons.has(pontoon))
@@ -274,7 +274,7 @@ test "--bare keeps a pontoon that's all that tells two puzzles apart" with scena
 }
 
 // All of a puzzle's shortest solutions, that many rows further down.
-fn solutions_below(drawn: puzzle.Puzzle, rows: u8) -> Set<List<Move>> {
+fn solutions_below(drawn: puzzle.Puzzle, rows: u8) -> Set<List<puzzle.Move>> {
   Set.of(model.shortest_solutions(drawn).map(moves => samples.lowered_moves(moves, rows)))
 }
 
@@ -289,7 +289,7 @@ test "--bare prints no two puzzles with the same solutions, in any rows or eithe
   )
   with_tool(() => {
     // They're compared further down, where there's room to move them up as well.
-    var taken = List<Set<List<Move>>>()
+    var taken = List<Set<List<puzzle.Move>>>()
     printed = pictures_in(run_command("{arguments} --bare").stdout)
     for drawn in printed {
       expect not taken.has(solutions_below(drawn, 4))
@@ -461,7 +461,7 @@ test "moves that stop short get the number to go, and a hint" with scenarios {
 
     {winding}
 
-    {picture.legend}
+    {wording.legend}
     Seed: 1. Arrangements tested: 66,696.
     lift b5-a5, lay b5-b4
 
@@ -566,7 +566,7 @@ test "check confirms what's printed, given as many positions" with scenarios {
 
 // What `7x5 1 2 3 --count 1 --seed 1` prints, without its last newline.
 fn pasted_page() -> Text {
-  "Puzzle 1: par 24\n\n{winding}\n\n{picture.legend}\nSeed: 1. Arrangements tested: 66,696."
+  "Puzzle 1: par 24\n\n{winding}\n\n{wording.legend}\nSeed: 1. Arrangements tested: 66,696."
 }
 
 test "a move or a heading on the end of the Seed: line makes the file unreadable" with scenarios {

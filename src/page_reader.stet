@@ -1,15 +1,20 @@
 // Reads pages as the program prints them, along with any moves that a reader has added.
-import ./picture
 import ./picture_reader
 import ./puzzle { Lake, Move, Point, Puzzle, Span }
 import ./rules { is_well_made }
 import ./unreadable { Line, NoPicture }
+import ./wording { Figure, before_lay, before_lift, before_number, before_par, legend }
 
 // The heading's par is kept as digits without leading zeros, since it may be too large for an Int.
 pub data Page { heading_par: Text?, puzzle: Puzzle, moves: List<Move> }
 
 // What a line seems to be meant as. It may still be mistyped.
 type Kind = heading | top_margin | move | other
+
+// These words give a line away, whatever comes after them.
+const heading_word = before_number.trim_end()
+const move_word = before_lift.trim_end()
+const seed_word = Figure.seed.label.trim_end()
 
 pub fn read(text: Str) -> List<Page> {
   claim if succeeds {
@@ -30,7 +35,7 @@ fn lines_that_count(text: Str) -> List<Line> {
   for index, whole in text.lines() {
     line = Line { number: index + 1, text: without_byte_order_marks(whole).trim_end() }
     if line.text.is_empty() or is_legend(line.text) or is_seed_line(line.text) { continue }
-    if line.text.starts_with("Seed:") { fail line.fault(:bad_seed_line) }
+    if line.text.starts_with(seed_word) { fail line.fault(:bad_seed_line) }
     lines.push(line)
   }
 
@@ -44,15 +49,15 @@ fn without_byte_order_marks(line: Str) -> Str {
   rest
 }
 
-const legend_with_blank_water = picture.legend.replace("~", " ")
+const legend_with_blank_water = legend.replace("~", " ")
 
-fn is_legend(line: Str) -> Bool { line == picture.legend or line == legend_with_blank_water }
+fn is_legend(line: Str) -> Bool { line == legend or line == legend_with_blank_water }
 
 // It has to be worded as it's printed, so that nothing can hide in it. It may stop at any period.
 fn is_seed_line(line: Str) -> Bool {
   var rest = line
-  for label in ["Seed: ", " Arrangements tested: ", " Too big to search: "] {
-    labeled = rest.strip_prefix(label) else return false
+  for figure in Figure.all {
+    labeled = rest.strip_prefix(figure.label) else return false
     (number, some(after)) = labeled.cut('.') else return false
     if not number.split(',').all(is_number) { return false }
     if after.is_empty() { return true }
@@ -93,21 +98,22 @@ fn run_of(kind: Kind, lines: [Line], edit at: Int) -> [Line] {
 }
 
 fn kind_of(line: Line) -> Kind {
-  if line.text.starts_with("Puzzle") { return :heading }
+  if line.text.starts_with(heading_word) { return :heading }
   if line.text.trim_start().starts_with("A ") { return :top_margin }
-  if line.text.lower_ascii().contains("lift") { :move } else { :other }
+  if line.text.lower_ascii().contains(move_word) { :move } else { :other }
 }
 
 fn par_in(heading: Str) -> Text? {
-  (number, some(par)) = (try heading.strip_prefix("Puzzle ")).cut_text(": par ") else return none
+  numbers = try heading.strip_prefix(before_number)
+  (number, some(par)) = numbers.cut_text(before_par) else return none
   if not is_number(number) or not is_number(par) { return none }
   par[min(par.skip(0, "0"), par.size - 1)..]
 }
 
 fn read_move(line: Line, lake: Lake) -> Move {
   text = without_number(line.text).lower_ascii()
-  spans = text.strip_prefix("lift ") else fail line.fault(:bad_move)
-  (lift, some(lay)) = spans.cut_text(", lay ") else fail line.fault(:bad_move)
+  spans = text.strip_prefix(before_lift) else fail line.fault(:bad_move)
+  (lift, some(lay)) = spans.cut_text(before_lay) else fail line.fault(:bad_move)
   Move { lift: read_span(lift, lake, line), lay: read_span(lay, lake, line) }
 }
 

@@ -1,3 +1,5 @@
+import ./climb { Tally }
+import ./picture
 import ./samples { crossroads, leapfrog, move, read_picture }
 import ./unreadable { Problem, Unreadable }
 
@@ -8,7 +10,7 @@ test "each heading goes with the picture after it, and each move with the one be
     {crossroads}
     {leapfrog}
 
-    {picture.legend}
+    {legend}
     Seed: 1. Arrangements tested: 1,000. Too big to search: 12.
       1. lift B1-B3, lay B3-D3
     lift A3-B3, lay D3-E3
@@ -25,7 +27,7 @@ test "each heading goes with the picture after it, and each move with the one be
 
 test "what's ignored may come anywhere, even inside a picture" {
   text = "Puzzle 1: par 2\n{leapfrog}\nlift B1-B3, lay B3-D3\n"
-  ending = each("\r\n", "  \r\n", "\r \t\n", "\n\n \n", "\n{picture.legend} \n", "\nSeed: 1.\n")
+  ending = each("\r\n", "  \r\n", "\r \t\n", "\n\n \n", "\n{legend} \n", "\nSeed: 1.\n")
   expect read("\u{feff}{text.replace("\n", ending)}") == read(text)
 }
 
@@ -36,6 +38,11 @@ test "the Seed: line may have any numbers, and stop at any period" (seed: u64, c
     "Too big to search: {count}{"0".repeat(30)}.",
   ]
   expect read("{leapfrog}\n{sentences[..each(1..=3)].join(" ")}") == read(leapfrog)
+}
+
+test "any Seed: line that's printed is ignored" (seed: u64, tested: Size, too_big: Size) {
+  line = wording.seed_line(seed, Tally { tested, too_big })
+  expect read("{leapfrog}\n{line}") == read(leapfrog)
 }
 
 test "any other Seed: line is named" {
@@ -81,7 +88,7 @@ expect par_in("Puzzle 1: par 0024") == "24"
 expect par_in("Puzzle 1: par 99999999999999999999") == "99999999999999999999"
 
 test "a file with no picture is unreadable" {
-  expect read(each("", "\n \n", "{picture.legend}\nSeed: 1.\n")) fails NoPicture {}
+  expect read(each("", "\n \n", "{legend}\nSeed: 1.\n")) fails NoPicture {}
 }
 
 fn fault_in(text: Str) -> Unreadable {
@@ -144,7 +151,7 @@ fn full_page() -> Text {
 
       1. lift B1-B3, lay B3-D3
 
-    {picture.legend}
+    {legend}
     Seed: 1. Arrangements tested: 1,000. Too big to search: 12.
 
     """

@@ -1,13 +1,11 @@
 // Draws a puzzle as text, and names its points as the picture's margins do.
-import ./puzzle { Move, Point, Puzzle, Span }
+import ./puzzle { Point, Puzzle, Span }
 
 // A character is about twice as tall as it's wide, so these make the grid look square.
 pub const column_pitch = 4
 pub const row_pitch = 2
 
 pub const margin_width = 5
-
-pub const legend = "@ walker   X goal   O pontoon   === and | planks   ~ water   # bank"
 
 pub fn draw(puzzle: Puzzle) -> Text {
   var canvas = empty_lake(puzzle.lake.width, puzzle.lake.height)
@@ -40,14 +38,6 @@ pub fn side_margin(y: Int) -> Text {
   label = if y % row_pitch == 0 { "{y / row_pitch + 1}" } else { "" }
   "{label}  ".pad_start(margin_width)
 }
-
-// A line of a solution.
-pub fn move_line(number: Int, move: Move) -> Text {
-  step = "{number}.".pad_start(4)
-  "{step} {move_name(move)}\n"
-}
-
-pub fn move_name(move: Move) -> Text { "lift {span_name(move.lift)}, lay {span_name(move.lay)}" }
 
 // As in B2-D2.
 pub fn span_name(span: Span) -> Text { "{point_name(span.from)}-{point_name(span.to)}" }

@@ -1,6 +1,6 @@
 // Words what `check` has found.
 import ./checker { Answer, Findings, Prospect }
-import ./picture
+import ./wording
 
 // Returns a puzzle's lines, with no newline after the last.
 pub fn describe(number: Int, findings: Findings, shows_solution: Bool) -> Text {
@@ -9,7 +9,7 @@ pub fn describe(number: Int, findings: Findings, shows_solution: Bool) -> Text {
   text.add("\n")
   if findings.answer is some(answer) { text.add("{describe_answer(answer)}\n") }
   if shows_solution and findings.prospect is :solved(moves) {
-    for index, move in moves { text.add(picture.move_line(index + 1, move)) }
+    wording.add_solution(edit text, moves)
   }
 
   text.trim_suffix("\n")
@@ -27,7 +27,7 @@ fn describe_answer(answer: Answer) -> Text {
   match answer {
     :legal(count, :solved([])) => "Across after move {count}"
     :legal(count, :solved(moves)) =>
-      "Not across after move {count}: {moves.size} to go, next {picture.move_name(moves[0])}"
+      "Not across after move {count}: {moves.size} to go, next {wording.move_name(moves[0])}"
     :legal(count, rest) => "Not across after move {count}: {describe_par(rest)}"
     :illegal(number, foul) => "Illegal move {number}: {foul.reason}"
   }
