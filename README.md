@@ -96,6 +96,7 @@ A booklet of 5,000 small puzzles takes 0.03 s to check, and a search that reache
 | In src/ | |
 |-|-|
 | puzzle, picture | Points, spans and puzzles, and drawing them |
+| brief | The lake and the stock that the author asks for, and why they may be hopeless |
 | wording | The words of a booklet, for printing it and for reading it back |
 | chart | Numbers an arrangement's spans in one sweep, with masks of which touch and which cross |
 | position | A layout and the walker's reach as two words, and the moves from there |

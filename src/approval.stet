@@ -1,6 +1,6 @@
 // The last word on a puzzle before it's printed. It believes nothing that the annealing says, so a
 // slip in that code can cost a good puzzle or end the run, but can't print a wrong one.
-import ./arrange { Brief }
+import ./brief { Brief }
 import ./puzzle { Move, Puzzle }
 import ./referee
 import ./rules { has_banks, is_in_order, is_solution, takes_at_least }

@@ -1,3 +1,4 @@
+import ./brief { Stock }
 import ./puzzle { Point }
 import ./samples { brief_of, leapfrog, move, point, read_picture }
 
@@ -15,7 +16,7 @@ test "a puzzle for another lake or stock is refused" {
   made = read_picture(leapfrog)
   lake = each(brief_of(6, 3, [1, 1, 2]), brief_of(5, 4, [1, 1, 2]))
   expect submit(lake, made, shortest()) fails :wrong_lake
-  stocks: List<arrange.Stock> = [[1, 2], [1, 2, 2], [1, 1, 1, 2], [1, 1, 3]]
+  stocks: List<Stock> = [[1, 2], [1, 2, 2], [1, 1, 1, 2], [1, 1, 3]]
   expect submit(brief_of(5, 3, each(stocks)), made, shortest()) fails :wrong_stock
 }
 

@@ -1,32 +1,8 @@
 // Makes random arrangements of pontoons and planks.
 import random { Rng }
+import ./brief { Brief }
 import ./chart
 import ./puzzle { Lake, Length, Point, Puzzle, Span }
-
-pub type Stock = List<Length> where it.size > 0
-
-// What the author asks for.
-pub data Brief { lake: Lake, stock: Stock }
-
-// A reason why no amount of searching would meet a brief.
-pub type Obstacle = too_long(Length) | out_of_step(Int) | too_wide | too_many_planks
-
-// Finds the plain obstacles. A brief that has none may still have no puzzle.
-pub fn Brief.obstacle(self) -> Obstacle? {
-  distance = @lake.bank_to_bank()
-
-  // A plank that fits only from bank to bank would leave nothing to solve.
-  if @stock.first_where(length => length >= distance and length >= @lake.height) is some(length) {
-    return :too_long(length)
-  }
-
-  var step = 0
-  for length in @stock { step = step.gcd(length) }
-  if distance % step != 0 { return :out_of_step(step) }
-  if @stock.all(length => length * chart.max_spans < distance) { return :too_wide }
-  if @stock.size > chart.max_spans { return :too_many_planks }
-  none
-}
 
 pub table Heading | down: Int | across: Int {
   north           | -1        | 0

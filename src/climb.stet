@@ -1,7 +1,8 @@
 // Turns an easy puzzle into a hard one by simulated annealing: it keeps every small change that
 // leaves the par no lower, and a few that lower it, so as not to be stuck on the first peak.
 import random { Rng }
-import ./arrange { Brief }
+import ./arrange
+import ./brief { Brief }
 import ./change { Arrangement, lengths_in }
 import ./judge { Judge }
 import ./puzzle { Lake, Move, Puzzle }

@@ -1,7 +1,7 @@
 // Gives the solver's verdict on each arrangement of a climb, by the cheapest means that's exact.
-import ./arrange { Brief }
-import ./chart
+import ./brief { Brief }
 import ./change { Arrangement, Change, lengths_in }
+import ./chart
 import ./memo { Memo }
 import ./puzzle { Puzzle }
 import ./scout { Scout }

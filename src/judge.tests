@@ -1,4 +1,5 @@
 import random
+import ./arrange
 import ./samples { brief_of }
 
 // Compares the verdict on each of that many tries with the solver's. It takes any change that keeps

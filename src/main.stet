@@ -4,9 +4,8 @@ import cli
 import io
 import system
 import ./approval
-import ./arrange { Brief, Obstacle, Stock }
 import ./bare
-import ./chart { max_spans }
+import ./brief { Brief, Stock }
 import ./checker
 import ./maker { Count, Plan }
 import ./page_reader
@@ -136,7 +135,7 @@ fn make_puzzles(words: [Str]) -> u8 {
   options = cli.parse<Options>("planks", words) catch e { return cli.report(e) }
   brief = Brief { lake: options.lake, stock: options.stock }
   if brief.obstacle() is some(obstacle) {
-    return io.report(2, "planks: {explain(obstacle, brief.lake)}")
+    return io.report(2, "planks: {obstacle.explain(brief.lake)}")
   }
 
   plan = Plan {
@@ -170,14 +169,4 @@ fn make_puzzles(words: [Str]) -> u8 {
   Console.print(wording.legend)
   Console.print(effort)
   0
-}
-
-fn explain(obstacle: Obstacle, lake: Lake) -> LogLine {
-  match obstacle {
-    :too_long(length) => "a plank of length {length} is too long for this lake"
-    :out_of_step(step) =>
-      "the banks are {lake.bank_to_bank()} apart, but these planks go in steps of {step}"
-    :too_wide => "these planks would need more than {max_spans} spans to cross this lake"
-    :too_many_planks => "a puzzle has room for at most {max_spans} planks"
-  }
 }

@@ -2,7 +2,7 @@
 import cores
 import parallel
 import random
-import ./arrange { Brief }
+import ./brief { Brief }
 import ./climb { Climb, Climber, Origin, Solved, Tally }
 import ./judge { Judge }
 import ./repeats { Solutions }

@@ -1,3 +1,5 @@
+import ./arrange
+import ./brief { Stock }
 import ./model
 import ./plain
 import ./puzzle { Lake, Move, Puzzle }
@@ -47,7 +49,7 @@ test "a larger count never gives a shorter first puzzle, or none in place of one
   seed: u64,
 ) {
   var rng = random.new(seed)
-  stocks: List<arrange.Stock> = [[1, 2], [2, 3], [1, 2, 3]]  // Their pars depend on the effort.
+  stocks: List<Stock> = [[1, 2], [2, 3], [1, 2, 3]]  // Their pars depend on the effort.
   (width, height) = (u8(rng.between(6, 9)), u8(rng.between(4, 7)))
   brief = samples.brief_of(width, height, arrange.pick(stocks, edit rng))
   plan = Plan { count, min_par: rng.between(1, 12), tries, limit: 200, seed }
@@ -99,7 +101,7 @@ test "a solution is no repeat if only some of it is in other rows, or it's in ot
 // The lakes are small, so that climbs often end on the same puzzle, or on one much like it.
 test "no two chosen puzzles have the same solutions, and only a repeat is left out" (seed: u64) {
   var rng = random.new(seed)
-  stocks: List<arrange.Stock> = [[1], [1, 1], [1, 2], [1, 1, 2]]
+  stocks: List<Stock> = [[1], [1, 1], [1, 2], [1, 1, 2]]
   (width, height) = (u8(rng.between(4, 5)), u8(rng.between(2, 4)))
   brief = samples.brief_of(width, height, arrange.pick(stocks, edit rng))
   climbs = List.filled_by(12, index => plain.climb(brief, 500, 1000, random.stream(seed, index)))
@@ -128,7 +130,7 @@ fn all_lowered(solutions: Set<List<Move>>, rows: u8) -> Set<List<Move>> {
 
 test "of a puzzle's copies, in any rows and either way up, only the first is chosen" (seed: u64) {
   var rng = random.new(seed), exact = Solver.new(solver.highest_limit)
-  stocks: List<arrange.Stock> = [[1], [1, 1], [1, 2], [2, 3], [1, 1, 2], [1, 2, 3]]
+  stocks: List<Stock> = [[1], [1, 1], [1, 2], [2, 3], [1, 1, 2], [1, 2, 3]]
   (width, height) = (u8(rng.between(5, 7)), u8(rng.between(1, 5)))
   brief = samples.brief_of(width, height, arrange.pick(stocks, edit rng))
   best = plain.climb(brief, 500, 1000, random.stream(seed, 0)).best else return
@@ -150,8 +152,8 @@ test "of a puzzle's copies, in any rows and either way up, only the first is cho
 }
 
 // Every stock of two or three planks from 3 to 7.
-fn long_stocks() -> List<arrange.Stock> {
-  var stocks = List<arrange.Stock>()
+fn long_stocks() -> List<Stock> {
+  var stocks = List<Stock>()
   for a in 3..=7 {
     for b in a..=7 {
       stocks.push([a, b])

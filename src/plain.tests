@@ -1,10 +1,11 @@
 // The annealing as it was first written, for the fast code to be compared with. It copies the
 // arrangement for every change, and gives every one to the solver.
 import random { Rng }
-import ./arrange { Brief }
+import ./arrange
+import ./brief { Brief }
 import ./climb { Climb, Solved, Tally }
-import ./solver { Solver, Verdict }
 import ./puzzle { Length, Point, Puzzle, Span }
+import ./solver { Solver, Verdict }
 
 pub fn climb(brief: Brief, tries: Int, limit: solver.PositionLimit, take rng: Rng) -> Climb {
   var searcher = Solver.new(limit), tally = Tally {}

@@ -1,6 +1,7 @@
 // Reads pictures and names back, so that tests can be written in them and can check what's printed.
 import random
-import ./arrange { Brief }
+import ./arrange
+import ./brief { Brief, Stock }
 import ./plain
 import ./puzzle { Lake, Move, Point, Puzzle, Span }
 
@@ -308,7 +309,7 @@ fn span_below(given: Span, rows: u8) -> Span {
 
 fn point_below(given: Point, rows: u8) -> Point { Point { ..given, row: given.row + rows } }
 
-pub fn brief_of(width: u8, height: u8, take stock: arrange.Stock) -> Brief {
+pub fn brief_of(width: u8, height: u8, take stock: Stock) -> Brief {
   Brief { lake: Lake { width, height }, stock }
 }
 

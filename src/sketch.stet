@@ -2,7 +2,8 @@
 // solvable, so its route never crosses itself or branches, and every plank hangs on it. Long planks
 // often need more freedom. A sketch has it, and leaves the solver to say if she can get across.
 import random { Rng }
-import ./arrange { Brief, Heading, add_pontoon, build, persist, pick, site }
+import ./arrange { Heading, add_pontoon, build, persist, pick, site }
+import ./brief { Brief }
 import ./chart
 import ./puzzle { Length, Point, Puzzle, Span }
 

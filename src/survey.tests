@@ -1,6 +1,6 @@
 // Looks for a puzzle by trying every short route, and every way to lay the stock between its
 // pontoons. It's slow, and knows nothing of drafts or sketches.
-import ./arrange { Brief }
+import ./brief { Brief }
 import ./model
 import ./puzzle { Point, Puzzle, Span }
 import ./samples
