@@ -103,7 +103,8 @@ A booklet of 5,000 small puzzles takes 0.03 s to check, and a search that reache
 | visited, solver | Breadth-first search, a position at a time. It decides every printed par and solution |
 | carries, scout | A faster breadth-first search, a level at a time, which gives only a verdict |
 | memo, judge | Rate each change from memory, by resuming a search, by the scout, or else by the solver |
-| arrange, change, climb | Draft an easy puzzle, propose changes to it, and anneal it into a long one |
+| building | The steps that drafts and sketches are built by |
+| draft, change, climb | Draft an easy puzzle, propose changes to it, and anneal it into a long one |
 | sketch | Draws freer arrangements, which may have no solution, for the stocks that drafts can't fit |
 | maker | Has many climbs take turns on all cores, starts them again from sketches if need be, and chooses their best puzzles |
 | repeats, symmetry | Tell whether a puzzle repeats another, in any rows and either way up |

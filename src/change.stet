@@ -3,7 +3,7 @@
 part proofs/changing, proofs/marking
 
 import random { Rng }
-import ./arrange { Heading, pick }
+import ./building { Heading, pick }
 import ./puzzle { Lake, Point, Puzzle, Span }
 import ./rules { is_in_order, is_well_made }
 

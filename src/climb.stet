@@ -1,9 +1,9 @@
 // Turns an easy puzzle into a hard one by simulated annealing: it keeps every small change that
 // leaves the par no lower, and a few that lower it, so as not to be stuck on the first peak.
 import random { Rng }
-import ./arrange
 import ./brief { Brief }
 import ./change { Arrangement, lengths_in }
+import ./draft
 import ./judge { Judge }
 import ./puzzle { Lake, Move, Puzzle }
 import ./rules { is_well_made }
@@ -49,7 +49,7 @@ pub fn Climber.advance(edit self, brief: Brief, edit searcher: Judge, more: Int)
   while @ascent is none and @tried < end {
     @tried += 1
     attempt = match @origin {
-      :draft => arrange.draft(brief, edit @rng)
+      :draft => draft.draw(brief, edit @rng)
       :sketch => sketch.draw(brief, edit @rng)
     }
 

@@ -1,4 +1,5 @@
 import ./approval
+import ./building
 import ./model
 import ./plain
 import ./referee
@@ -95,7 +96,7 @@ fn search_of(given: Puzzle, edit exact: solver.Solver) -> (Verdict, Int)? {
 // With no plank of length 1, a pontoon can be out of reach and still be in the way.
 test "tidying keeps the search as it was, and leaves no pontoon that could go" (seed: u64) {
   var rng = random.new(seed)
-  brief = arrange.pick([classic(), brief_of(9, 7, [2, 3]), brief_of(7, 9, [3, 3, 4])], edit rng)
+  brief = building.pick([classic(), brief_of(9, 7, [2, 3]), brief_of(7, 9, [3, 3, 4])], edit rng)
   var searcher = Judge.new(brief, 2000, 1), exact = solver.Solver.new(2000)
   for sample in samples.wandering(brief, rng.below(1_000_000)).last_items(20) {
     before = search_of(sample, edit exact)

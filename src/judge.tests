@@ -1,5 +1,5 @@
 import random
-import ./arrange
+import ./draft
 import ./samples { brief_of }
 
 // Compares the verdict on each of that many tries with the solver's. It takes any change that keeps
@@ -8,7 +8,7 @@ import ./samples { brief_of }
 fn expect_solver_verdicts(brief: Brief, limit: PositionLimit, tries: Int, seed: u64) -> Int {
   var rng = random.new(seed), searcher = Judge.new(brief, limit, tries), exact = Solver.new(limit)
   var drafted: Puzzle? = none
-  while drafted is none { drafted = arrange.draft(brief, edit rng) }
+  while drafted is none { drafted = draft.draw(brief, edit rng) }
   var current = Arrangement.of(drafted else panic("the loop ends on a draft"))
   var changed = copy current.puzzle, latest_par = 0, most_spans = 0
   for _ in 0..tries {

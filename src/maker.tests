@@ -1,5 +1,5 @@
-import ./arrange
 import ./brief { Stock }
+import ./building
 import ./model
 import ./plain
 import ./puzzle { Lake, Move, Puzzle }
@@ -51,7 +51,7 @@ test "a larger count never gives a shorter first puzzle, or none in place of one
   var rng = random.new(seed)
   stocks: List<Stock> = [[1, 2], [2, 3], [1, 2, 3]]  // Their pars depend on the effort.
   (width, height) = (u8(rng.between(6, 9)), u8(rng.between(4, 7)))
-  brief = samples.brief_of(width, height, arrange.pick(stocks, edit rng))
+  brief = samples.brief_of(width, height, building.pick(stocks, edit rng))
   plan = Plan { count, min_par: rng.between(1, 12), tries, limit: 200, seed }
   (smaller, larger) = (make(brief, plan), make(brief, Plan { ..plan, count: count + more }))
   expect first_par(larger) >= first_par(smaller)
@@ -103,7 +103,7 @@ test "no two chosen puzzles have the same solutions, and only a repeat is left o
   var rng = random.new(seed)
   stocks: List<Stock> = [[1], [1, 1], [1, 2], [1, 1, 2]]
   (width, height) = (u8(rng.between(4, 5)), u8(rng.between(2, 4)))
-  brief = samples.brief_of(width, height, arrange.pick(stocks, edit rng))
+  brief = samples.brief_of(width, height, building.pick(stocks, edit rng))
   climbs = List.filled_by(12, index => plain.climb(brief, 500, 1000, random.stream(seed, index)))
   found = climbs.filter_map(climbed => climbed.best).filter(solved => not solved.moves.is_empty())
 
@@ -132,11 +132,11 @@ test "of a puzzle's copies, in any rows and either way up, only the first is cho
   var rng = random.new(seed), exact = Solver.new(solver.highest_limit)
   stocks: List<Stock> = [[1], [1, 1], [1, 2], [2, 3], [1, 1, 2], [1, 2, 3]]
   (width, height) = (u8(rng.between(5, 7)), u8(rng.between(1, 5)))
-  brief = samples.brief_of(width, height, arrange.pick(stocks, edit rng))
+  brief = samples.brief_of(width, height, building.pick(stocks, edit rng))
   best = plain.climb(brief, 500, 1000, random.stream(seed, 0)).best else return
   if best.moves.is_empty() { return }
 
-  lake = Lake { width, height: arrange.pick([height + 1, height + 4, 255], edit rng) }
+  lake = Lake { width, height: building.pick([height + 1, height + 4, 255], edit rng) }
   var copies = List<Solved>()
   for rows in [0, 1, lake.height - height] {
     placed = samples.lowered(Puzzle { ..best.puzzle, lake }, rows)

@@ -1,16 +1,16 @@
 // The annealing as it was first written, for the fast code to be compared with. It copies the
 // arrangement for every change, and gives every one to the solver.
 import random { Rng }
-import ./arrange
 import ./brief { Brief }
 import ./climb { Climb, Solved, Tally }
+import ./draft
 import ./puzzle { Length, Point, Puzzle, Span }
 import ./solver { Solver, Verdict }
 
 pub fn climb(brief: Brief, tries: Int, limit: solver.PositionLimit, take rng: Rng) -> Climb {
   var searcher = Solver.new(limit), tally = Tally {}
   for tried in 1..=tries {
-    var current = arrange.draft(brief, edit rng) else continue
+    var current = draft.draw(brief, edit rng) else continue
     :par(first_par) = judge(current, edit searcher, edit tally) else continue
     var best = current, best_par = first_par, current_par = first_par
     for step in 0..tries - tried {

@@ -1,7 +1,7 @@
 // Reads pictures and names back, so that tests can be written in them and can check what's printed.
 import random
-import ./arrange
 import ./brief { Brief, Stock }
+import ./draft
 import ./plain
 import ./puzzle { Lake, Move, Point, Puzzle, Span }
 
@@ -253,7 +253,7 @@ pub fn scattered(seed: Int) -> Puzzle {
 // so the searches grow.
 pub fn wandering(brief: Brief, seed: Int) -> List<Puzzle> {
   var rng = random.new(seed), found = List<Puzzle>()
-  while found.is_empty() { found.push(arrange.draft(brief, edit rng) else continue) }
+  while found.is_empty() { found.push(draft.draw(brief, edit rng) else continue) }
   var current = copy found[0]
   for _ in 0..500 {
     var changed = copy current
@@ -331,7 +331,7 @@ pub fn briefs() -> List<Brief> {
 pub fn drafts_for(brief: Brief) -> List<Puzzle> {
   var rng = random.new(1), drafts = List<Puzzle>()
   for _ in 0..100_000 {
-    drafts.push(arrange.draft(brief, edit rng) else continue)
+    drafts.push(draft.draw(brief, edit rng) else continue)
     if drafts.size == 50 { break }
   }
 

@@ -2,8 +2,8 @@
 // solvable, so its route never crosses itself or branches, and every plank hangs on it. Long planks
 // often need more freedom. A sketch has it, and leaves the solver to say if she can get across.
 import random { Rng }
-import ./arrange { Heading, add_pontoon, build, persist, pick, site }
 import ./brief { Brief }
+import ./building { Heading, add_pontoon, build, persist, pick, pick_heading, set_out, site }
 import ./chart
 import ./puzzle { Length, Point, Puzzle, Span }
 
@@ -13,20 +13,14 @@ type Sketch { puzzle: Puzzle, gaps: List<Span> = [], unused: List<Length> }
 
 // Returns a legal arrangement, or none if its random choices lead to a dead end.
 pub fn draw(brief: Brief, edit rng: Rng) -> Puzzle? {
-  start = Point { row: u8(rng.below(brief.lake.height)), column: 0 }
-  goal = Point { ..start, column: brief.lake.width - 1 }
-  var sketch = Sketch {
-    puzzle: Puzzle { lake: brief.lake, start, goal, pontoons: [start], planks: [] },
-    unused: copy brief.stock,
-  }
-
+  var sketch = Sketch { puzzle: set_out(brief.lake, edit rng), unused: copy brief.stock }
   (directness, branching) = (rng.float(), rng.float().powi(3))
-  var tip = start
+  var tip = sketch.puzzle.start
   while tip != sketch.puzzle.goal {
     if sketch.puzzle.planks.size + sketch.gaps.size == chart.max_spans { return none }
     tip = try persist(() => {
       from = if rng.chance(branching) { pick(sketch.puzzle.pontoons, edit rng) } else { tip }
-      heading = if rng.chance(directness) { Heading.east } else { pick(Heading.all, edit rng) }
+      heading = pick_heading(directness, edit rng)
       sketch.extend_route(from, heading, pick(brief.stock, edit rng))
     })
   }

@@ -12,5 +12,5 @@ test "a draft is well made, and can be solved" {
 
 test "there's no draft if the planks can't add up to the lake" {
   var rng = random.new(1)
-  for _ in 0..100 { expect draft(brief_of(6, 5, [2, 4]), edit rng) is none }
+  for _ in 0..100 { expect draw(brief_of(6, 5, [2, 4]), edit rng) is none }
 }
