@@ -18,8 +18,20 @@ pub data Tally { tested: Int = 0, too_big: Int = 0 }
 
 pub data Climb { best: Solved?, tally: Tally }
 
-// What a climb starts from.
-pub type Origin = draft | sketch
+// What a climb starts from, and the least par that it has to have. With a par of 0, the planks
+// already join the banks. A climb takes such a draft, and leaves the changes to open a gap. Where
+// sketches are needed, small changes seldom manage that, so it draws another sketch instead.
+pub table Origin | least_par: Int {
+  draft          | 0
+  sketch         | 1
+}
+
+fn Origin.draw(self, brief: Brief, edit rng: Rng) -> Puzzle? {
+  match self {
+    :draft => draft.draw(brief, edit rng)
+    :sketch => sketch.draw(brief, edit rng)
+  }
+}
 
 data Rated { puzzle: Puzzle, par: Int }
 
@@ -37,7 +49,7 @@ pub type Climber {
   ascent: Ascent? = none,
 }
 
-pub fn Climber.new(tries: Int, rng: Rng, origin: Origin = :draft) -> Climber {
+pub fn Climber.new(tries: Int, rng: Rng, origin: Origin) -> Climber {
   Climber { tries, rng, origin }
 }
 
@@ -48,18 +60,11 @@ pub fn Climber.advance(edit self, brief: Brief, edit searcher: Judge, more: Int)
   end = @tried + min(more, @tries - @tried)
   while @ascent is none and @tried < end {
     @tried += 1
-    attempt = match @origin {
-      :draft => draft.draw(brief, edit @rng)
-      :sketch => sketch.draw(brief, edit @rng)
-    }
-
-    drafted = attempt else continue
-    par = @tally.count(searcher.rate(drafted)) else continue
-
-    // Where sketches are needed, small changes seldom make a puzzle out of a bridge.
-    if par == 0 and @origin is :sketch { continue }
-    best = Rated { puzzle: drafted, par }
-    @ascent = Ascent { current: Arrangement.of(drafted), par, best, first_try: @tried }
+    drawn = @origin.draw(brief, edit @rng) else continue
+    par = @tally.count(searcher.rate(drawn)) else continue
+    if par < @origin.least_par { continue }
+    best = Rated { puzzle: drawn, par }
+    @ascent = Ascent { current: Arrangement.of(drawn), par, best, first_try: @tried }
   }
 
   @anneal(edit searcher, end)

@@ -10,7 +10,7 @@ fn classic() -> Brief {
 }
 
 fn run(brief: Brief, tries: Int, limit: solver.PositionLimit, rng: Rng) -> Climb {
-  var climber = Climber.new(tries, rng), searcher = Judge.new(brief, limit, tries)
+  var climber = Climber.new(tries, rng, :draft), searcher = Judge.new(brief, limit, tries)
   climber.advance(brief, edit searcher, tries)
   climber.finish(edit searcher)
 }
@@ -43,7 +43,7 @@ test "a climb gives just what the plain one does" {
 }
 
 test "climbs that take turns with one judge give what each would alone" {
-  var climbers = List.filled_by(3, seed => Climber.new(3000, random.new(seed)))
+  var climbers = List.filled_by(3, seed => Climber.new(3000, random.new(seed), :draft))
   var searcher = Judge.new(classic(), 100, 3000)
   turn = each(1, 7, 500)
   while not climbers[0].is_done() {

@@ -130,6 +130,6 @@ inline fn search(arrangement: Puzzle, edit quick: Scout, edit exact: Solver) -> 
 fn uncharted(reason: chart.Unchartable) -> Verdict {
   match reason {
     :too_many_spans => :too_big
-    :misplaced_plank => panic("drafts and changes keep every plank between neighboring pontoons")
+    :misplaced_plank => panic("every plank that a climb lays is between neighboring pontoons")
   }
 }
