@@ -104,7 +104,8 @@ A booklet of 5,000 small puzzles takes 0.03 s to check, and a search that reache
 | carries, scout | A faster breadth-first search, a level at a time, which gives only a verdict |
 | memo, judge | Rate each change from memory, by resuming a search, by the scout, or else by the solver |
 | building | The steps that drafts and sketches are built by |
-| draft, change, climb | Draft an easy puzzle, propose changes to it, and anneal it into a long one |
+| draft, climb | Draft an easy puzzle, and anneal it into a long one |
+| proposal, change, marks | Choose a small change, apply it, and keep the bits that stand for an arrangement |
 | sketch | Draws freer arrangements, which may have no solution, for the stocks that drafts can't fit |
 | maker | Has many climbs take turns on all cores, starts them again from sketches if need be, and chooses their best puzzles |
 | repeats, symmetry | Tell whether a puzzle repeats another, in any rows and either way up |

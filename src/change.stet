@@ -1,6 +1,7 @@
-// Proposes small random changes to an arrangement. Most break a rule, and most of the rest are
-// turned down, so a change is only a description until it's wanted.
-part proofs/changing, proofs/marking
+// Describes a small change to an arrangement, and applies it. Most changes are turned down, so one
+// is only a description until it's wanted. Of this module's parts, proposal.stet chooses a change,
+// and marks.stet keeps the bits that stand for an arrangement.
+part proposal, marks, proofs/changing, proofs/marking
 
 import random { Rng }
 import ./building { Heading, pick }
@@ -19,74 +20,12 @@ pub data Change {
 // `index` is the plank's place in the puzzle's list.
 pub data Shift { index: Size, to: Span }
 
-// The marks are three bits for each point of the lake: whether it has a pontoon, whether a plank
-// runs east from it, and whether one runs south. A plank ends at the next pontoon, so two
-// arrangements of one lake are the same if their marks are.
+// A puzzle that's being changed, with the marks that stand for it.
 pub type Arrangement { pub readonly puzzle: Puzzle, marks: List<u64> }
 
 // The puzzle is well made, and the marks are its own.
 pub spec fn Arrangement.is_sound(self) -> Bool {
   is_well_made(@puzzle) and are_marks_of(@marks, @puzzle)
-}
-
-pub fn words_of_marks(lake: Lake) -> Size { (3 * Int(lake.width) * lake.height).ceil_div(64) }
-
-pub fn Arrangement.of(take given: Puzzle) -> Arrangement {
-  claim result.puzzle == given
-  claim if is_well_made(given) { result.is_sound() }
-
-  lake = given.lake
-  var marks = List.filled(words_of_marks(lake), u64(0))
-  for at, point in given.pontoons {
-    invariant if is_well_made(given) { marks_just(marks, lake, given.pontoons[..at], []) }
-
-    flip(edit marks, pontoon_mark(lake, point))
-  }
-
-  for at, plank in given.planks {
-    spec unmarked = marks
-    flip(edit marks, plank_mark(lake, plank))
-    proof if is_well_made(given) { marks_plank(unmarked, marks, given, at) }
-  }
-
-  Arrangement { puzzle: given, marks }
-}
-
-// So the memo can't take one arrangement for another. The planks may be in a different order.
-pub proof fn marks_tell_apart(marks: [u64], a: Puzzle, b: Puzzle) {
-  require is_well_made(a), is_well_made(b), a.lake == b.lake
-  require are_marks_of(marks, a), are_marks_of(marks, b)
-  claim a.start == b.start and a.goal == b.goal
-  claim every point: Point { a.pontoons.has(point) == b.pontoons.has(point) }
-  claim every span: Span { a.planks.has(span) == b.planks.has(span) }
-
-  prove every point: Point { a.pontoons.has(point) == b.pontoons.has(point) }
-
-  // Each of one arrangement's planks is marked, so the other has it too.
-  prove every plank in a.planks { b.planks.has(plank) } by { has_marked_plank(marks, a, b, plank) }
-
-  // The same goes the other way around.
-  prove every plank in b.planks { a.planks.has(plank) } by { has_marked_plank(marks, b, a, plank) }
-}
-
-// Returns none if the change that it chose would break a rule.
-pub inline fn Arrangement.propose(self, edit rng: Rng) -> Change? {
-  claim if @is_sound() and result is some(change) { change.suits(@puzzle) }
-
-  // A `match` would be a jump through a table, which is slower to recover from a wrong guess.
-  kind = rng.below(20)
-  if 3 <= kind <= 12 {
-    index = try @spare_pontoon(edit rng)
-    if kind <= 6 { return Change { sunk: @puzzle.pontoons[index] } }
-    return Change { sunk: @puzzle.pontoons[index], added: try @new_neighbor(index, edit rng) }
-  }
-
-  if 13 <= kind <= 17 { return @shift_plank(edit rng) }
-  if kind <= 2 {
-    Change { added: try @new_neighbor(none, edit rng) }
-  } else {
-    @shift_goal(edit rng)
-  }
 }
 
 // Returns the goal's row after the change, if everything else stays as it is.
@@ -135,21 +74,6 @@ pub inline fn Arrangement.preview(self, change: Change, edit changed: Puzzle) {
   }
 }
 
-// Writes the marks that the changed puzzle would have.
-pub inline fn Arrangement.preview_marks(self, change: Change, edit marks: [u64]) {
-  claim every after: Puzzle {
-    if @is_sound()
-        and marks.size == @marks.size
-        and change.suits(@puzzle)
-        and change.turns(@puzzle, after) {
-      are_marks_of(marks, after)
-    }
-  }
-
-  for index, word in @marks { marks[index] = word }
-  flip_changed(edit marks, @puzzle, change)
-}
-
 // Makes the change by trading puzzles with its preview.
 pub inline fn Arrangement.accept(edit self, change: Change, edit changed: Puzzle) {
   spec is_preview = change.suits(old @puzzle) and change.turns(old @puzzle, old changed)
@@ -165,186 +89,6 @@ pub inline fn Arrangement.accept(edit self, change: Change, edit changed: Puzzle
 
   flip_changed(edit @marks, @puzzle, change)
   swap(edit @puzzle, edit changed)
-}
-
-// Picks a pontoon, and returns its index if it isn't the start or the goal and holds up no plank.
-inline fn Arrangement.spare_pontoon(self, edit rng: Rng) -> Int? {
-  claim if result is some(at) {
-    0 <= at < @puzzle.pontoons.size and is_clear(@puzzle, @puzzle.pontoons[at])
-  }
-
-  index = rng.below(@puzzle.pontoons.size)
-  point = @puzzle.pontoons[index]
-  if @is_water(Int(point.row), Int(point.column)) & (not @is_covered(point)) { index } else { none }
-}
-
-// Picks a place for a pontoon that's a plank's length from another, since elsewhere it could only
-// be in the way. The pontoon at the index `sunk` is taken to be gone.
-inline fn Arrangement.new_neighbor(self, sunk: Int?, edit rng: Rng) -> Point? {
-  claim if @is_sound() and result is some(place) {
-    is_clear(@puzzle, place)
-      and (not @puzzle.pontoons.has(place) or (sunk is some(at) and @puzzle.pontoons[at] == place))
-  }
-
-  gone = sunk else @puzzle.pontoons.size
-  index = rng.below(@puzzle.pontoons.size - Int(sunk is not none))
-  from = @puzzle.pontoons[index + Int(index >= gone)]
-  distance = pick(@puzzle.planks, edit rng).length()
-  heading = pick(Heading.all, edit rng)
-  (row, column) = (from.row + distance * heading.down, from.column + distance * heading.across)
-  if not @is_water(row, column) { return none }
-
-  point = Point { row: u8(row), column: u8(column) }
-  is_taken = @has_pontoon(point) & (sunk is none or @puzzle.pontoons[gone] != point)
-  if is_taken | @is_covered(point) { none } else { point }
-}
-
-// Lays a plank somewhere else. She can't begin without the one at the start, so the start goes
-// along with that one.
-inline fn Arrangement.shift_plank(self, edit rng: Rng) -> Change? {
-  claim if @is_sound() and result is some(change) { change.suits(@puzzle) }
-
-  index = rng.below(@puzzle.planks.size)
-  if @puzzle.planks[index].from != @puzzle.start {
-    from = pick(@puzzle.pontoons, edit rng)
-    return @lay(index, from, pick(Heading.all, edit rng))
-  }
-
-  start = try @slide(@puzzle.start, edit rng)
-  Change { ..try @lay(index, start, :east), sunk: @puzzle.start, added: start }
-}
-
-inline fn Arrangement.shift_goal(self, edit rng: Rng) -> Change? {
-  claim if @is_sound() and result is some(change) { change.suits(@puzzle) }
-
-  if @is_covered(@puzzle.goal) { return none }
-  Change { sunk: @puzzle.goal, added: try @slide(@puzzle.goal, edit rng) }
-}
-
-// Picks another row for a bank's pontoon, or returns none if it picks the same one.
-inline fn Arrangement.slide(self, from: Point, edit rng: Rng) -> Point? {
-  row = u8(rng.below(@puzzle.lake.height))
-  if row == from.row { none } else { Point { ..from, row } }
-}
-
-// Moves the plank at that index so that it runs from a pontoon, if the rules allow it.
-inline fn Arrangement.lay(self, index: Size, from: Point, heading: Heading) -> Change? {
-  spec is_on_bank = from.column == 0 and from.row < @puzzle.lake.height and heading is :east
-  claim if @is_sound() and (@puzzle.pontoons.has(from) or is_on_bank) and result is some(change) {
-    change.sunk is none
-      and change.added is none
-      and change.shifted is some(shift)
-      and shift.index == index
-      and is_laid_from(@puzzle, from, shift, change.support)
-  }
-
-  length = @puzzle.planks[index].length()
-  (row, column) = (from.row + length * heading.down, from.column + length * heading.across)
-  is_goal = (row == @puzzle.goal.row) & (column == @puzzle.goal.column)
-  if not (@is_water(row, column) | is_goal) { return none }
-
-  to = Point { row: u8(row), column: u8(column) }
-  plank = Span {
-    from: Point { row: min(from.row, to.row), column: min(from.column, to.column) },
-    to: Point { row: max(from.row, to.row), column: max(from.column, to.column) },
-  }
-
-  // Two planks that overlap in a line either are the same or pass over one another's ends.
-  is_supported = @has_pontoon(to)
-  var is_blocked = false
-  for other_index, other in @puzzle.planks {
-    invariant is_blocked or every i in 0..other_index {
-      i == index or is_out_of_way(plank, @puzzle.planks[i], to, is_supported)
-    }
-
-    is_in_the_way =
-      crosses(plank, other) | (plank == other) | (covers(other, to) & (not is_supported))
-    is_blocked |= is_in_the_way & (other_index != index)
-  }
-
-  spec is_crossed = is_blocked
-  for step in 1..length {
-    invariant is_blocked or not is_crossed
-    invariant if @is_sound() and (@puzzle.pontoons.has(from) or is_on_bank) and not is_blocked {
-      every point in @puzzle.pontoons {
-        if plank.passes_over(point) { distance_between(from, point) >= step }
-      }
-    }
-
-    is_blocked |= @has_pontoon(Point {
-      row: u8(from.row + step * heading.down),
-      column: u8(from.column + step * heading.across),
-    })
-  }
-
-  if is_blocked { return none }
-  Change { support: if is_supported { none } else { to }, shifted: Shift { index, to: plank } }
-}
-
-// The tests below use & and | since their answers are too random for a branch to predict.
-inline fn Arrangement.is_water(self, row: Int, column: Int) -> Bool {
-  (0 <= row) & (row < @puzzle.lake.height) & (0 < column) & (column < @puzzle.lake.bank_to_bank())
-}
-
-inline fn Arrangement.is_covered(self, point: Point) -> Bool {
-  claim result == any plank in @puzzle.planks { covers(plank, point) }
-
-  var found = false
-  for plank in @puzzle.planks { found |= covers(plank, point) }
-  found
-}
-
-// A plank covers its ends, as well as the points that it passes over.
-inline fn covers(plank: Span, point: Point) -> Bool {
-  in_rows = (plank.from.row <= point.row) & (point.row <= plank.to.row)
-  in_rows & (plank.from.column <= point.column) & (point.column <= plank.to.column)
-}
-
-inline fn crosses(a: Span, b: Span) -> Bool {
-  rows_overlap = (a.from.row < b.to.row) & (b.from.row < a.to.row)
-  rows_overlap & (a.from.column < b.to.column) & (b.from.column < a.to.column)
-}
-
-inline fn Arrangement.has_pontoon(self, point: Point) -> Bool {
-  claim if @is_sound() and is_in(@puzzle.lake, point) { result == @puzzle.pontoons.has(point) }
-
-  mark = pontoon_mark(@puzzle.lake, point)
-  (@marks[mark / 64] >> (mark % 64)) & 1 != 0
-}
-
-inline fn pontoon_mark(lake: Lake, point: Point) -> Size {
-  3 * (Int(point.row) * lake.width + point.column)
-}
-
-inline fn plank_mark(lake: Lake, plank: Span) -> Size {
-  pontoon_mark(lake, plank.from) + 1 + Int(plank.runs_east())
-}
-
-inline fn flip(edit marks: [u64], mark: Size) {
-  claim is_flipped(old marks, marks, mark)
-
-  marks[mark / 64] ^= u64(1) << (mark % 64)
-}
-
-inline fn flip_changed(edit marks: [u64], before: Puzzle, change: Change) {
-  spec is_fit = is_well_made(before) and are_marks_of(old marks, before) and change.suits(before)
-  claim every after: Puzzle {
-    if is_fit and change.turns(before, after) { are_marks_of(marks, after) }
-  }
-
-  if change.sunk is some(point) { flip(edit marks, pontoon_mark(before.lake, point)) }
-  if change.added is some(point) { flip(edit marks, pontoon_mark(before.lake, point)) }
-  if change.support is some(point) { flip(edit marks, pontoon_mark(before.lake, point)) }
-  if change.shifted is some(shift) {
-    flip(edit marks, plank_mark(before.lake, before.planks[shift.index]))
-    flip(edit marks, plank_mark(before.lake, shift.to))
-  }
-
-  prove every after: Puzzle {
-    if is_fit and change.turns(before, after) { are_marks_of(marks, after) }
-  } by {
-    marks_change(old marks, marks, before, change, after)
-  }
 }
 
 // Each pontoon's new index is its old one, give or take the changes that come before it. The sunk
