@@ -1,20 +1,40 @@
 // Chooses a small random change to an arrangement. Most of those that it tries break a rule.
 part of change
 
+// How often each kind of change is tried. Every seed's puzzles depend on these numbers and their
+// order, and on the order of the random choices below. If any of that changed, authors could no
+// longer reprint their booklets (NOTES.md).
+table Kind     | odds: Int {
+  add_pontoon  | 3
+  sink_pontoon | 4
+  move_pontoon | 6
+  shift_plank  | 5
+  shift_goal   | 2
+}
+
+const total_odds = Kind.all.sum(kind => kind.odds)
+
+// The kinds share out the rolls in order, and each gets as many as its odds.
+inline fn Kind.first_roll(self) -> Int { Kind.all[..Int(self)].sum(kind => kind.odds) }
+inline fn Kind.last_roll(self) -> Int { @first_roll() + @odds - 1 }
+
 // Returns none if the change that it chose would break a rule.
 pub inline fn Arrangement.propose(self, edit rng: Rng) -> Change? {
   claim if @is_sound() and result is some(change) { change.suits(@puzzle) }
 
   // A `match` would be a jump through a table, which is slower to recover from a wrong guess.
-  kind = rng.below(20)
-  if 3 <= kind <= 12 {
+  roll = rng.below(total_odds)
+  if Kind.sink_pontoon.first_roll() <= roll <= Kind.move_pontoon.last_roll() {
     index = try @spare_pontoon(edit rng)
-    if kind <= 6 { return Change { sunk: @puzzle.pontoons[index] } }
+    if roll <= Kind.sink_pontoon.last_roll() { return Change { sunk: @puzzle.pontoons[index] } }
     return Change { sunk: @puzzle.pontoons[index], added: try @new_neighbor(index, edit rng) }
   }
 
-  if 13 <= kind <= 17 { return @shift_plank(edit rng) }
-  if kind <= 2 {
+  if Kind.shift_plank.first_roll() <= roll <= Kind.shift_plank.last_roll() {
+    return @shift_plank(edit rng)
+  }
+
+  if roll <= Kind.add_pontoon.last_roll() {
     Change { added: try @new_neighbor(none, edit rng) }
   } else {
     @shift_goal(edit rng)
