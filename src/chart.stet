@@ -241,7 +241,7 @@ inline fn Chart.relate_spans<n>(edit self, puzzle: Puzzle) {
     proof if is_numbered {
       prove is_set_of(crossing, spans, span => overlaps(span, spans[number]))
       prove is_set_of(@same_length[number], spans, span => span.length() == spans[number].length())
-      are_apart(meeting, crossing, spans, puzzle, number)
+      cross_or_touch(meeting, crossing, spans, puzzle, number)
     }
   }
 

@@ -56,27 +56,27 @@ pub fn Climber.new(tries: Int, rng: Rng, origin: Origin) -> Climber {
 pub fn Climber.is_done(self) -> Bool { @tried == @tries }
 
 // Makes up to that many more tries. Any judge of this brief will do, whatever it was used for last.
-pub fn Climber.advance(edit self, brief: Brief, edit searcher: Judge, more: Int) {
+pub fn Climber.advance(edit self, brief: Brief, edit judge: Judge, more: Int) {
   end = @tried + min(more, @tries - @tried)
   while @ascent is none and @tried < end {
     @tried += 1
     drawn = @origin.draw(brief, edit @rng) else continue
-    par = @tally.count(searcher.rate(drawn)) else continue
+    par = @tally.count(judge.rate(drawn)) else continue
     if par < @origin.least_par { continue }
     best = Rated { puzzle: drawn, par }
     @ascent = Ascent { current: Arrangement.of(drawn), par, best, first_try: @tried }
   }
 
-  @anneal(edit searcher, end)
+  @anneal(edit judge, end)
 }
 
-pub fn Climber.finish(self, edit searcher: Judge) -> Climb {
-  Climb { best: @ascent.map(ascent => confirm(ascent.best, edit searcher)), tally: @tally }
+pub fn Climber.finish(self, edit judge: Judge) -> Climb {
+  Climb { best: @ascent.map(ascent => confirm(ascent.best, edit judge)), tally: @tally }
 }
 
-fn Climber.anneal(edit self, edit searcher: Judge, end: Int) {
+fn Climber.anneal(edit self, edit judge: Judge, end: Int) {
   // No run of changes breaks a rule of the layout, or alters the lake or the stock.
-  spec lake = (old searcher).lake()
+  spec lake = (old judge).lake()
   claim if old @ascent is some(before) and before.keeps_to(lake, lengths_in(before.best.puzzle)) {
     @ascent is some(after) and after.keeps_to(lake, lengths_in(before.best.puzzle))
   }
@@ -84,20 +84,20 @@ fn Climber.anneal(edit self, edit searcher: Judge, end: Int) {
   edit ascent = @ascent else return
   spec stock = lengths_in(ascent.best.puzzle)
   spec was_sound = ascent.keeps_to(lake, stock)
-  searcher.forget_current()
+  judge.forget_current()
   var rng = @rng  // A local one can stay in registers.
   for tried in @tried..end {
-    invariant if was_sound { ascent.keeps_to(lake, stock) and searcher.lake() == lake }
+    invariant if was_sound { ascent.keeps_to(lake, stock) and judge.lake() == lake }
 
     proposed = ascent.current.propose(edit rng) else continue
-    par = @tally.count(searcher.rate_change(ascent.current, proposed)) else continue
+    par = @tally.count(judge.rate_change(ascent.current, proposed)) else continue
     if par < ascent.par {
       progress = F64(tried - ascent.first_try) / F64(@tries - ascent.first_try)
       heat = temperature(ascent.best.par, progress)
       if not rng.chance((F64(par - ascent.par) / heat).exp()) { continue }
     }
 
-    searcher.accept(edit ascent.current, proposed)
+    judge.accept(edit ascent.current, proposed)
     ascent.par = par
     if par > ascent.best.par { ascent.best = Rated { puzzle: ascent.current.puzzle, par } }
   }
@@ -129,31 +129,31 @@ inline fn Tally.count(edit self, verdict: Verdict) -> Int? {
 }
 
 // The scout's verdicts aren't proved, and a wrong one would otherwise only make for worse puzzles.
-fn confirm(best: Rated, edit searcher: Judge) -> Solved {
-  solved = tidy(best.puzzle, edit searcher)
+fn confirm(best: Rated, edit judge: Judge) -> Solved {
+  solved = tidy(best.puzzle, edit judge)
   if solved.moves.size != best.par { panic("the judge gives the solver's par") }
   solved
 }
 
 // Sinks the pontoons that make no difference to the search of a solvable puzzle. False trails add
 // positions, so they stay.
-fn tidy(take peak: Puzzle, edit searcher: Judge) -> Solved {
+fn tidy(take peak: Puzzle, edit judge: Judge) -> Solved {
   var kept = peak, sank_any = false
-  verdict = searcher.solve(kept)
-  positions = searcher.solver.positions()
+  verdict = judge.solve(kept)
+  positions = judge.solver.positions()
   for at in reverse 0..kept.pontoons.size {
     if kept.depends_on(kept.pontoons[at]) { continue }
     var fewer = copy kept
     _ = fewer.pontoons.remove(at)
-    if searcher.rate(fewer) != verdict { continue }
-    _ = searcher.solve(fewer)
-    if searcher.solver.positions() == positions { (kept, sank_any) = (fewer, true) }
+    if judge.rate(fewer) != verdict { continue }
+    _ = judge.solve(fewer)
+    if judge.solver.positions() == positions { (kept, sank_any) = (fewer, true) }
   }
 
   // One that was kept may only have been in the way of one that has gone since.
-  if sank_any { return tidy(kept, edit searcher) }
+  if sank_any { return tidy(kept, edit judge) }
 
-  _ = searcher.solve(kept)
-  moves = searcher.solver.solution() else panic("tidying keeps the par")
+  _ = judge.solve(kept)
+  moves = judge.solver.solution() else panic("tidying keeps the par")
   Solved { puzzle: kept, moves, positions }
 }

@@ -10,9 +10,9 @@ fn classic() -> Brief {
 }
 
 fn run(brief: Brief, tries: Int, limit: solver.PositionLimit, rng: Rng) -> Climb {
-  var climber = Climber.new(tries, rng, :draft), searcher = Judge.new(brief, limit, tries)
-  climber.advance(brief, edit searcher, tries)
-  climber.finish(edit searcher)
+  var climber = Climber.new(tries, rng, :draft), judge = Judge.new(brief, limit, tries)
+  climber.advance(brief, edit judge, tries)
+  climber.finish(edit judge)
 }
 
 // A climb hunts for high pars, so it would seek out any move that the search overlooks.
@@ -44,14 +44,14 @@ test "a climb gives just what the plain one does" {
 
 test "climbs that take turns with one judge give what each would alone" {
   var climbers = List.filled_by(3, seed => Climber.new(3000, random.new(seed), :draft))
-  var searcher = Judge.new(classic(), 100, 3000)
+  var judge = Judge.new(classic(), 100, 3000)
   turn = each(1, 7, 500)
   while not climbers[0].is_done() {
-    for edit climber in climbers { climber.advance(classic(), edit searcher, turn) }
+    for edit climber in climbers { climber.advance(classic(), edit judge, turn) }
   }
 
   for seed, climber in climbers {
-    expect climber.finish(edit searcher) == plain.climb(classic(), 3000, 100, random.new(seed))
+    expect climber.finish(edit judge) == plain.climb(classic(), 3000, 100, random.new(seed))
   }
 }
 
@@ -67,9 +67,9 @@ test "tidying sinks a useless pontoon, and keeps a false trail" {
   bare = read_picture(samples.crossroads)
   with_trail = Puzzle { ..bare, pontoons: (bare.pontoons + [point("D1")]).sorted() }
   cluttered = Puzzle { ..bare, pontoons: (with_trail.pontoons + [point("C7")]).sorted() }
-  var searcher = Judge.new(classic(), 1000, 1)
+  var judge = Judge.new(classic(), 1000, 1)
   taller = puzzle.Lake { width: 5, height: 7 }
-  expect tidy(Puzzle { ..cluttered, lake: taller }, edit searcher).puzzle.pontoons
+  expect tidy(Puzzle { ..cluttered, lake: taller }, edit judge).puzzle.pontoons
     == with_trail.pontoons
 }
 
@@ -83,8 +83,8 @@ test "tidying sinks a pontoon that only stood in the way of a useless one" {
          ##               ##
       3  #@=======O   ~   X#
     """)
-  var searcher = Judge.new(brief_of(5, 3, [2]), 1000, 1)
-  expect tidy(cluttered, edit searcher).puzzle.pontoons == ["A3", "C3", "E3"].map(point)
+  var judge = Judge.new(brief_of(5, 3, [2]), 1000, 1)
+  expect tidy(cluttered, edit judge).puzzle.pontoons == ["A3", "C3", "E3"].map(point)
 }
 
 // The verdict and the count of positions, or none if there are too many spans.
@@ -97,11 +97,11 @@ fn search_of(given: Puzzle, edit exact: solver.Solver) -> (Verdict, Int)? {
 test "tidying keeps the search as it was, and leaves no pontoon that could go" (seed: u64) {
   var rng = random.new(seed)
   brief = building.pick([classic(), brief_of(9, 7, [2, 3]), brief_of(7, 9, [3, 3, 4])], edit rng)
-  var searcher = Judge.new(brief, 2000, 1), exact = solver.Solver.new(2000)
+  var judge = Judge.new(brief, 2000, 1), exact = solver.Solver.new(2000)
   for sample in samples.wandering(brief, rng.below(1_000_000)).last_items(20) {
     before = search_of(sample, edit exact)
     if before is not some((:par(_), _)) { continue }
-    kept = tidy(sample, edit searcher).puzzle
+    kept = tidy(sample, edit judge).puzzle
     expect search_of(kept, edit exact) == before
     for spare in kept.pontoons.filter(pontoon => not kept.depends_on(pontoon)) {
       fewer = Puzzle { ..kept, pontoons: kept.pontoons.filter(pontoon => pontoon != spare) }
@@ -138,9 +138,9 @@ test "for any brief, a climb from a sketch ends on a puzzle that's approved, if 
   seed: u64,
 ) {
   brief = brief_of(width, height, lengths.map(length => puzzle.Length(length)))
-  var climber = Climber.new(300, random.new(seed), :sketch), searcher = Judge.new(brief, 500, 300)
-  climber.advance(brief, edit searcher, 300)
-  best = climber.finish(edit searcher).best else return
+  var climber = Climber.new(300, random.new(seed), :sketch), judge = Judge.new(brief, 500, 300)
+  climber.advance(brief, edit judge, 300)
+  best = climber.finish(edit judge).best else return
   var exact = solver.Solver.new(500)
   expect not best.moves.is_empty()
   expect approval.approve(brief, best.puzzle, best.moves, edit exact) succeeds

@@ -3,10 +3,10 @@ import ./solver { Solver }
 
 test "a draft is well made, and can be solved" {
   brief = each(briefs())
-  var searcher = Solver.new(1_000_000)
+  var exact = Solver.new(1_000_000)
   for drafted in drafts_for(brief) {
     expect_well_made(drafted, brief.lake, brief.stock)
-    expect searcher.solve(drafted) is :par(_)
+    expect exact.solve(drafted) is :par(_)
   }
 }
 

@@ -81,7 +81,7 @@ inline fn Judge.search_change(edit self, current: Arrangement, proposed: Change)
   if goal_row is some(row) and @is_kept_current and @kept.can_move_goal() {
     if @kept.rate_goal(row) is some(verdict) { return verdict }
     current.preview(proposed, edit @changed)
-    return @solver.solve(@changed) catch reason { uncharted(reason) }
+    return solve_with(@changed, edit @solver)
   }
 
   current.preview(proposed, edit @changed)
@@ -120,7 +120,12 @@ pub inline fn Judge.accept(edit self, edit current: Arrangement, proposed: Chang
 
 // Always uses the solver, which then has the solution and its count of positions.
 pub fn Judge.solve(edit self, arrangement: Puzzle) -> Verdict {
-  @solver.solve(arrangement) catch reason { uncharted(reason) }
+  solve_with(arrangement, edit @solver)
+}
+
+// This isn't a method, so that a judge can pass its own `changed` without copying it.
+inline fn solve_with(arrangement: Puzzle, edit exact: Solver) -> Verdict {
+  exact.solve(arrangement) catch reason { uncharted(reason) }
 }
 
 inline fn search(arrangement: Puzzle, edit quick: Scout, edit exact: Solver) -> Verdict {

@@ -6,7 +6,7 @@ import ./samples { brief_of }
 // the par up, and some others, so the searches grow and the kept scout is often out of date.
 // Returns the most spans that an accepted arrangement had.
 fn expect_solver_verdicts(brief: Brief, limit: PositionLimit, tries: Int, seed: u64) -> Int {
-  var rng = random.new(seed), searcher = Judge.new(brief, limit, tries), exact = Solver.new(limit)
+  var rng = random.new(seed), judge = Judge.new(brief, limit, tries), exact = Solver.new(limit)
   var drafted: Puzzle? = none
   while drafted is none { drafted = draft.draw(brief, edit rng) }
   var current = Arrangement.of(drafted else panic("the loop ends on a draft"))
@@ -15,11 +15,11 @@ fn expect_solver_verdicts(brief: Brief, limit: PositionLimit, tries: Int, seed: 
     proposed = current.propose(edit rng) else continue
     current.preview(proposed, edit changed)
     expected = exact.solve(changed) catch :too_many_spans { :too_big }
-    expect searcher.rate_change(current, proposed) == expected
+    expect judge.rate_change(current, proposed) == expected
 
     :par(par) = expected else continue
     if par < latest_par and not rng.chance(0.02) { continue }
-    searcher.accept(edit current, proposed)
+    judge.accept(edit current, proposed)
     expect current.puzzle == changed
     latest_par = par
     most_spans = max(most_spans, samples.span_count(changed))

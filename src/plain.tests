@@ -1,5 +1,6 @@
-// The annealing as it was first written, for the fast code to be compared with. It copies the
-// arrangement for every change, and gives every one to the solver.
+// A plain climb from a draft, for the fast code to be compared with. It copies the arrangement for
+// every change, and gives every one to the solver. It has its own changes, odds and tidying, so
+// that a slip in the fast code's can't change both.
 import random { Rng }
 import ./brief { Brief }
 import ./climb { Climb, Solved, Tally }
@@ -8,52 +9,52 @@ import ./puzzle { Length, Point, Puzzle, Span }
 import ./solver { Solver, Verdict }
 
 pub fn climb(brief: Brief, tries: Int, limit: solver.PositionLimit, take rng: Rng) -> Climb {
-  var searcher = Solver.new(limit), tally = Tally {}
+  var exact = Solver.new(limit), tally = Tally {}
   for tried in 1..=tries {
     var current = draft.draw(brief, edit rng) else continue
-    :par(first_par) = judge(current, edit searcher, edit tally) else continue
+    :par(first_par) = rate(current, edit exact, edit tally) else continue
     var best = current, best_par = first_par, current_par = first_par
     for step in 0..tries - tried {
       var changed = copy current
       if not vary(edit changed, edit rng) { continue }
-      :par(par) = judge(changed, edit searcher, edit tally) else continue
+      :par(par) = rate(changed, edit exact, edit tally) else continue
       heat = (0.04 - 0.02 * (F64(step) / F64(tries - tried))) * F64(best_par + 25)
       if par < current_par and not rng.chance((F64(par - current_par) / heat).exp()) { continue }
       (current, current_par) = (changed, par)
       if par > best_par { (best, best_par) = (current, par) }
     }
 
-    return Climb { best: tidy(best, edit searcher), tally }
+    return Climb { best: tidy(best, edit exact), tally }
   }
 
   Climb { best: none, tally }
 }
 
-fn judge(arrangement: Puzzle, edit searcher: Solver, edit tally: Tally) -> Verdict {
-  verdict = searcher.solve(arrangement) catch :too_many_spans { :too_big }
+fn rate(arrangement: Puzzle, edit exact: Solver, edit tally: Tally) -> Verdict {
+  verdict = exact.solve(arrangement) catch :too_many_spans { :too_big }
   tally.tested += 1
   if verdict is :too_big { tally.too_big += 1 }
   verdict
 }
 
-fn tidy(take kept: Puzzle, edit searcher: Solver) -> Solved {
-  verdict = searcher.solve(kept)
-  positions = searcher.positions()
+fn tidy(take kept: Puzzle, edit exact: Solver) -> Solved {
+  verdict = exact.solve(kept)
+  positions = exact.positions()
   loop {
     before = copy kept
     for at in reverse 0..kept.pontoons.size {
       if kept.depends_on(kept.pontoons[at]) { continue }
       var fewer = copy kept
       _ = fewer.pontoons.remove(at)
-      fewer_verdict = searcher.solve(fewer) catch :too_many_spans { :too_big }
-      if fewer_verdict == verdict and searcher.positions() == positions { kept = fewer }
+      fewer_verdict = exact.solve(fewer) catch :too_many_spans { :too_big }
+      if fewer_verdict == verdict and exact.positions() == positions { kept = fewer }
     }
 
     if kept == before { break }
   }
 
-  _ = searcher.solve(kept)
-  moves = searcher.solution() else panic("tidying keeps the par")
+  _ = exact.solve(kept)
+  moves = exact.solution() else panic("tidying keeps the par")
   Solved { puzzle: kept, moves, positions }
 }
 

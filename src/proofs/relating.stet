@@ -35,7 +35,13 @@ spec fn meets(a: Span, b: Span) -> Bool {
 }
 
 // Neither of two places passes over an end of the other, so if they meet, they cross or touch.
-proof fn are_apart(meeting: Spans, crossing: Spans, spans: [Span], puzzle: Puzzle, number: Int) {
+proof fn cross_or_touch(
+  meeting: Spans,
+  crossing: Spans,
+  spans: [Span],
+  puzzle: Puzzle,
+  number: Int,
+) {
   require numbers_every_place(spans, puzzle), 0 <= number < spans.size
 
   spec own = spans[number]

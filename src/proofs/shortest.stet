@@ -192,10 +192,7 @@ proof fn mirrors_turn(
   spec position = visits[at].position
   if turn == moves.size {
     // No span begins at the goal, so she has to walk there along a plank.
-    prove walker != puzzle.goal by {
-      prove turn == 0 or rules.is_legal_turn(puzzle, moves, turn - 1)
-    }
-
+    prove walker != puzzle.goal
     mirrors_goal(chart, puzzle, position, planks, walker)
   } else {
     finds_move(chart, puzzle, visits, at, planks, walker, moves[turn])
