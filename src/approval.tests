@@ -1,6 +1,7 @@
 import ./brief { Stock }
+import ./helpers/reading { move, point, read_picture }
+import ./helpers/samples { brief_of, leapfrog }
 import ./puzzle { Point }
-import ./samples { brief_of, leapfrog, move, point, read_picture }
 
 fn asked() -> Brief { brief_of(5, 3, [2, 1, 1]) }
 fn shortest() -> List<Move> { [move("B1-B3", "B3-D3"), move("A3-B3", "D3-E3")] }

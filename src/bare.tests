@@ -1,6 +1,9 @@
+import ./helpers/generators
+import ./helpers/geometry
+import ./helpers/reading { point, read_picture, span }
+import ./helpers/samples
 import ./model
 import ./puzzle { Lake }
-import ./samples { point, read_picture, span }
 
 fn solve(given: Puzzle) -> Solved? {
   var exact = Solver.new(1_000_000)
@@ -75,8 +78,8 @@ fn horseshoe_with(names: Str) -> Puzzle {
 
 // C2 is never used, but it keeps the long plank from B2-D2, and so changes the solutions.
 test "a puzzle doesn't turn into another, in any rows and either way up" {
-  (blocked, lower) = (horseshoe_with("C2"), samples.lowered(horseshoe_with(""), each(0, 2)))
-  other = each(lower, samples.upside_down(lower))
+  (blocked, lower) = (horseshoe_with("C2"), geometry.lowered(horseshoe_with(""), each(0, 2)))
+  other = each(lower, geometry.upside_down(lower))
   expect lost_from([blocked]) == [[point("C2")]]
   expect lost_from([other, blocked]) == [[], []]
   expect lost_from([blocked, other]) == [[], []]
@@ -97,7 +100,7 @@ fn keeps_par(given: Puzzle, par: Int, limit: Int) -> Bool {
 
 test "by the plain model, the par and the moves stand, and only a needed spare pontoon stays" {
   var bared = 0, spoiled = 0
-  for sample in List.filled_by(8000, samples.scattered) {
+  for sample in List.filled_by(8000, generators.scattered) {
     solved = solve(sample) else continue
     if solved.moves.is_empty() { continue }
     (par, used) = (solved.moves.size, model.used_pontoons(sample, solved.moves))

@@ -1,4 +1,4 @@
-import ./samples { brief_of }
+import ./helpers/samples { brief_of }
 
 test "each obstacle begins at its limit" {
   expect brief_of(7, 5, [1, 5]).obstacle() is none

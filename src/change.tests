@@ -1,5 +1,7 @@
+import ./helpers/expectations { expect_well_made }
+import ./helpers/generators { drafts_for }
+import ./helpers/samples { briefs }
 import ./plain
-import ./samples { briefs, drafts_for, expect_well_made }
 
 test "every change is the one that the plain code makes, and keeps the arrangement well made" {
   brief = each(briefs())

@@ -1,4 +1,7 @@
-import ./samples { brief_of, point, read_picture, span }
+import ./helpers/generators
+import ./helpers/geometry
+import ./helpers/reading { point, read_picture, span }
+import ./helpers/samples { brief_of }
 
 fn matching(spans: [Span], is_wanted: fn(Span) -> Bool) -> Spans {
   var found: Spans = 0
@@ -10,9 +13,9 @@ fn matching(spans: [Span], is_wanted: fn(Span) -> Bool) -> Spans {
 }
 
 fn surveyed_samples() -> List<Puzzle> {
-  List.filled_by(500, samples.scattered)
-    + samples.wandering(brief_of(9, 7, [1, 2, 3]), 1)
-    + samples.wandering(brief_of(255, 255, [1, 127, 253, 254]), 1)
+  List.filled_by(500, generators.scattered)
+    + generators.wandering(brief_of(9, 7, [1, 2, 3]), 1)
+    + generators.wandering(brief_of(255, 255, [1, 127, 253, 254]), 1)
 }
 
 test "a chart agrees with the geometry, whatever it held before" {
@@ -21,7 +24,7 @@ test "a chart agrees with the geometry, whatever it held before" {
     chart.survey(sample)
     spans = List.filled_by(chart.size, number => chart.span(number))
     lengths = sample.planks.map(plank => plank.length())
-    expected = samples.gaps(sample.pontoons).filter(gap => lengths.has(gap.length()))
+    expected = geometry.gaps(sample.pontoons).filter(gap => lengths.has(gap.length()))
 
     // The numbering decides which of several shortest solutions is printed.
     expect spans == expected.sorted_by(gap => (gap.to, not gap.runs_east()))
@@ -67,7 +70,7 @@ test "a spare exit is the span that the goal would have in that row" {
     if sample.planks.any(plank => plank.ends_at(sample.goal)) { continue }
     spare.survey(sample, spare_exits: true)
     for row in sample.pontoons.map(pontoon => pontoon.row) + [0] {
-      moved.survey(samples.with_goal_in(sample, row))
+      moved.survey(geometry.with_goal_in(sample, row))
       expect spans_in(spare, spare.exit_in(row)) == spans_in(moved, moved.at_goal)
     }
   }

@@ -1,6 +1,9 @@
 import random
+import ./helpers/generators
+import ./helpers/geometry
+import ./helpers/reading
+import ./helpers/samples
 import ./model
-import ./samples
 
 // She's put at the other end of the plank from where the referee puts her.
 fn after(given: Puzzle, move: Move) -> Puzzle {
@@ -9,7 +12,7 @@ fn after(given: Puzzle, move: Move) -> Puzzle {
 }
 
 fn moves_to_try(given: Puzzle) -> List<Move> {
-  gaps = samples.gaps(given.pontoons)
+  gaps = geometry.gaps(given.pontoons)
   given.planks.flat_map(lift => gaps.map(lay => Move { lift, lay }))
 }
 
@@ -24,7 +27,7 @@ fn expect_model_prospect(given: Puzzle, prospect: Prospect) {
 }
 
 test "at each turn of a random game, the findings are the plain model's" (seed: u32) {
-  sample = samples.scattered(seed)
+  sample = generators.scattered(seed)
   var exact = Solver.new(1_000_000), rng = random.new(seed)
   var rest = copy sample, moves = List<Move>()
   for turn in 1..=8 {
@@ -53,8 +56,8 @@ test "at each turn of a random game, the findings are the plain model's" (seed: 
 // So ties go the same way from anywhere, and a hint never leads to a search that's too big.
 test "with no positions to spare, the hints follow the printed solution to its end" {
   var longest = 0
-  winding = samples.read_picture(samples.winding)
-  for sample in [winding] + List.filled_by(2000, samples.scattered) {
+  winding = reading.read_picture(samples.winding)
+  for sample in [winding] + List.filled_by(2000, generators.scattered) {
     var exact = Solver.new(1_000_000)
     _ = exact.solve(sample)
     solution = exact.solution() else continue

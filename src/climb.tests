@@ -1,9 +1,12 @@
 import ./approval
 import ./building
+import ./helpers/expectations
+import ./helpers/generators
+import ./helpers/reading { point, read_picture }
+import ./helpers/samples { brief_of }
 import ./model
 import ./plain
 import ./referee
-import ./samples { brief_of, point, read_picture }
 
 fn classic() -> Brief {
   Brief { lake: puzzle.Lake { width: 7, height: 5 }, stock: [1, 2, 3] }
@@ -20,7 +23,7 @@ test "a climb ends on a long puzzle, whose par is the plain model's" {
   brief = each(classic(), Brief { lake: puzzle.Lake { width: 8, height: 6 }, stock: [1, 2, 2, 3] })
   climbed = run(brief, 10_000, 20_000, random.new(each(0..5)))
   best = climbed.best else panic("this lake has puzzles")
-  samples.expect_well_made(best.puzzle, brief.lake, brief.stock)
+  expectations.expect_well_made(best.puzzle, brief.lake, brief.stock)
   referee.check_solution(best.puzzle, best.moves)
   expect model.fewest_moves(best.puzzle) == best.moves.size
   expect best.moves.size >= 10
@@ -98,7 +101,7 @@ test "tidying keeps the search as it was, and leaves no pontoon that could go" (
   var rng = random.new(seed)
   brief = building.pick([classic(), brief_of(9, 7, [2, 3]), brief_of(7, 9, [3, 3, 4])], edit rng)
   var judge = Judge.new(brief, 2000, 1), exact = solver.Solver.new(2000)
-  for sample in samples.wandering(brief, rng.below(1_000_000)).last_items(20) {
+  for sample in generators.wandering(brief, rng.below(1_000_000)).last_items(20) {
     before = search_of(sample, edit exact)
     if before is not some((:par(_), _)) { continue }
     kept = tidy(sample, edit judge).puzzle

@@ -1,4 +1,6 @@
-import ./samples { brief_of, briefs, drafts_for, expect_well_made }
+import ./helpers/expectations { expect_well_made }
+import ./helpers/generators { drafts_for }
+import ./helpers/samples { brief_of, briefs }
 import ./solver { Solver }
 
 test "a draft is well made, and can be solved" {

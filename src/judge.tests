@@ -1,6 +1,7 @@
 import random
 import ./draft
-import ./samples { brief_of }
+import ./helpers/geometry
+import ./helpers/samples { brief_of }
 
 // Compares the verdict on each of that many tries with the solver's. It takes any change that keeps
 // the par up, and some others, so the searches grow and the kept scout is often out of date.
@@ -22,7 +23,7 @@ fn expect_solver_verdicts(brief: Brief, limit: PositionLimit, tries: Int, seed: 
     judge.accept(edit current, proposed)
     expect current.puzzle == changed
     latest_par = par
-    most_spans = max(most_spans, samples.span_count(changed))
+    most_spans = max(most_spans, geometry.span_count(changed))
   }
 
   most_spans

@@ -1,14 +1,17 @@
 // These run the real main, and believe only what it prints.
 import random
 import server/scenarios { CommandResult, run_command, write_file }
+import ./helpers/expectations
+import ./helpers/geometry
+import ./helpers/reading
+import ./helpers/samples { horseshoe, horseshoe_moves, winding, winding_moves }
 import ./model
-import ./samples { horseshoe, horseshoe_moves, winding, winding_moves }
 
 fn with_tool(scene: fn()) { scenarios.run(main, autostart: false, scene) }
 
 fn read_move(line: Str) -> puzzle.Move {
   [_, "lift", lift, "lay", lay] = line.words().list() else panic("that isn't a move")
-  samples.move(lift.trim_suffix(","), lay)
+  reading.move(lift.trim_suffix(","), lay)
 }
 
 test "each printed picture has the stock, the printed par and the printed solution" with scenarios {
@@ -17,8 +20,8 @@ test "each printed picture has the stock, the printed par and the printed soluti
     parts = printed.stdout.split_text("\n\n").list()
     expect printed.exit_code == 0 and parts.size == 3 * 3 + 1
     for index in 0..3 {
-      drawn = samples.read_picture(parts[3 * index + 1])
-      samples.expect_well_made(drawn, Lake { width: 7, height: 5 }, [1, 2, 2, 3])
+      drawn = reading.read_picture(parts[3 * index + 1])
+      expectations.expect_well_made(drawn, Lake { width: 7, height: 5 }, [1, 2, 2, 3])
       par = model.fewest_moves(drawn) else panic("a printed puzzle has no solution")
       expect parts[3 * index] == "Puzzle {index + 1}: par {par}"
       moves = parts[3 * index + 2].lines().map(read_move)
@@ -36,8 +39,8 @@ fn expect_right_page(brief: Brief, options: Str) -> (puzzle.Puzzle, Int) {
     panic("that isn't one page")
   }
 
-  drawn = samples.read_strictly(drawing)
-  samples.expect_well_made(drawn, brief.lake, brief.stock)
+  drawn = reading.read_strictly(drawing)
+  expectations.expect_well_made(drawn, brief.lake, brief.stock)
   par = model.fewest_moves(drawn) else panic("a printed puzzle has no solution")
   expect printed.exit_code == 0 and title == "Puzzle 1: par {par}"
   lines = solution.lines()
@@ -61,7 +64,7 @@ test "on an author's lakes, the plain model confirms the printed page" with scen
   )
   with_tool(() => {
     (drawn, par) = expect_right_page(brief, "--tries {tries} --seed 1")
-    expect par >= least_par and samples.span_count(drawn) >= least_spans
+    expect par >= least_par and geometry.span_count(drawn) >= least_spans
   })
 }
 
@@ -86,8 +89,8 @@ test "the smallest lake has one puzzle" with scenarios {
 test "a puzzle isn't printed again upside down" with scenarios {
   with_tool(() => {
     parts = run_command("5x3 1 2 --seed 4").stdout.split_text("\n\n").list()
-    (first, second) = (samples.read_picture(parts[1]), samples.read_picture(parts[3]))
-    expect second.pontoons != samples.upside_down(first).pontoons
+    (first, second) = (reading.read_picture(parts[1]), reading.read_picture(parts[3]))
+    expect second.pontoons != geometry.upside_down(first).pontoons
   })
 }
 
@@ -234,11 +237,11 @@ fn lost_to_bare(arguments: Str) -> List<List<puzzle.Point>> {
 }
 
 fn pictures_in(pages: Str) -> List<puzzle.Puzzle> {
-  pages.split_text("\n\n").filter(part => part.starts_with("      A")).map(samples.read_strictly)
+  pages.split_text("\n\n").filter(part => part.starts_with("      A")).map(reading.read_strictly)
 }
 
 fn expect_lost(arguments: Str, names: [Str]) {
-  expect lost_to_bare(arguments) == names.map(line => line.words().map(samples.point))
+  expect lost_to_bare(arguments) == names.map(line => line.words().map(reading.point))
 }
 
 test "--bare changes only the pictures, and in the same way with or without -s" with scenarios {
@@ -258,14 +261,14 @@ test "--bare works on an author's lake" with scenarios {
 test "--bare keeps a pontoon that the par depends on" with scenarios {
   with_tool(() => {
     third = pictures_in(run_command("7x5 1 2 3 --seed 6 --bare").stdout)[2]
-    expect third.pontoons.has(samples.point("C3")) and model.fewest_moves(third) == 18
+    expect third.pontoons.has(reading.point("C3")) and model.fewest_moves(third) == 18
   })
 }
 
 test "--bare keeps a pontoon that holds the search within --max-positions" with scenarios {
   with_tool(() => {
     lost = lost_to_bare("8x6 1 2 3 -t 5000 -n 2 --seed 5 --max-positions 60")
-    expect lost[1] == ["C1", "C2"].map(samples.point)
+    expect lost[1] == ["C1", "C2"].map(reading.point)
   })
 }
 
@@ -275,7 +278,7 @@ test "--bare keeps a pontoon that's all that tells two puzzles apart" with scena
 
 // All of a puzzle's shortest solutions, that many rows further down.
 fn solutions_below(drawn: puzzle.Puzzle, rows: u8) -> Set<List<puzzle.Move>> {
-  Set.of(model.shortest_solutions(drawn).map(moves => samples.lowered_moves(moves, rows)))
+  Set.of(model.shortest_solutions(drawn).map(moves => geometry.lowered_moves(moves, rows)))
 }
 
 // Without their spare pontoons, some of each run's puzzles would be the same.
@@ -293,7 +296,7 @@ test "--bare prints no two puzzles with the same solutions, in any rows or eithe
     printed = pictures_in(run_command("{arguments} --bare").stdout)
     for drawn in printed {
       expect not taken.has(solutions_below(drawn, 4))
-      for turned in [drawn, samples.upside_down(drawn)] {
+      for turned in [drawn, geometry.upside_down(drawn)] {
         for rows in 0..8 { taken.push(solutions_below(turned, u8(rows))) }
       }
     }

@@ -1,9 +1,11 @@
 import ./brief { Stock }
 import ./building
+import ./helpers/geometry
+import ./helpers/reading { move, read_picture }
+import ./helpers/samples
 import ./model
 import ./plain
 import ./puzzle { Lake, Move, Puzzle }
-import ./samples { move, read_picture }
 import ./solver { Solver }
 import ./survey
 
@@ -112,7 +114,7 @@ test "no two chosen puzzles have the same solutions, and only a repeat is left o
   var taken = List<Set<List<Move>>>()
   for solved in choose(found, climbs.size, 1) {
     upright = model.shortest_solutions(solved.puzzle)
-    flipped = model.shortest_solutions(samples.upside_down(solved.puzzle))
+    flipped = model.shortest_solutions(geometry.upside_down(solved.puzzle))
     expect upright.has(solved.moves) and not taken.has(all_lowered(upright, height))
     for rows in 0..2 * height {
       taken.extend([all_lowered(upright, rows), all_lowered(flipped, rows)])
@@ -120,12 +122,12 @@ test "no two chosen puzzles have the same solutions, and only a repeat is left o
   }
 
   for solved in found {
-    expect taken.any(solutions => solutions.has(samples.lowered_moves(solved.moves, height)))
+    expect taken.any(solutions => solutions.has(geometry.lowered_moves(solved.moves, height)))
   }
 }
 
 fn all_lowered(solutions: Set<List<Move>>, rows: u8) -> Set<List<Move>> {
-  Set.of(solutions.map(moves => samples.lowered_moves(moves, rows)))
+  Set.of(solutions.map(moves => geometry.lowered_moves(moves, rows)))
 }
 
 test "of a puzzle's copies, in any rows and either way up, only the first is chosen" (seed: u64) {
@@ -139,8 +141,8 @@ test "of a puzzle's copies, in any rows and either way up, only the first is cho
   lake = Lake { width, height: building.pick([height + 1, height + 4, 255], edit rng) }
   var copies = List<Solved>()
   for rows in [0, 1, lake.height - height] {
-    placed = samples.lowered(Puzzle { ..best.puzzle, lake }, rows)
-    for turned in [placed, samples.upside_down(placed)] {
+    placed = geometry.lowered(Puzzle { ..best.puzzle, lake }, rows)
+    for turned in [placed, geometry.upside_down(placed)] {
       _ = exact.solve(turned)
       moves = exact.solution() else panic("a copy has a solution too")
       copies.push(Solved { puzzle: turned, moves, positions: 1 })

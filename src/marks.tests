@@ -1,9 +1,10 @@
-import ./samples
+import ./helpers/generators
+import ./helpers/samples
 
 test "arrangements have the same marks only if they're the same" {
   var seen = Map<List<u64>, Puzzle>(), repeats = 0
   for seed in 0..20 {
-    for sample in samples.wandering(samples.brief_of(5, 3, [1, 1, 2]), seed) {
+    for sample in generators.wandering(samples.brief_of(5, 3, [1, 1, 2]), seed) {
       sorted = Puzzle { ..sample, planks: sample.planks.sorted_by(plank => (plank.from, plank.to)) }
       marks = Arrangement.of(sample).marks
       repeats += Int(seen.has(marks))

@@ -1,6 +1,7 @@
 import ./climb { Tally }
+import ./helpers/reading { move, read_picture }
+import ./helpers/samples { crossroads, leapfrog }
 import ./picture
-import ./samples { crossroads, leapfrog, move, read_picture }
 import ./unreadable { Problem, Unreadable }
 
 test "each heading goes with the picture after it, and each move with the one before" {

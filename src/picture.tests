@@ -1,4 +1,6 @@
-import ./samples { point, read_picture, span }
+import ./helpers/generators
+import ./helpers/reading { point, read_picture, span }
+import ./helpers/samples
 
 test "a picture shows every pontoon and plank where it is" {
   drawn = Puzzle {
@@ -25,9 +27,9 @@ test "a large picture reads back as the puzzle that was drawn" {
     samples.brief_of(4, 120, [1, 7, 100]),
     samples.brief_of(255, 255, [5, 8, 13]),
   )
-  for drawn in samples.drafts_for(brief).first_items(3) {
+  for drawn in generators.drafts_for(brief).first_items(3) {
     planks = drawn.planks.sorted_by(plank => (plank.from, not plank.runs_east()))
-    expect samples.read_strictly(draw(drawn)) == Puzzle { ..drawn, planks }
+    expect reading.read_strictly(draw(drawn)) == Puzzle { ..drawn, planks }
   }
 }
 

@@ -1,4 +1,6 @@
-import ./samples { crossroads, leapfrog }
+import ./helpers/expectations
+import ./helpers/generators
+import ./helpers/samples { crossroads, leapfrog }
 
 fn read_text(drawing: Str) -> Puzzle {
   texts = drawing.lines()
@@ -19,8 +21,8 @@ fn with_sorted_planks(given: Puzzle) -> Puzzle {
 }
 
 test "a picture reads back as the puzzle that was drawn, with either kind of water" {
-  drafts = samples.briefs().flat_map(brief => samples.drafts_for(brief).first_items(2))
-  for drawn in drafts + List.filled_by(500, samples.scattered) {
+  drafts = samples.briefs().flat_map(brief => generators.drafts_for(brief).first_items(2))
+  for drawn in drafts + List.filled_by(500, generators.scattered) {
     expect read_text(picture.draw(drawn)) == with_sorted_planks(drawn)
     expect read_text(picture.draw(drawn).replace("~", " ")) == with_sorted_planks(drawn)
   }
@@ -73,12 +75,12 @@ test "a lake has to be one of the sizes that can be made" {
 test "whatever one mark is changed to, a picture is refused or else read as what it shows" {
   var read_count = 0
   for sample in [leapfrog, crossroads]
-      + List.filled_by(10, n => picture.draw(samples.scattered(n))) {
+      + List.filled_by(10, n => picture.draw(generators.scattered(n))) {
     for at in 0..sample.size {
       for mark in "#@XO=|~ A1".chars {
         edited = "{sample[..at]}{mark}{sample[at + 1..]}"
         found = read_text(edited) catch _ { continue }
-        samples.expect_well_made(found, found.lake, found.planks.map(plank => plank.length()))
+        expectations.expect_well_made(found, found.lake, found.planks.map(plank => plank.length()))
         expect picture.draw(found).replace("~", " ").trim_end()
           == edited.replace("~", " ").trim_end()
         read_count += 1

@@ -1,10 +1,12 @@
 import ./chart { each_span }
+import ./helpers/generators
+import ./helpers/reading
+import ./helpers/samples
 import ./picture
-import ./samples
 
 fn chart_of(drawing: Str) -> Chart {
   var surveyed = Chart.new()
-  surveyed.survey(samples.read_picture(drawing))
+  surveyed.survey(reading.read_picture(drawing))
   surveyed
 }
 
@@ -50,7 +52,7 @@ test "with no plank at the start, there's no move" {
 test "the moves that are skipped lead only to positions that took fewer moves" {
   var surveyed = Chart.new(), skipped = 0
   for seed in 0..300 {
-    surveyed.survey(samples.scattered(seed))
+    surveyed.survey(generators.scattered(seed))
     first = Position.first(surveyed)
     seconds = first.next(surveyed, first)
     near = Set.of(seconds + [first])

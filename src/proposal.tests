@@ -1,4 +1,5 @@
-import ./samples
+import ./helpers/reading
+import ./helpers/samples
 
 fn Arrangement.changed_by(self, change: Change) -> Puzzle {
   var changed = copy @puzzle
@@ -7,7 +8,7 @@ fn Arrangement.changed_by(self, change: Change) -> Puzzle {
 }
 
 test "changes reach every part of an arrangement" {
-  original = samples.read_picture(samples.leapfrog)
+  original = reading.read_picture(samples.leapfrog)
   arrangement = Arrangement.of(original)
   var rng = random.new(3), results = List<Puzzle>()
   for _ in 0..500 {
@@ -18,5 +19,5 @@ test "changes reach every part of an arrangement" {
   expect results.any(changed => changed.goal != original.goal)
   expect results.any(changed => changed.pontoons.size > original.pontoons.size)
   expect results.any(changed => changed.pontoons.size < original.pontoons.size)
-  expect results.any(changed => not changed.planks.has(samples.span("B1-B3")))
+  expect results.any(changed => not changed.planks.has(reading.span("B1-B3")))
 }

@@ -1,6 +1,9 @@
 import random
+import ./helpers/generators
+import ./helpers/geometry
+import ./helpers/reading { move, read_picture, span }
+import ./helpers/samples { crossroads, leapfrog }
 import ./model { Outcome }
-import ./samples { crossroads, leapfrog, move, read_picture, span }
 
 test "a plank is carried over the others, to clear the way" {
   moves = [move("A2-B2", "B1-B2"), move("C1-C3", "B5-D5"), move("B2-B5", "B2-E2")]
@@ -49,8 +52,8 @@ fn outcome(sample: Puzzle, moves: [Move]) -> Outcome {
 test "at each turn of a random game, it allows just the moves that the plain model does" {
   var seen = Set<Outcome>(), longest = 0
   for seed in 0..200 {
-    sample = samples.scattered(seed)
-    spans = samples.gaps(sample.pontoons) + [span("A1-C1"), span("B1-B3")]
+    sample = generators.scattered(seed)
+    spans = geometry.gaps(sample.pontoons) + [span("A1-C1"), span("B1-B3")]
     var rng = random.new(seed), moves = List<Move>(), planks = copy sample.planks
     for _ in 0..5 {
       var allowed = List<Move>()
@@ -78,8 +81,8 @@ test "at each turn of a random game, it allows just the moves that the plain mod
 test "of several fouls in a move, it calls the one that the plain model does" {
   var seen = Set<Text>()
   for seed in 0..200 {
-    sample = samples.scattered(seed)
-    spans = samples.all_spans(sample.lake)
+    sample = generators.scattered(seed)
+    spans = geometry.all_spans(sample.lake)
     for lift in sample.planks + [spans[0]] {
       for lay in spans {
         game = Game { pontoons: sample.pontoons, planks: sample.planks, walker: sample.start }

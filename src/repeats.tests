@@ -1,6 +1,8 @@
 // maker.tests and bare.tests try each comparison in its place. This shows where the two differ.
+import ./helpers/geometry { upside_down }
+import ./helpers/reading { read_picture }
+import ./helpers/samples { horseshoe }
 import ./model
-import ./samples { horseshoe, read_picture, upside_down }
 
 // Says whether the later puzzle is a repeat by `Solutions`, and whether it is by `Signatures`.
 fn judgments(earlier: Puzzle, later: Puzzle) -> (Bool, Bool) {

@@ -1,5 +1,7 @@
 import random
-import ./samples { brief_of }
+import ./helpers/generators
+import ./helpers/geometry
+import ./helpers/samples { brief_of }
 import ./solver { Solver }
 
 fn Scout.rate_within(edit self, sample: Puzzle, limit: Int) -> Verdict? {
@@ -27,7 +29,7 @@ fn expect_solver_verdict(edit scout: Scout, edit exact: Solver, sample: Puzzle) 
 test "it gives the solver's verdict on scattered pontoons" {
   var scout = Scout.new(1), exact = Solver.new(1_000_000)
   for seed in 0..2000 {
-    _ = expect_solver_verdict(edit scout, edit exact, samples.scattered(seed))
+    _ = expect_solver_verdict(edit scout, edit exact, generators.scattered(seed))
   }
 }
 
@@ -41,7 +43,7 @@ test "it gives the solver's verdict on drafts and their changes" {
   )
   var scout = Scout.new(1), exact = Solver.new(1_000_000), largest = 0
   for seed in 0..6 {
-    for sample in samples.wandering(brief, seed) {
+    for sample in generators.wandering(brief, seed) {
       largest = max(largest, expect_solver_verdict(edit scout, edit exact, sample))
     }
   }
@@ -51,7 +53,7 @@ test "it gives the solver's verdict on drafts and their changes" {
 
 test "it leaves a large stock to the solver" {
   var scout = Scout.new(1000)
-  expect scout.rate(samples.wandering(brief_of(5, 5, List.filled(8, 1)), 1)[0]) is none
+  expect scout.rate(generators.wandering(brief_of(5, 5, List.filled(8, 1)), 1)[0]) is none
 }
 
 test "moving the goal gives the solver's verdict, in whatever order the rows are tried" {
@@ -59,11 +61,11 @@ test "moving the goal gives the solver's verdict, in whatever order the rows are
     (each(brief_of(5, 5, [1, 2, 4]), brief_of(9, 7, [1, 2, 2, 3])), each(5, 60, 9999))
   var scout = Scout.new(limit), exact = Solver.new(limit), rng = random.new(1), pars = 0
   for seed in 0..4 {
-    for sample in samples.wandering(brief, seed) {
+    for sample in generators.wandering(brief, seed) {
       if sample.planks.any(plank => plank.ends_at(sample.goal)) { continue }
       _ = scout.rate(sample)
       for _ in 0..4 {
-        moved = samples.with_goal_in(sample, u8(rng.below(brief.lake.height)))
+        moved = geometry.with_goal_in(sample, u8(rng.below(brief.lake.height)))
         verdict = scout.rate_goal(moved.goal.row) else continue
         expect verdict == exact.solve(moved)
         pars += Int(verdict is :par(_) and moved != sample)

@@ -1,5 +1,6 @@
+import ./helpers/expectations { expect_well_made }
+import ./helpers/samples { brief_of }
 import ./model
-import ./samples { brief_of, expect_well_made }
 
 fn sketches_for(brief: Brief, tries: Int, seed: u64) -> List<Puzzle> {
   var rng = random.new(seed), found = List<Puzzle>()

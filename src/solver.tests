@@ -1,6 +1,8 @@
+import ./helpers/generators
+import ./helpers/reading { move, read_picture }
+import ./helpers/samples { crossroads, leapfrog }
 import ./model
 import ./referee
-import ./samples { crossroads, leapfrog, move, read_picture }
 
 fn verdict_on(drawing: Str, limit: PositionLimit = 1000) -> Verdict {
   var solver = Solver.new(limit)
@@ -22,7 +24,7 @@ test "the solution names each move" {
 test "the par is the plain model's, and the referee accepts the solution" {
   var solver = Solver.new(1_000_000), pars = Set<Int>()
   for seed in 0..2000 {
-    sample = samples.scattered(seed)
+    sample = generators.scattered(seed)
     verdict = solver.solve(sample)
     par = model.fewest_moves(sample) else {
       expect verdict == :unsolvable and solver.solution() is none
@@ -42,7 +44,7 @@ test "the par is the plain model's, and the referee accepts the solution" {
 test "she can start from any pontoon, as in the middle of a game" {
   var solver = Solver.new(1_000_000), pars = Set<Int>()
   for seed in 0..2000 {
-    sample = samples.scattered(seed)
+    sample = generators.scattered(seed)
     for start in sample.pontoons.filter(pontoon => pontoon != sample.goal) {
       rest = Puzzle { ..sample, start }
       verdict = solver.solve(rest)

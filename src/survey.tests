@@ -1,9 +1,10 @@
 // Looks for a puzzle by trying every short route, and every way to lay the stock between its
 // pontoons. It's slow, and knows nothing of drafts or sketches.
 import ./brief { Brief }
+import ./helpers/geometry
+import ./helpers/samples
 import ./model
 import ./puzzle { Point, Puzzle, Span }
-import ./samples
 
 const max_route_spans = 9
 
@@ -21,7 +22,7 @@ fn find_beyond(brief: Brief, route: [Point]) -> Puzzle? {
   (lake, tip) = (brief.lake, route[route.size - 1])
   if tip.column == lake.width - 1 {
     empty = Puzzle { lake, start: route[0], goal: tip, pontoons: route.sorted(), planks: [] }
-    return find_laying(empty, samples.gaps(route), brief.stock)
+    return find_laying(empty, geometry.gaps(route), brief.stock)
   }
 
   if route.size > max_route_spans { return none }
