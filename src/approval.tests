@@ -1,7 +1,7 @@
 import ./brief { Stock }
+import ./helpers/geometry { with_pontoons }
 import ./helpers/reading { move, point, read_picture }
 import ./helpers/samples { brief_of, leapfrog }
-import ./puzzle { Point }
 
 fn asked() -> Brief { brief_of(5, 3, [2, 1, 1]) }
 fn shortest() -> List<Move> { [move("B1-B3", "B3-D3"), move("A3-B3", "D3-E3")] }
@@ -21,15 +21,10 @@ test "a puzzle for another lake or stock is refused" {
   expect submit(brief_of(5, 3, each(stocks)), made, shortest()) fails :wrong_stock
 }
 
-fn with_pontoon(added: Point) -> Puzzle {
-  made = read_picture(leapfrog)
-  Puzzle { ..made, pontoons: (made.pontoons + [added]).sorted() }
-}
-
 test "a pontoon that's on a bank, outside the lake or there twice is refused" {
-  stray = point(each("A1", "E1", "F2", "C4"))
-  expect submit(asked(), with_pontoon(stray), shortest()) fails :stray_pontoon
-  expect submit(asked(), with_pontoon(point("B1")), shortest()) fails :out_of_order
+  (made, stray) = (read_picture(leapfrog), point(each("A1", "E1", "F2", "C4")))
+  expect submit(asked(), with_pontoons(made, [stray]), shortest()) fails :stray_pontoon
+  expect submit(asked(), with_pontoons(made, [point("B1")]), shortest()) fails :out_of_order
 }
 
 test "a solution that's legal but too long is refused, and so is one that stops short" {

@@ -1,5 +1,5 @@
 import ./helpers/generators
-import ./helpers/geometry
+import ./helpers/geometry { with_pontoons }
 import ./helpers/reading { point, read_picture, span }
 import ./helpers/samples
 import ./model
@@ -57,13 +57,11 @@ test "a pontoon goes once the shortcut that it blocked has gone" {
 // Without H3, a plank could lie on F3-J3.
 test "a pontoon stays if there would be over 64 spans without it" {
   (spans, lost) = each<(u8, List<Point>)>((61, [point("H3")]), (62, []))
-  causeway = List.filled_by(spans + 1, column => Point { row: 0, column: u8(column) })
+  causeway = samples.causeway(spans)
   given = Puzzle {
-    lake: Lake { width: spans + 1, height: 3 },
-    start: causeway[0],
-    goal: causeway[spans],
-    pontoons: causeway + ["B3", "F3", "H3", "J3", "N3"].map(point),
-    planks: ["A1-B1", "B3-F3", "J3-N3"].map(span),
+    ..with_pontoons(causeway, ["B3", "F3", "H3", "J3", "N3"].map(point)),
+    lake: Lake { ..causeway.lake, height: 3 },
+    planks: causeway.planks + ["B3-F3", "J3-N3"].map(span),
   }
 
   expect lost_from([given]) == [lost]
@@ -71,9 +69,8 @@ test "a pontoon stays if there would be over 64 spans without it" {
 
 // The horseshoe in a taller lake, with those pontoons added.
 fn horseshoe_with(names: Str) -> Puzzle {
-  plain = read_picture(samples.horseshoe)
-  pontoons = (plain.pontoons + names.words().map(point)).sorted()
-  Puzzle { ..plain, lake: Lake { width: 5, height: 8 }, pontoons }
+  added = with_pontoons(read_picture(samples.horseshoe), names.words().map(point))
+  Puzzle { ..added, lake: Lake { width: 5, height: 8 } }
 }
 
 // C2 is never used, but it keeps the long plank from B2-D2, and so changes the solutions.

@@ -1,7 +1,7 @@
 import ./helpers/generators
 import ./helpers/geometry
 import ./helpers/reading { point, read_picture, span }
-import ./helpers/samples { brief_of }
+import ./helpers/samples { brief_of, causeway }
 
 fn matching(spans: [Span], is_wanted: fn(Span) -> Bool) -> Spans {
   var found: Spans = 0
@@ -45,16 +45,10 @@ test "a chart agrees with the geometry, whatever it held before" {
   expect crossings > 50 and largest > 32
 }
 
-fn causeway(width: u8) -> Puzzle {
-  pontoons = List.filled_by(width, column => Point { row: 0, column: u8(column) })
-  lake = puzzle.Lake { width, height: 1 }
-  Puzzle { lake, start: pontoons[0], goal: pontoons[width - 1], pontoons, planks: [span("A1-B1")] }
-}
-
 test "64 spans fit, and 65 don't" {
   var chart = Chart.new()
-  expect chart.survey(causeway(66)) fails :too_many_spans
-  chart.survey(causeway(65))
+  expect chart.survey(causeway(65)) fails :too_many_spans
+  chart.survey(causeway(64))
   expect chart.at_goal == 1 << 63 and chart.same_length[63] == u64.max_value()
 }
 
@@ -77,10 +71,10 @@ test "a spare exit is the span that the goal would have in that row" {
 }
 
 test "spare exits are left out if there's no room for them all" {
-  for (width, has_room) in [(63, true), (64, false)] {
+  for (spans, has_room) in [(62, true), (63, false)] {
     // The pontoon in the second row has one span to the north, and one to the bank.
-    single = causeway(u8(width))
-    pontoons = single.pontoons + [Point { row: 1, column: u8(width - 2) }]
+    single = causeway(u8(spans))
+    pontoons = single.pontoons + [Point { row: 1, column: u8(spans - 1) }]
     var chart = Chart.new()
     chart.survey(
       Puzzle { ..single, pontoons, lake: puzzle.Lake { ..single.lake, height: 2 } },

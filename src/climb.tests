@@ -2,6 +2,7 @@ import ./approval
 import ./building
 import ./helpers/expectations
 import ./helpers/generators
+import ./helpers/geometry { with_pontoons }
 import ./helpers/reading { point, read_picture }
 import ./helpers/samples { brief_of }
 import ./model
@@ -67,9 +68,8 @@ test "arrangements that are too big to search are counted, and never chosen" {
 expect run(classic(), 0, 100, random.new(1)) == Climb { best: none, tally: Tally {} }
 
 test "tidying sinks a useless pontoon, and keeps a false trail" {
-  bare = read_picture(samples.crossroads)
-  with_trail = Puzzle { ..bare, pontoons: (bare.pontoons + [point("D1")]).sorted() }
-  cluttered = Puzzle { ..bare, pontoons: (with_trail.pontoons + [point("C7")]).sorted() }
+  with_trail = with_pontoons(read_picture(samples.crossroads), [point("D1")])
+  cluttered = with_pontoons(with_trail, [point("C7")])
   var judge = Judge.new(classic(), 1000, 1)
   taller = puzzle.Lake { width: 5, height: 7 }
   expect tidy(Puzzle { ..cluttered, lake: taller }, edit judge).puzzle.pontoons

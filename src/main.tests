@@ -14,40 +14,41 @@ fn read_move(line: Str) -> puzzle.Move {
   reading.move(lift.trim_suffix(","), lay)
 }
 
-test "each printed picture has the stock, the printed par and the printed solution" with scenarios {
-  with_tool(() => {
-    printed = run_command("7x5 1 2 2 3 --solutions --tries 20000 --seed {each(1..4)}")
-    parts = printed.stdout.split_text("\n\n").list()
-    expect printed.exit_code == 0 and parts.size == 3 * 3 + 1
-    for index in 0..3 {
-      drawn = reading.read_picture(parts[3 * index + 1])
-      expectations.expect_well_made(drawn, Lake { width: 7, height: 5 }, [1, 2, 2, 3])
-      par = model.fewest_moves(drawn) else panic("a printed puzzle has no solution")
-      expect parts[3 * index] == "Puzzle {index + 1}: par {par}"
-      moves = parts[3 * index + 2].lines().map(read_move)
-      referee.check_solution(drawn, moves)
-      expect moves.size == par and par >= 10
-    }
-  })
-}
-
-// Expects the one puzzle that's printed to be right, and returns it with its par.
-fn expect_right_page(brief: Brief, options: Str) -> (puzzle.Puzzle, Int) {
+// Expects every page that's printed to be right, and returns each one's puzzle and par.
+fn expect_right_pages(brief: Brief, options: Str) -> List<(puzzle.Puzzle, Int)> {
   stock = brief.stock.map(length => "{length}").join(" ")
-  printed = run_command("{brief.lake} {stock} --count 1 --solutions {options}")
-  [title, drawing, solution, _] = printed.stdout.split_text("\n\n").list() else {
-    panic("that isn't one page")
+  printed = run_command("{brief.lake} {stock} --solutions {options}")
+  parts = printed.stdout.split_text("\n\n").list()
+  expect printed.exit_code == 0 and parts.size % 3 == 1
+
+  var pages = List<(puzzle.Puzzle, Int)>()
+  for first in 0..parts.size - 1 by 3 {
+    (heading, drawing, lines) = (parts[first], parts[first + 1], parts[first + 2].lines())
+    drawn = reading.read_strictly(drawing)
+    expectations.expect_well_made(drawn, brief.lake, brief.stock)
+    par = model.fewest_moves(drawn) else panic("a printed puzzle has no solution")
+    expect heading == "Puzzle {pages.size + 1}: par {par}" and lines.size == par
+    for index, line in lines { expect line.trim_start().starts_with("{index + 1}. lift ") }
+    moves = lines.map(read_move)
+    expect model.outcome(drawn, moves) == :across
+    referee.check_solution(drawn, moves)
+    pages.push((drawn, par))
   }
 
-  drawn = reading.read_strictly(drawing)
-  expectations.expect_well_made(drawn, brief.lake, brief.stock)
-  par = model.fewest_moves(drawn) else panic("a printed puzzle has no solution")
-  expect printed.exit_code == 0 and title == "Puzzle 1: par {par}"
-  lines = solution.lines()
-  expect lines.size == par
-  for index, line in lines { expect line.trim_start().starts_with("{index + 1}. lift ") }
-  expect model.outcome(drawn, lines.map(read_move)) == :across
-  (drawn, par)
+  pages
+}
+
+fn expect_right_page(brief: Brief, options: Str) -> (puzzle.Puzzle, Int) {
+  [page] = expect_right_pages(brief, "--count 1 {options}") else panic("that isn't one page")
+  page
+}
+
+test "each printed picture has the stock, the printed par and the printed solution" with scenarios {
+  brief = samples.brief_of(7, 5, [1, 2, 2, 3])
+  with_tool(() => {
+    pages = expect_right_pages(brief, "--tries 20000 --seed {each(1..4)}")
+    expect pages.size == 3 and pages.all(((_, par)) => par >= 10)
+  })
 }
 
 // The least par and spans are there so that each case stays as large as it's meant to be.
@@ -276,11 +277,6 @@ test "--bare keeps a pontoon that's all that tells two puzzles apart" with scena
   with_tool(() => expect_lost("5x3 1 2 --seed 1", ["", "", ""]))
 }
 
-// All of a puzzle's shortest solutions, that many rows further down.
-fn solutions_below(drawn: puzzle.Puzzle, rows: u8) -> Set<List<puzzle.Move>> {
-  Set.of(model.shortest_solutions(drawn).map(moves => geometry.lowered_moves(moves, rows)))
-}
-
 // Without their spare pontoons, some of each run's puzzles would be the same.
 test "--bare prints no two puzzles with the same solutions, in any rows or either way up"
     with scenarios {
@@ -291,16 +287,8 @@ test "--bare prints no two puzzles with the same solutions, in any rows or eithe
     "5x4 1 2 -t 2000 -n 100 --seed 2",
   )
   with_tool(() => {
-    // They're compared further down, where there's room to move them up as well.
-    var taken = List<Set<List<puzzle.Move>>>()
     printed = pictures_in(run_command("{arguments} --bare").stdout)
-    for drawn in printed {
-      expect not taken.has(solutions_below(drawn, 4))
-      for turned in [drawn, geometry.upside_down(drawn)] {
-        for rows in 0..8 { taken.push(solutions_below(turned, u8(rows))) }
-      }
-    }
-
+    _ = expectations.expect_no_repeats(printed)
     expect printed.size >= 30
   })
 }

@@ -1,5 +1,6 @@
 import ./brief { Stock }
 import ./building
+import ./helpers/expectations
 import ./helpers/geometry
 import ./helpers/reading { move, read_picture }
 import ./helpers/samples
@@ -109,25 +110,15 @@ test "no two chosen puzzles have the same solutions, and only a repeat is left o
   climbs = List.filled_by(12, index => plain.climb(brief, 500, 1000, random.stream(seed, index)))
   found = climbs.filter_map(climbed => climbed.best).filter(solved => not solved.moves.is_empty())
 
-  // This has each chosen puzzle's shortest solutions, either way up and in any rows. They're
-  // compared a lake's height further down, where there's room to move them up as well.
-  var taken = List<Set<List<Move>>>()
-  for solved in choose(found, climbs.size, 1) {
-    upright = model.shortest_solutions(solved.puzzle)
-    flipped = model.shortest_solutions(geometry.upside_down(solved.puzzle))
-    expect upright.has(solved.moves) and not taken.has(all_lowered(upright, height))
-    for rows in 0..2 * height {
-      taken.extend([all_lowered(upright, rows), all_lowered(flipped, rows)])
-    }
+  chosen = choose(found, climbs.size, 1)
+  taken = expectations.expect_no_repeats(chosen.map(solved => solved.puzzle))
+  for solved in chosen {
+    expect model.shortest_solutions(solved.puzzle).has(solved.moves)
   }
 
   for solved in found {
     expect taken.any(solutions => solutions.has(geometry.lowered_moves(solved.moves, height)))
   }
-}
-
-fn all_lowered(solutions: Set<List<Move>>, rows: u8) -> Set<List<Move>> {
-  Set.of(solutions.map(moves => geometry.lowered_moves(moves, rows)))
 }
 
 test "of a puzzle's copies, in any rows and either way up, only the first is chosen" (seed: u64) {

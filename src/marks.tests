@@ -1,11 +1,12 @@
 import ./helpers/generators
+import ./helpers/geometry { with_sorted_planks }
 import ./helpers/samples
 
 test "arrangements have the same marks only if they're the same" {
   var seen = Map<List<u64>, Puzzle>(), repeats = 0
   for seed in 0..20 {
     for sample in generators.wandering(samples.brief_of(5, 3, [1, 1, 2]), seed) {
-      sorted = Puzzle { ..sample, planks: sample.planks.sorted_by(plank => (plank.from, plank.to)) }
+      sorted = with_sorted_planks(sample)
       marks = Arrangement.of(sample).marks
       repeats += Int(seen.has(marks))
       expect seen.get_or_insert(marks, sorted) == sorted

@@ -1,4 +1,5 @@
 import ./helpers/generators
+import ./helpers/geometry { with_sorted_planks }
 import ./helpers/reading { point, read_picture, span }
 import ./helpers/samples
 
@@ -28,8 +29,7 @@ test "a large picture reads back as the puzzle that was drawn" {
     samples.brief_of(255, 255, [5, 8, 13]),
   )
   for drawn in generators.drafts_for(brief).first_items(3) {
-    planks = drawn.planks.sorted_by(plank => (plank.from, not plank.runs_east()))
-    expect reading.read_strictly(draw(drawn)) == Puzzle { ..drawn, planks }
+    expect reading.read_strictly(draw(drawn)) == with_sorted_planks(drawn)
   }
 }
 

@@ -1,5 +1,6 @@
 import ./helpers/expectations
 import ./helpers/generators
+import ./helpers/geometry { with_sorted_planks }
 import ./helpers/samples { crossroads, leapfrog }
 
 fn read_text(drawing: Str) -> Puzzle {
@@ -14,10 +15,6 @@ type Fault = (Problem, Int, Int?)
 fn fault_in(drawing: Str) -> Fault {
   _ = read_text(drawing) catch e { return (e.problem, e.line, e.other_line) }
   panic("that picture was read")
-}
-
-fn with_sorted_planks(given: Puzzle) -> Puzzle {
-  Puzzle { ..given, planks: given.planks.sorted_by(plank => (plank.from, not plank.runs_east())) }
 }
 
 test "a picture reads back as the puzzle that was drawn, with either kind of water" {

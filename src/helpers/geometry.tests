@@ -40,6 +40,16 @@ pub fn span_count(given: Puzzle) -> Int {
   gaps(given.pontoons).count(gap => given.planks.any(plank => plank.length() == gap.length()))
 }
 
+// It doesn't ask whether they belong there, or are there already.
+pub fn with_pontoons(given: Puzzle, added: [Point]) -> Puzzle {
+  Puzzle { ..given, pontoons: (given.pontoons + added).sorted() }
+}
+
+// This is the order in which a picture's planks are read.
+pub fn with_sorted_planks(given: Puzzle) -> Puzzle {
+  Puzzle { ..given, planks: given.planks.sorted_by(plank => (plank.from, not plank.runs_east())) }
+}
+
 pub fn with_goal_in(given: Puzzle, row: u8) -> Puzzle {
   goal = Point { ..given.goal, row }
   pontoons = given.pontoons.filter(pontoon => pontoon != given.goal) + [goal]

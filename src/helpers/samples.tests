@@ -1,6 +1,6 @@
 // Puzzles and briefs that several modules' tests are written with.
 import /src/brief { Brief, Stock }
-import /src/puzzle { Lake }
+import /src/puzzle { Lake, Point, Puzzle, Span }
 
 // Its par is 2.
 pub const leapfrog = """
@@ -84,6 +84,18 @@ pub const horseshoe_moves = """
     4. lift B1-B2, lay D2-D3
     5. lift D2-D3, lay D3-E3
   """
+
+// A single row of pontoons, with one plank at the start.
+pub fn causeway(spans: u8) -> Puzzle {
+  pontoons = List.filled_by(spans + 1, column => Point { row: 0, column: u8(column) })
+  Puzzle {
+    lake: Lake { width: spans + 1, height: 1 },
+    start: pontoons[0],
+    goal: pontoons[spans],
+    pontoons,
+    planks: [Span { from: pontoons[0], to: pontoons[1] }],
+  }
+}
 
 pub fn brief_of(width: u8, height: u8, take stock: Stock) -> Brief {
   Brief { lake: Lake { width, height }, stock }
