@@ -42,12 +42,7 @@ fn heading(number: Int, par: Int) -> Text { "{before_number}{number}{before_par}
 pub fn add_solution(edit text: Text, moves: [Move]) {
   claim text.bytes == (old text).bytes + listing(moves)
 
-  spec start = text.bytes
-  for index, move in moves {
-    invariant text.bytes == start + listing(moves[..index])
-
-    text.add(move_line(index + 1, move))
-  }
+  for index, move in moves { text.add(move_line(index + 1, move)) }
 }
 
 spec fn listing(moves: [Move]) -> [u8] {
