@@ -15,7 +15,7 @@ const patience = 24
 
 // Begins with just the start, in a random row. The goal has no pontoon until a route gets there,
 // and whoever builds the route moves it to the row that they're in.
-pub fn set_out(lake: Lake, edit rng: Rng) -> Puzzle {
+pub inline fn set_out(lake: Lake, edit rng: Rng) -> Puzzle {
   start = Point { row: u8(rng.below(lake.height)), column: 0 }
   goal = Point { ..start, column: lake.width - 1 }
   Puzzle { lake, start, goal, pontoons: [start], planks: [] }
